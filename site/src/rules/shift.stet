@@ -1,0 +1,67 @@
+// One day's times, as a punch card would have them.
+import json { Json }
+import ./breaks { BreakPolicy }
+import ./minutes { Time }
+
+// The stamps alternate between starting work and leaving it, so 08:00, 12:00, 12:30 and 16:30 are
+// a day with one break. If the last stamp leaves work, `is_over` tells going home from a break.
+pub data Shift is Json { stamps: List<Time>, is_over: Bool }
+  where stamps.size > 0 and (not is_over or stamps.size % 2 == 0) and is_in_order(stamps)
+
+pub fn is_in_order(stamps: [Time]) -> Bool {
+  every i in 1..stamps.size { stamps[i - 1] <= stamps[i] }
+}
+
+pub type Phase = working | on_break | over
+
+pub fn Shift.phase(self) -> Phase {
+  if @is_over { :over } else if @stamps.size % 2 == 0 { :on_break } else { :working }
+}
+
+pub fn Shift.start(self) -> Time { @stamps[0] }
+pub fn Shift.last_stamp(self) -> Time { @stamps[@stamps.size - 1] }
+
+// `worked` leaves out the breaks that were taken, and `deducted` is for those that weren't.
+pub data Tally { worked: Size = 0, rested: Size = 0, deducted: Size = 0 } where deducted <= worked
+
+pub fn Tally.credited(self) -> Size { @worked - @deducted }
+
+// Adds up the shift as far as `until`. One that isn't over goes on as its last stamp left it.
+pub fn Shift.tally(self, policy: BreakPolicy, until: Time) -> Tally {
+  // Every minute since the start is either work or a break.
+  spec end = if @is_over { min(until, @last_stamp()) } else { until }
+  claim result.worked + result.rested == max(0, end - @start())
+  claim result.deducted == policy.deduction(result.worked, result.rested)
+
+  var worked: Size = 0, rested: Size = 0
+  for i in 1..@stamps.size {
+    stretch = min(@stamps[i], until) - min(@stamps[i - 1], until)
+    if i % 2 == 1 { worked += stretch } else { rested += stretch }
+  }
+
+  since_last_stamp = max(0, until - @last_stamp())
+  match @phase() {
+    :working => worked += since_last_stamp
+    :on_break => rested += since_last_stamp
+    :over => {}
+  }
+
+  Tally { worked, rested, deducted: policy.deduction(worked, rested) }
+}
+
+// Returns the shift after a punch at `now` that puts it in `next`. Going home from a break ends the
+// day where the break began, and coming back after going home makes the time away a break.
+// Returns none if the shift already has a later time.
+pub fn Shift.punched(self, next: Phase, now: Time) -> Shift? {
+  claim (result is none) == (now < @last_stamp())
+  claim if result is some(shift) { shift.phase() == next and shift.start() == @start() }
+
+  if now < @last_stamp() { return none }
+  var stamps = copy @stamps
+  if (@phase() == :working) != (next == :working) {
+    // A break that ends in the minute that it began was a slip of the finger.
+    if next == :working and now == @last_stamp() { _ = stamps.pop() } else { stamps.push(now) }
+  }
+
+  Shift { stamps, is_over: next == :over }
+}
