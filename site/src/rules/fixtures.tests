@@ -1,6 +1,10 @@
 // Short ways to write the values that many tests need.
+import time { Date }
 import ./breaks { BreakPolicy, BreakRule }
-import ./minutes { Time }
+import ./contract { Contract }
+import ./entry { Entry }
+import ./logbook { Logbook }
+import ./minutes { Amount, Time }
 import ./shift { Shift }
 
 // Half an hour after six hours, and three quarters after nine.
@@ -8,8 +12,32 @@ pub const usual_breaks = BreakPolicy {
   rules: [BreakRule { after: 360, minimum: 30 }, BreakRule { after: 540, minimum: 45 }],
 }
 
+// Forty hours a week, of which ten may be carried over.
+pub const full_time = Contract {
+  hours: [480, 480, 480, 480, 480, 0, 0],
+  breaks: usual_breaks,
+  carryover_limit: 600,
+}
+
+// Six hours from Monday to Thursday, of which five may be carried over.
+pub const part_time = Contract {
+  hours: [360, 360, 360, 360, 0, 0, 0],
+  breaks: usual_breaks,
+  carryover_limit: 300,
+}
+
 // Reads a time from its digits, so 1230 is half past twelve.
 pub fn at(digits: Int) -> Time { digits / 100 * 60 + digits % 100 }
 
 pub fn finished(digits: [Int]) -> Shift { Shift { stamps: digits.map(at), is_over: true } }
 pub fn running(digits: [Int]) -> Shift { Shift { stamps: digits.map(at), is_over: false } }
+pub fn worked(digits: [Int]) -> Entry { Entry { shift: finished(digits) } }
+
+// In 2027, March begins on a Monday and April on a Thursday.
+pub fn february(day: Int) -> Date { Date { year: 2027, month: 2, day } }
+pub fn march(day: Int) -> Date { Date { year: 2027, month: 3, day } }
+pub fn april(day: Int) -> Date { Date { year: 2027, month: 4, day } }
+
+pub fn full_time_from(start: Date, opening: Amount = 0) -> Logbook {
+  Logbook { start, opening, first_contract: full_time }
+}

@@ -10,6 +10,9 @@ pub type Time = Int where 0 <= it < 2 * per_day
 // A length of time that fits in one day, such as a break or a day's contract hours.
 pub type DayLength = Int where 0 <= it <= per_day
 
+// A balance or a limit that someone types. A year of minutes is more than any employer allows.
+pub type Amount = Int where -365 * per_day <= it <= 365 * per_day
+
 // Writes a time as in "08:05".
 pub fn clock(time: Time) -> Text {
   "{(time / per_hour).zero_pad(2)}:{(time % per_hour).zero_pad(2)}"

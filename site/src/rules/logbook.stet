@@ -1,0 +1,72 @@
+// Everything that is saved. Balances are never stored, but always worked out from this.
+import json { Json }
+import time { Date }
+import ./contract { Contract }
+import ./entry { Entry, Kind }
+import ./minutes { Amount, DayLength }
+
+// Every day since the start is added up, so a mistyped year mustn't put the start centuries away.
+pub type StartDate = Date where 2000 <= it.year <= 2099
+
+// Days before `start` are kept, but not counted. `first_contract` holds until the first of the
+// `contract_changes`, which are keyed by the day on which they take effect.
+pub data Logbook is Json {
+  start: StartDate,
+  opening: Amount,
+  first_contract: Contract,
+  contract_changes: Map<Date, Contract> = Map(),
+  entries: Map<Date, Entry> = Map(),
+}
+
+// Returns the date of the latest contract change that has taken effect by `date`.
+pub fn Logbook.latest_change(self, date: Date) -> Date? {
+  claim if result is some(latest) { @contract_changes.has(latest) and latest <= date }
+  claim every from, _ in @contract_changes {
+    if from <= date { result is some(latest) and from <= latest }
+  }
+
+  var latest: Date? = none
+  for from, _ in @contract_changes {
+    if from <= date and from >= (latest else from) { latest = from }
+  }
+
+  latest
+}
+
+pub fn Logbook.contract_on(self, date: Date) -> read Contract {
+  if @latest_change(date) is some(from) { @contract_changes[from] } else { @first_contract }
+}
+
+pub fn Logbook.owed_on(self, date: Date) -> DayLength { @contract_on(date).owed_on(date) }
+
+pub fn Logbook.change_contract(edit self, from: Date, take contract: Contract) {
+  claim @contract_on(from) == old contract
+
+  // A move to part time doesn't rewrite the past.
+  claim every date: Date {
+    if date < from { @contract_on(date) == (old self).contract_on(date) }
+  }
+
+  @contract_changes[from] = contract
+}
+
+pub fn Logbook.entry_on(self, date: Date) -> Entry { @entries.get(date) else Entry {} }
+
+pub fn Logbook.write(edit self, date: Date, take entry: Entry) {
+  if entry == Entry {} { _ = @entries.swap_remove(date) } else { @entries[date] = entry }
+}
+
+// Returns the days after `first`, up to `last`, that a longer absence goes on to. It passes over
+// days without contract hours, and days that are already spoken for, such as a public holiday.
+pub fn Logbook.free_workdays_after(self, first: Date, last: Date) -> List<Date> {
+  first.through(last).filter(date => date > first and @is_free_workday(date))
+}
+
+pub fn Logbook.is_free_workday(self, date: Date) -> Bool {
+  @owed_on(date) > 0 and @entry_on(date).is_blank()
+}
+
+// Marks how a day is spent, and keeps its note.
+pub fn Logbook.book(edit self, date: Date, morning: Kind, afternoon: Kind) {
+  @write(date, Entry { morning, afternoon, note: @entry_on(date).note })
+}

@@ -1,0 +1,28 @@
+import ./fixtures { april, full_time, full_time_from, march, part_time, worked }
+
+test "each day is owed by the contract in force, in whatever order the changes were made" {
+  var log = full_time_from(march(1))
+  log.change_contract(april(1), full_time)
+  log.change_contract(march(10), part_time)
+  days = [march(6), march(9), march(10), march(12), march(31), april(1)]
+  expect days.map(date => log.owed_on(date)) == [0, 480, 360, 0, 360, 480]
+}
+
+test "a longer absence passes over weekends and days that are spoken for" {
+  var log = full_time_from(march(1))
+  log.write(march(5), Entry.whole_day(:holiday))
+  log.write(march(8), worked([800, 1600]))
+  log.write(march(9), Entry { note: "Dentist" })
+  expect log.free_workdays_after(march(3), march(10)) == [march(4), march(9), march(10)]
+}
+
+test "an entry that says nothing isn't kept" {
+  var log = full_time_from(march(1))
+  log.write(march(2), worked([800, 1600]))
+  log.write(march(2), Entry {})
+  expect log.entries.is_empty()
+}
+
+test "a logbook reads back from JSON" (log: Logbook) {
+  expect json.try_decode<Logbook>(json.encode(log)) == log
+}
