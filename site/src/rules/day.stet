@@ -1,0 +1,69 @@
+// What one day adds to the balance, or takes from it.
+import time { Date }
+import ./entry { Entry }
+import ./logbook { Logbook }
+import ./minutes { DayLength }
+import ./shift { Tally }
+
+// A day that's `missing` its times, or that was left `unfinished`, counts for just what was typed.
+// Today while it's `ongoing`, and the days that are `ahead`, count only toward the forecast.
+pub table Status | is_counted: Bool | needs_times: Bool {
+  settled        | true             | false
+  missing        | true             | true
+  unfinished     | true             | true
+  ongoing        | false            | false
+  ahead          | false            | false
+}
+
+// `expected` is work that hasn't been done yet, which the forecast takes on trust.
+pub data Day {
+  key date: Date,
+  status: Status,
+  owed: DayLength,
+  tally: Tally,
+  paid_leave: Size,
+  expected: Size,
+}
+
+pub fn Day.credited(self) -> Int { @tally.credited() + @paid_leave + @expected }
+pub fn Day.change(self) -> Int { @credited() - @owed }
+
+pub fn Day.of(log: Logbook, date: Date, today: Date) -> Day {
+  spec written = log.entry_on(date)
+  claim result.date == date and result.owed == log.owed_on(date)
+
+  // A day of paid leave leaves the balance unchanged, whatever the contract is.
+  claim if written.morning.is_paid_leave and written.afternoon.is_paid_leave {
+    result.change() == 0
+  }
+
+  claim if written.morning == :time_off and written.afternoon == :time_off {
+    result.change() == -result.owed
+  }
+
+  // The forecast's trust never reaches the real balance, and no day in the past is left out of it.
+  claim if result.status.is_counted { result.expected == 0 }
+  claim if date < today { result.status.is_counted }
+
+  (entry, contract) = (log.entry_on(date), log.contract_on(date))
+  owed = contract.owed_on(date)
+  shares = entry.shares(owed)
+  status = status_of(entry, shares.work, date, today)
+  is_known = status.is_counted or (entry.shift?.is_over else false)
+  tally = if is_known and entry.shift is some(shift) {
+    shift.tally(contract.breaks, shift.last_stamp())
+  } else {
+    Tally {}
+  }
+
+  expected = if is_known { 0 } else { shares.work }
+  Day { date, status, owed, tally, paid_leave: shares.paid_leave, expected }
+}
+
+fn status_of(entry: Entry, work_due: Size, date: Date, today: Date) -> Status {
+  if date > today { return :ahead }
+  if not entry.has_work() or (entry.shift?.is_over else false) { return :settled }
+  if date == today { return :ongoing }
+  if entry.shift is not none { return :unfinished }
+  if work_due > 0 { :missing } else { :settled }
+}
