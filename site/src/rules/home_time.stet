@@ -1,0 +1,40 @@
+// When she can go home.
+import ./breaks { BreakPolicy }
+import ./minutes { Time }
+import ./shift { Shift }
+
+// Returns the first minute, from `earliest` until midnight, at which stopping earns `target`.
+// It tries each one, because crossing a break rule's threshold can make the credit drop.
+fn first_time_with(target: Int, shift: Shift, policy: BreakPolicy, earliest: Time) -> Time? {
+  // Going home then never leaves her short.
+  claim if result is some(found) {
+    found >= earliest and shift.tally(policy, found).credited() >= target
+  }
+
+  // She isn't kept a minute longer than she has to be.
+  claim every sooner in earliest..(result else minutes.per_day) {
+    shift.tally(policy, sooner).credited() < target
+  }
+
+  for stop in earliest..minutes.per_day {
+    if shift.tally(policy, stop).credited() >= target { return stop }
+  }
+
+  none
+}
+
+// Returns when she can stop with `target` minutes credited, if she takes no breaks but those that
+// are written down. A break that she's on is taken to end now.
+pub fn home_time(target: Int, shift: Shift, policy: BreakPolicy, now: Time) -> Time? {
+  first_time_with(target, resumed(shift, now), policy, max(now, shift.last_stamp()))
+}
+
+// Returns how much of a required break would still be missing, if she worked from now to `stop`.
+// Taking that much more costs her nothing, since it would be deducted anyway.
+pub fn break_still_due(stop: Time, shift: Shift, policy: BreakPolicy, now: Time) -> Size {
+  resumed(shift, now).tally(policy, stop).deducted
+}
+
+fn resumed(shift: Shift, now: Time) -> Shift {
+  shift.punched(:working, max(now, shift.last_stamp())) else panic("no stamp is later than that")
+}

@@ -1,0 +1,22 @@
+import ./fixtures { at, running, usual_breaks }
+
+test "a break that hasn't been taken is allowed for" {
+  expect home_time(480, running([800]), usual_breaks, at(900)) == at(1630)
+  expect home_time(480, running([800, 1200, 1220]), usual_breaks, at(1300)) == at(1630)
+  expect break_still_due(at(1630), running([800, 1200, 1220]), usual_breaks, at(1300)) == 10
+}
+
+test "a long lunch puts it back, minute by minute" {
+  expect home_time(480, running([800, 1200]), usual_breaks, at(1250)) == at(1650)
+  expect home_time(480, running([800, 1200, 1300]), usual_breaks, at(900)) == at(1700)
+}
+
+test "a six-hour day needs no break, unless she stays a minute too long" {
+  expect home_time(360, running([800]), usual_breaks, at(1400)) == at(1400)
+  expect home_time(360, running([800]), usual_breaks, at(1401)) == at(1430)
+}
+
+test "a target that's been met says now, and one that's out of reach says none" {
+  expect home_time(-60, running([800]), usual_breaks, at(900)) == at(900)
+  expect home_time(480, running([1600]), usual_breaks, at(1700)) is none
+}
