@@ -1,0 +1,51 @@
+import ./contract { Contract }
+import ./entry { Entry }
+import ./fixtures { april, full_time, full_time_from, march, part_time, running }
+
+fn offers(log: Logbook, today: Date) -> List<Offer> {
+  next_risk(log, ledger.statements(log, today), today)?.offers else []
+}
+
+fn dates(log: Logbook, today: Date) -> List<Date> { offers(log, today).map(offer => offer.date) }
+
+test "nothing is at risk at the limit itself" {
+  log = full_time_from(march(1), opening: 600)
+  expect next_risk(log, ledger.statements(log, march(1)), march(1)) is none
+}
+
+test "the free Fridays before the loss are offered, the latest first" {
+  var log = full_time_from(march(5), opening: 700)
+  log.write(march(5), Entry { shift: running([800]) })
+  log.write(march(26), Entry.whole_day(:holiday))
+  expect dates(log, march(5)) == [march(19), march(12)]
+  expect offers(log, march(5))[0]
+    == Offer { date: march(19), is_half_day: false, cost: 480, saved: 100 }
+}
+
+test "an afternoon is offered when a whole day would overdraw a later day off" {
+  var log = full_time_from(march(1), opening: 780)
+  log.write(april(6), Entry.whole_day(:time_off))
+  expect offers(log, march(1))[0]
+    == Offer { date: march(26), is_half_day: true, cost: 240, saved: 180 }
+}
+
+test "nothing is offered when even an afternoon would leave a deficit" {
+  var log = full_time_from(march(1), opening: 239)
+  log.first_contract = Contract { ..full_time, carryover_limit: 0 }
+  expect offers(log, march(1)).is_empty()
+  log.opening = 240
+  expect offers(log, march(1)).size == 4
+}
+
+test "someone who has Fridays off is offered another day" {
+  var log = full_time_from(march(25), opening: 400)
+  log.first_contract = part_time
+  expect dates(log, march(25)) == [march(31), march(30), march(29), march(25)]
+}
+
+test "a lower limit under a coming contract is seen in time" {
+  var log = full_time_from(march(22), opening: 550)
+  log.change_contract(april(1), part_time)
+  expect offers(log, march(22))
+    == [Offer { date: march(26), is_half_day: false, cost: 480, saved: 250 }]
+}
