@@ -1,0 +1,74 @@
+// A contract as it stands in its form, where any field may be half typed.
+import ../rules/breaks { BreakPolicy, BreakRule }
+import ../rules/contract { Contract, Limit }
+import ../rules/minutes { DayLength }
+import ../dates
+import ./typed { Problem }
+
+pub data BreakRuleDraft { after: Text = "", minimum: Text = "" }
+
+pub data ContractDraft {
+  hours: List<Text>,
+  break_rules: List<BreakRuleDraft>,
+  is_phased: Bool,
+  carryover_limit: Text,
+} where hours.size == 7
+
+pub fn ContractDraft.of(contract: Contract) -> ContractDraft {
+  ContractDraft {
+    hours: contract.hours.map(owed => if owed == 0 { "" } else { minutes.length(owed) }),
+    break_rules: contract.breaks.rules.map(rule => BreakRuleDraft {
+      after: minutes.length(rule.after),
+      minimum: minutes.length(rule.minimum),
+    }),
+    is_phased: contract.breaks.is_phased,
+    carryover_limit: contract.carryover_limit.map(limit => minutes.length(limit)) else "",
+  }
+}
+
+pub fn ContractDraft.to_contract(self) -> Contract fails Problem {
+  hours = @daily_hours()
+  rules = @break_rules.filter(rule => not rule.is_blank()).map(rule => rule.to_rule())
+  Contract {
+    hours,
+    breaks: BreakPolicy { rules, is_phased: @is_phased },
+    carryover_limit: @limit(),
+  }
+}
+
+pub fn ContractDraft.weekly_hours(self) -> Int? {
+  hours = @daily_hours() catch _ { return none }
+  hours.sum()
+}
+
+fn ContractDraft.daily_hours(self) -> List<DayLength> {
+  var hours = List<DayLength>()
+  for i, text in @hours {
+    owed = if text.is_blank() { 0 } else { day_length(text) }
+    hours.push(owed else fail Problem {
+      message: "Type {dates.weekday_names[i]}’s hours like 7:30, up to 24, or leave them empty.",
+    })
+  }
+
+  hours
+}
+
+fn ContractDraft.limit(self) -> Limit? {
+  if @carryover_limit.is_blank() { return none }
+  if typed.amount(@carryover_limit) is some(limit) and limit >= 0 { return limit }
+  fail Problem { message: "Type the carryover limit like 10h, or leave it empty for no limit." }
+}
+
+fn BreakRuleDraft.is_blank(self) -> Bool { @after.is_blank() and @minimum.is_blank() }
+
+fn BreakRuleDraft.to_rule(self) -> BreakRule {
+  // People think of a break in minutes, so there a bare "30" isn't hours.
+  with_unit = if @minimum.trim().to_int() is none { @minimum } else { "{@minimum}m" }
+  (some(after), some(minimum)) = (day_length(@after), day_length(with_unit)) else fail Problem {
+    message: "Give each break rule its hours, like 6h, and its break, like 30m.",
+  }
+
+  BreakRule { after, minimum }
+}
+
+fn day_length(text: Str) -> DayLength? { DayLength.of(try typed.amount(text)) }

@@ -1,0 +1,71 @@
+// Reads times and lengths of time in the many ways that people type them.
+import ../rules/minutes { Amount, Time, per_day, per_hour }
+
+const noon = 12 * per_hour
+
+// Why a form can't be saved, in words for the person who is filling it in.
+pub data Problem { message: Text }
+
+// Reads "8", "830", "8:30", "8.30" or "5:30 pm". A bare "5:30" is taken for the afternoon if it
+// would otherwise come before `previous`, but "05:30" is always in the morning.
+pub fn time_of_day(text: Str, previous: Time = 0) -> Time? {
+  typed = text.replace(" ", "").lower_ascii()
+  if typed.strip_suffix("am") is some(face) { return twelve_hour_time(face) }
+  if typed.strip_suffix("pm") is some(face) { return Time.of(noon + try twelve_hour_time(face)) }
+  plain = try clock_face(typed)
+  is_afternoon = plain < noon and plain < previous <= plain + noon and not typed.starts_with("0")
+  if is_afternoon { plain + noon } else { plain }
+}
+
+fn twelve_hour_time(face: Str) -> Time? {
+  plain = try clock_face(face)
+  if per_hour <= plain < noon + per_hour { plain % noon } else { none }
+}
+
+// A time past midnight needs its colon, so that a lunch of "30" isn't read as 30:00.
+fn clock_face(text: Str) -> Time? {
+  if text.replace(".", ":").cut(':') is (hours, some(rest)) {
+    return Time.of(try hours_and_minutes(hours, rest))
+  }
+
+  number = try digits(text)
+  if text.size > 4 or (text.size > 2 and number % 100 >= per_hour) { return none }
+  total = if text.size <= 2 { number * per_hour } else { number / 100 * per_hour + number % 100 }
+  if total <= per_day { total } else { none }
+}
+
+// Reads "7:30", "7.5", "7,5", "7h 30m" or "45m", with or without a sign. A bare number is hours.
+pub fn amount(text: Str) -> Amount? {
+  typed = text.replace(" ", "").replace("−", "-").replace(",", ".").lower_ascii()
+  if typed.strip_prefix("-") is some(size) { return Amount.of(-(try length(size))) }
+  Amount.of(try length(typed.strip_prefix("+") else typed))
+}
+
+fn length(text: Str) -> Int? {
+  if text.cut(':') is (hours, some(rest)) { return hours_and_minutes(hours, rest) }
+  without_unit = text.strip_suffix("min") else text.strip_suffix("m")
+  if (without_unit else text).cut('h') is (hours, some(rest)) {
+    return (try decimal_hours(hours)) + if rest.is_empty() { 0 } else { try digits(rest) }
+  }
+
+  if without_unit is some(count) { digits(count) } else { decimal_hours(text) }
+}
+
+// A fraction is rounded to the nearest minute.
+fn decimal_hours(text: Str) -> Int? {
+  (whole, after_point) = text.cut('.')
+  fraction = after_point else "0"
+  part = try digits(fraction)
+  scale = 10.pow(fraction.size)
+  (try digits(whole)) * per_hour + (part * per_hour + scale / 2) / scale
+}
+
+fn hours_and_minutes(hours: Str, rest: Str) -> Int? {
+  past = try digits(rest)
+  if rest.size == 2 and past < per_hour { (try digits(hours)) * per_hour + past } else { none }
+}
+
+// No Amount needs more than six digits, and with so few, no sum here can overflow.
+fn digits(text: Str) -> Int? {
+  if text.size <= 6 { text.parse_digits(10) } else { none }
+}

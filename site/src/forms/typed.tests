@@ -1,0 +1,37 @@
+import ../rules/fixtures { at }
+
+test "a time can be typed in several ways" {
+  expect time_of_day(each("8:30", " 08:30 ", "830", "0830", "8.30", "8:30 AM")) == at(830)
+  expect time_of_day(each("17", "1700", "5pm", "5:00 pm")) == at(1700)
+  expect (time_of_day("12am"), time_of_day("12:15pm")) == (some(0), some(at(1215)))
+  expect time_of_day("25:30") == at(2530)
+}
+
+test "what isn't a time is refused" {
+  expect time_of_day(each("", "noon", "8:5", "8:60", "875", "30", "13pm", "-8", "48:00")) is none
+}
+
+test "a bare time that would come too early is in the afternoon" {
+  expect time_of_day("5:30", previous: at(900)) == at(1730)
+  expect time_of_day(each("05:30", "5:30am"), previous: at(900)) == at(530)
+  expect time_of_day("9", previous: at(900)) == at(900)
+  expect time_of_day("1:30", previous: at(1800)) == at(130)
+}
+
+test "an amount can be typed in several ways" {
+  expect amount(each("7:30", "7.5", "7,50", "7h 30m", "7h30", "7.5h", "450 min", "+7:30")) == 450
+  expect amount(each("-0:45", "−45m", "-0.75")) == -45
+  expect amount("12.37") == 742
+  expect amount(each("", "h", "7:3", "7:75", "--1", "1.2.3", "9000", "99999999999999999999"))
+    is none
+}
+
+test "whatever the page writes reads back" (time: Time, previous: Time, size: Amount) {
+  expect time_of_day(minutes.clock(time), previous: min(previous, time)) == time
+  expect amount(minutes.signed(size)) == size
+}
+
+test "no text makes a reader panic" (text: Text) {
+  _ = time_of_day(text)
+  _ = amount(text)
+}
