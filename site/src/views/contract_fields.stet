@@ -1,0 +1,78 @@
+// The fields that the first setup shares with later changes.
+import icons { Icon }
+import ../dates
+import ../forms/contract_form { BreakRuleDraft, ContractDraft }
+import ../forms/start_form { StartDraft }
+import ../rules/minutes
+
+pub view StartFields(edit draft: StartDraft) {
+  <div class="pair">
+    <label>"Count from" <input type="date" value={edit @draft.start}/></label>
+    <label>
+      "Balance before that day" <input placeholder="0, +3:20 or -45m" value={edit @draft.opening}/>
+    </label>
+  </div>
+}
+
+pub view ContractFields(edit draft: ContractDraft) {
+  <fieldset>
+    <legend>"Contract hours"</legend>
+    <div class="week">
+      for i, name in dates.weekday_names key i {
+        <label>
+          {dates.abbreviated(name)}
+          <input aria-label={name} placeholder="off" value={edit @draft.hours[i]}/>
+        </label>
+      }
+    </div>
+    <small class="weekly-hours">
+      if @draft.weekly_hours() is some(total) {
+        "{minutes.length(total)} a week"
+      } else {
+        "Type hours like 7:30, 7.5 or 7h 30m."
+      }
+    </small>
+  </fieldset>
+  <BreakRuleFields draft={edit @draft}/>
+  <fieldset>
+    <legend>"Carryover limit"</legend>
+    <div class="sentence">
+      <span>"At most"</span>
+      <input
+        aria-label="Carryover limit"
+        placeholder="no limit"
+        value={edit @draft.carryover_limit}
+      />
+      <span>"passes into the next month"</span>
+    </div>
+  </fieldset>
+}
+
+view BreakRuleFields(edit draft: ContractDraft) {
+  <fieldset tabindex="-1">
+    <legend>"Minimum breaks"</legend>
+    for i, _ in @draft.break_rules key i {
+      <div class="sentence">
+        <span>"Over"</span>
+        <input aria-label="Hours worked, rule {i + 1}" value={edit @draft.break_rules[i].after}/>
+        <span>"needs"</span>
+        <input aria-label="Minimum break, rule {i + 1}" value={edit @draft.break_rules[i].minimum}/>
+        <button
+          type="button"
+          class="ghost icon"
+          aria-label="Remove rule {i + 1}"
+          on.click={_ = @draft.break_rules.remove(i)}
+        >
+          <Icon name={icons.x}/>
+        </button>
+      </div>
+    }
+    <button type="button" class="link" on.click={@draft.break_rules.push(BreakRuleDraft {})}>
+      "Add a break rule"
+    </button>
+    <label>
+      <input type="checkbox" checked={edit @draft.is_phased}/>
+      "Deduct a missing break only from the time beyond those hours"
+    </label>
+  </fieldset>
+}

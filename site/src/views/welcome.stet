@@ -1,0 +1,49 @@
+// The first screen, where she sets up her contract.
+import ../forms/contract_form { ContractDraft }
+import ../forms/start_form { StartDraft }
+import ../rules/contract
+import ../rules/logbook { Logbook }
+import ../state
+import ../wall_clock
+import ./contract_fields { ContractFields, StartFields }
+import ./parts { Brand, ProblemNote }
+
+pub view Welcome() {
+  <main class="welcome">
+    <div class="pitch">
+      <Brand/>
+      <h1>"Know when you can go home."</h1>
+      <p>
+        "Type when you started, stopped and took lunch. This page keeps your balance to the minute, "
+        "and finds you a Friday off before any hours are lost."
+      </p>
+    </div>
+    <SetupForm/>
+  </main>
+}
+
+view SetupForm() {
+  var beginning = StartDraft { start: wall_clock.today }
+  var terms = ContractDraft.of(contract.typical)
+  var problem: Text? = none
+
+  fn start_log() {
+    {
+      (start, opening) = @beginning.to_start()
+      state.replace_log(Logbook { start, opening, first_contract: @terms.to_contract() })
+    } catch e {
+      @problem = e.message
+    }
+  }
+
+  <form class="panel" on.submit={start_log()}>
+    <h2>"Your contract"</h2>
+    <ContractFields draft={edit @terms}/>
+    <StartFields draft={edit @beginning}/>
+    <ProblemNote message={@problem}/>
+    <div class="row">
+      <button class="primary">"Start my log"</button>
+      <small class="muted">"It stays in this browser, and you can change all of this later."</small>
+    </div>
+  </form>
+}

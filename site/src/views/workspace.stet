@@ -1,0 +1,16 @@
+// The frame around a logbook's screens.
+import ../rules/ledger
+import ../rules/logbook { Logbook }
+import ../wall_clock
+import ./balance { BalancePanel }
+import ./parts { Brand }
+
+pub view Workspace(log: Logbook) {
+  live statements = ledger.statements(log, wall_clock.today)
+  live forecast = @statements.filter(each => each.month >= wall_clock.today.year_month())
+
+  <div class="workspace">
+    <header><h1><Brand/></h1></header>
+    <main><BalancePanel statement={@forecast[0]}/></main>
+  </div>
+}
