@@ -12,3 +12,7 @@ live saved = storage.slot("flexible-hours", Saved {}, area: :unsent)
 pub live log = @saved.value.log
 
 pub fn replace_log(take replacement: Logbook) { @saved.set(Saved { log: replacement }) }
+
+pub fn change(make_change: pure fn(edit Logbook)) {
+  @saved.change(it => if edit it.log is some(book) { make_change(edit book) })
+}

@@ -3,7 +3,8 @@ import json { Json }
 import time { Date }
 import ./contract { Contract }
 import ./entry { Entry, Kind }
-import ./minutes { Amount, DayLength }
+import ./minutes { Amount, DayLength, Time }
+import ./shift { Phase, Shift }
 
 // Every day since the start is added up, so a mistyped year mustn't put the start centuries away.
 pub type StartDate = Date where 2000 <= it.year <= 2099
@@ -69,4 +70,18 @@ pub fn Logbook.is_free_workday(self, date: Date) -> Bool {
 // Marks how a day is spent, and keeps its note.
 pub fn Logbook.book(edit self, date: Date, morning: Kind, afternoon: Kind) {
   @write(date, Entry { morning, afternoon, note: @entry_on(date).note })
+}
+
+// A day that's wholly off has no times, so it stays as it is.
+pub fn Logbook.set_shift(edit self, date: Date, shift: Shift?) {
+  entry = @entry_on(date)
+  if entry.has_work() { @write(date, Entry { ..entry, shift }) }
+}
+
+// A punch that can't follow the day's times is ignored.
+pub fn Logbook.punch(edit self, date: Date, next: Phase, now: Time) {
+  match @entry_on(date).shift {
+    none => if next == :working { @set_shift(date, Shift.started_at(now)) }
+    some(shift) => @set_shift(date, shift.punched(next, now) else return)
+  }
 }

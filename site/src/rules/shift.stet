@@ -12,6 +12,8 @@ pub fn is_in_order(stamps: [Time]) -> Bool {
   every i in 1..stamps.size { stamps[i - 1] <= stamps[i] }
 }
 
+pub fn Shift.started_at(start: Time) -> Shift { Shift { stamps: [start], is_over: false } }
+
 pub type Phase = working | on_break | over
 
 pub fn Shift.phase(self) -> Phase {

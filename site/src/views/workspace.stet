@@ -4,6 +4,7 @@ import ../rules/logbook { Logbook }
 import ../wall_clock
 import ./balance { BalancePanel }
 import ./parts { Brand }
+import ./today { TodayPanel }
 
 pub view Workspace(log: Logbook) {
   live statements = ledger.statements(log, wall_clock.today)
@@ -11,6 +12,9 @@ pub view Workspace(log: Logbook) {
 
   <div class="workspace">
     <header><h1><Brand/></h1></header>
-    <main><BalancePanel statement={@forecast[0]}/></main>
+    <main class="overview">
+      <TodayPanel log={log} today={wall_clock.today}/>
+      <BalancePanel statement={@forecast[0]}/>
+    </main>
   </div>
 }

@@ -1,0 +1,68 @@
+import test_tabs { BrowserTab, open_blank_tab, open_tab, wait }
+import ../pages { balance, open_with, shown }
+import ../rules/fixtures { full_time_from, march }
+
+with test_tabs
+
+fn times(tab: BrowserTab) -> List<Text> {
+  ["Started", "Lunch from", "Lunch to", "Stopped"].map(label => tab.value(label))
+}
+
+test "the buttons stamp a whole day" {
+  tab = open_with(full_time_from(march(1)))
+  tab.click("Start now")
+  wait(3h)
+  tab.click("Take a break")
+  wait(20m)
+  tab.click("Back to work")
+  wait(5h + 25m)
+  tab.click("Stop now")
+  expect times(tab) == ["09:00", "12:00", "12:20", "17:45"]
+  expect balance(tab) == "+15m"
+}
+
+test "typed times are tidied and saved, but not while they're half filled" {
+  tab = open_with(full_time_from(march(1)))
+  tab.type("Started", "730")
+  tab.type("Lunch from", "12")
+  tab.type("Stopped", "5")
+  tab.press("enter")
+  expect shown(tab, ".alert") == "Not saved yet. Type when the break from 12:00 ended."
+  expect balance(tab) == "0h"
+  tab.type("Lunch to", "1")
+  tab.press("enter")
+  expect shown(tab, ".alert") == ""
+  tab.reload()
+  expect times(tab) == ["07:30", "12:00", "13:00", "17:00"]
+  expect balance(tab) == "+30m"
+  expect tab.is_disabled("Start again")
+}
+
+test "the clock's ticks leave a half-typed time alone" {
+  tab = open_with(full_time_from(march(1)))
+  tab.click("Start now")
+  tab.type("Lunch from", "12:")
+  wait(2m)
+  expect tab.value("Lunch from") == "12:"
+}
+
+test "two tabs stamp the same day" {
+  (first, second) = (open_with(full_time_from(march(1))), open_tab("/"))
+  first.click("Start now")
+  wait(1h)
+  second.click("Take a break")
+  wait(10m)
+  first.click("Back to work")
+  expect times(first) == ["09:00", "10:00", "10:10", ""] and times(second) == times(first)
+}
+
+test "the day and the time are those of her own zone, and midnight begins a new card" {
+  tab = open_blank_tab()
+  tab.set_time_zone("Pacific/Honolulu")
+  tab.visit("/")
+  tab.click("Start my log")
+  tab.click("Start now")
+  expect shown(tab, "#today h2") == "Today, Sunday 28 February" and tab.value("Started") == "23:00"
+  wait(1h)
+  expect shown(tab, "#today h2") == "Today, Monday 1 March" and tab.value("Started") == ""
+}
