@@ -1,11 +1,21 @@
-// Today's panel.
+// Today's panel, which says when she can go home.
 import time { Date }
 import ../dates
+import ../rules/day { Day }
+import ../rules/ledger { Statement }
 import ../rules/logbook { Logbook }
+import ../rules/minutes { Time, clock, length }
+import ../rules/outlook { Outlook }
+import ../wall_clock
+import ./parts { Signed }
 import ./punch_card { PunchButtons, PunchCard }
+import ./words
 
-pub view TodayPanel(log: Logbook, today: Date) {
+// `statement` is this month's.
+pub view TodayPanel(log: Logbook, statement: Statement, today: Date) {
   live entry = log.entry_on(today)
+  live day = Day.of(log, today, today)
+  live outlook = Outlook.of(log, statement, today, wall_clock.now)
   live takes_times = today >= log.start and @entry.has_work()
 
   <section class="panel" id="today">
@@ -15,8 +25,63 @@ pub view TodayPanel(log: Logbook, today: Date) {
         if @takes_times { <PunchButtons saved={@entry.shift}/> }
       </div>
     </header>
+    <div class="verdict">
+      if today < log.start {
+        <p class="headline">"Your log begins on {dates.with_year(log.start)}"</p>
+      } else if not @entry.has_work() {
+        <p class="headline">"{words.absence(@entry)} today"</p>
+        <p>{words.arithmetic(@day)}</p>
+      } else if @day.status == :settled {
+        <p class="headline">"Done for today: " <Signed amount={@day.change()}/></p>
+        <p>{words.arithmetic(@day)}</p>
+      } else if @entry.shift is none {
+        <BeforeWork outlook={@outlook}/>
+      } else {
+        <AtWork outlook={@outlook} now={wall_clock.now}/>
+      }
+    </div>
     if @takes_times {
       <PunchCard key={today} date={today} saved={@entry.shift}/>
     }
   </section>
+}
+
+view BeforeWork(outlook: Outlook) {
+  if outlook.due == 0 {
+    <p class="headline">"No hours are owed today"</p>
+    <p>"Any work that you do adds to your balance."</p>
+  } else {
+    <p class="headline">
+      if outlook.home is some(home) {
+        "Start now, go home at " <b>{clock(home)}</b>
+      } else {
+        "No times yet today"
+      }
+    </p>
+    <p>"Today asks for {length(outlook.due)}. If you’ve already started, type the time below."</p>
+  }
+}
+
+view AtWork(outlook: Outlook, now: Time) {
+  <p class="headline">
+    match outlook.home {
+      some(home) if home == now => { "You can go home " <b>"now"</b> }
+      some(home) => { "You can go home at " <b>{clock(home)}</b> }
+      none => "Today’s hours won’t fit before midnight"
+    }
+  </p>
+  <p>
+    "{length(outlook.so_far.credited())} of {length(outlook.due)} is done."
+    if outlook.break_due > 0 {
+      " This allows for {length(outlook.break_due)} of required break that you haven’t taken."
+    }
+  </p>
+  <ul class="alternatives">
+    if outlook.balanced is some(stop) {
+      <li><b>{clock(stop)}</b> " brings your balance to zero"</li>
+    }
+    if outlook.nothing_lost is some(stop) {
+      <li><b>{clock(stop)}</b> " leaves nothing to forfeit this month"</li>
+    }
+  </ul>
 }

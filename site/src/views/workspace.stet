@@ -13,7 +13,7 @@ pub view Workspace(log: Logbook) {
   <div class="workspace">
     <header><h1><Brand/></h1></header>
     <main class="overview">
-      <TodayPanel log={log} today={wall_clock.today}/>
+      <TodayPanel log={log} statement={@forecast[0]} today={wall_clock.today}/>
       <BalancePanel statement={@forecast[0]}/>
     </main>
   </div>

@@ -1,0 +1,11 @@
+section { align-content: space-between; }
+[tabindex] { outline: none; }
+
+.verdict { display: grid; gap: 0.4rem; color: var(--muted-foreground); }
+.verdict:last-child { padding-bottom: 2rem; }
+
+.headline { font: 600 clamp(1.7rem, 4.2vw, 3rem) / 1.1 var(--font-heading); color: var(--foreground); }
+b { color: var(--over); font-weight: 650; }
+
+.alternatives { display: flex; flex-wrap: wrap; gap: 0.4rem; margin: 0; padding: 0; list-style: none; }
+.alternatives li { margin: 0; padding: 0.15rem 0.7rem; border-radius: 1rem; background: var(--selected); font-size: 0.9rem; }

@@ -1,0 +1,62 @@
+import test_tabs { BrowserTab, wait }
+import ../pages { balance, open_with, shown }
+import ../rules/entry { Entry }
+import ../rules/fixtures { april, full_time_from, march, part_time, running }
+
+with test_tabs
+
+fn verdict(tab: BrowserTab) -> Text { shown(tab, ".verdict p") }
+
+test "the time to go home follows the day" {
+  tab = open_with(full_time_from(march(1)))
+  expect shown(tab, ".headline") == "Start now, go home at 17:30"
+  tab.type("Started", "8")
+  tab.press("enter")
+  expect verdict(tab)
+    == "You can go home at 16:30 | 1h of 8h is done. "
+      + "This allows for 30m of required break that you haven’t taken."
+  wait(3h)
+  tab.click("Take a break")
+  wait(50m)
+  expect verdict(tab) == "You can go home at 16:50 | 4h of 8h is done."
+  tab.click("Back to work")
+  wait(4h + 5m)
+  expect verdict(tab) == "You can go home now | 8h 05m of 8h is done."
+  tab.click("Stop now")
+  expect verdict(tab) == "Done for today: +5m | 8h 05m worked, against 8h owed."
+}
+
+test "other times clear a deficit, spend a surplus or save it from being forfeited" {
+  (opening, expected) = each(
+    (0, ""),
+    (-90, "18:15 brings your balance to zero"),  // Beyond nine hours, the break is longer.
+    (90, "15:00 brings your balance to zero"),
+    (500, ""),
+    (640, "15:50 leaves nothing to forfeit this month"),
+  )
+  var log = full_time_from(march(1), opening: opening)
+  log.set_shift(march(1), running([800]))
+  expect shown(open_with(log), ".alternatives li") == expected
+}
+
+test "a half day on part time asks for half of the new hours" {
+  var log = full_time_from(march(1), opening: 120)
+  log.change_contract(march(1), part_time)
+  log.write(march(1), Entry { afternoon: :time_off, shift: running([800]) })
+  tab = open_with(log)
+  expect verdict(tab) == "You can go home at 11:00 | 1h of 3h is done."
+  expect shown(tab, ".alternatives li") == "12:00 brings your balance to zero"
+}
+
+test "a day of leave asks for no times, and leaves the balance alone" {
+  var log = full_time_from(march(1), opening: 75)
+  log.write(march(1), Entry.whole_day(:leave))
+  tab = open_with(log)
+  expect verdict(tab) == "Paid leave today | 8h of paid absence, against 8h owed."
+  expect balance(tab) == "+1h 15m" and not tab.is_visible("Start now")
+}
+
+test "a log that begins next month waits for it" {
+  tab = open_with(full_time_from(april(5), opening: -30))
+  expect verdict(tab) == "Your log begins on 5 April 2027" and balance(tab) == "−30m"
+}

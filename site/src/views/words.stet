@@ -1,0 +1,28 @@
+// How the page describes a day.
+import ../rules/day { Day }
+import ../rules/entry { Entry }
+import ../rules/minutes { length }
+
+// It's empty for an ordinary working day.
+pub fn absence(entry: Entry) -> Text {
+  match (entry.morning, entry.afternoon) {
+    (:work, :work) => ""
+    (:work, kind) | (kind, :work) => "½ {kind.label.lower_ascii()}"
+    (first, second) if first == second => first.label
+    (first, second) => "½ {first.label.lower_ascii()}, ½ {second.label.lower_ascii()}"
+  }
+}
+
+// Gives each figure that goes into the day's change.
+pub fn arithmetic(day: Day) -> Text {
+  var parts = List<Text>()
+  if day.tally.worked > 0 { parts.push("{length(day.tally.worked)} worked") }
+  if day.tally.deducted > 0 {
+    parts.push("less {length(day.tally.deducted)} of missing break")
+  }
+
+  if day.expected > 0 { parts.push("{length(day.expected)} expected") }
+  if day.paid_leave > 0 { parts.push("{length(day.paid_leave)} of paid absence") }
+  credits = if parts.is_empty() { "Nothing credited" } else { parts.join(", ") }
+  "{credits}, against {length(day.owed)} owed."
+}
