@@ -1,4 +1,5 @@
 import site
+import widgets/tooltips
 import ./state
 import ./views/welcome { Welcome }
 import ./views/workspace { Workspace }
@@ -7,4 +8,5 @@ const config = site.Config { base: "./" }
 
 view Page() {
   if state.log is some(log) { <Workspace log={log}/> } else { <Welcome/> }
+  <tooltips.Tooltips/>
 }

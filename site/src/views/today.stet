@@ -6,9 +6,11 @@ import ../rules/ledger { Statement }
 import ../rules/logbook { Logbook }
 import ../rules/minutes { Time, clock, length }
 import ../rules/outlook { Outlook }
+import ../rules/shift { Shift }
 import ../wall_clock
 import ./parts { Signed }
 import ./punch_card { PunchButtons, PunchCard }
+import ./timeline { Timeline }
 import ./words
 
 // `statement` is this month's.
@@ -41,6 +43,8 @@ pub view TodayPanel(log: Logbook, statement: Statement, today: Date) {
       }
     </div>
     if @takes_times {
+      shift = @entry.shift else Shift.started_at(wall_clock.now)
+      <Timeline shift={shift} now={wall_clock.now} home={@outlook.home}/>
       <PunchCard key={today} date={today} saved={@entry.shift}/>
     }
   </section>
