@@ -13,6 +13,11 @@
   --at-risk: light-dark(#e09a25, #e8ac48);
   --over: light-dark(#17695f, #6fd3c3);
   --under: light-dark(#b2402b, #ff9d88);
+
+  --leave: light-dark(#dcebfb, #1e3349);
+  --holiday: light-dark(#ebe2f8, #352a4a);
+  --sick: light-dark(#fbe3e4, #45272b);
+  --time-off: light-dark(#fcedc8, #40341a);
 }
 
 body { background: var(--paper); font-variant-numeric: lining-nums tabular-nums; }

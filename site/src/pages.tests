@@ -1,6 +1,9 @@
 // Helpers for the page tests. A tab's clock starts on Monday 1 March 2027, at 09:00.
 import json
 import test_tabs { BrowserTab, css, open_tab }
+import time { Date }
+import ./rules/entry { Entry }
+import ./rules/fixtures { february, finished, full_time_from, worked }
 import ./rules/logbook { Logbook }
 
 pub fn open_with(log: Logbook) -> BrowserTab {
@@ -12,3 +15,22 @@ pub fn open_with(log: Logbook) -> BrowserTab {
 pub fn shown(tab: BrowserTab, selector: Str) -> Text { tab.texts(css(selector)).join(" | ") }
 
 pub fn balance(tab: BrowserTab) -> Text { shown(tab, "#balance .figure") }
+
+pub fn tile(date: Date) -> Text { ".day[data-date='{date}']" }
+
+// It begins on Monday 22 February with +9h, and the week adds 1h 35m, of which 35m is forfeited.
+pub fn busy_week() -> Logbook {
+  var log = full_time_from(february(22), opening: 540)
+  log.write(february(22), worked([800, 1200, 1230, 1730]))
+  log.write(february(23), worked([800, 1200, 1220, 1610]))
+  log.write(february(24), Entry.whole_day(:holiday))
+  log.write(february(25), Entry {
+    afternoon: :leave,
+    shift: finished([800, 1210]),
+    note: "Dentist",
+  })
+
+  log.write(february(26), Entry.whole_day(:leave))
+  log.write(february(27), worked([1000, 1045]))
+  log
+}

@@ -1,7 +1,8 @@
 // How the page describes a day.
 import ../rules/day { Day }
 import ../rules/entry { Entry }
-import ../rules/minutes { length }
+import ../rules/minutes { clock, length }
+import ../rules/shift { Shift }
 
 // It's empty for an ordinary working day.
 pub fn absence(entry: Entry) -> Text {
@@ -25,4 +26,9 @@ pub fn arithmetic(day: Day) -> Text {
   if day.paid_leave > 0 { parts.push("{length(day.paid_leave)} of paid absence") }
   credits = if parts.is_empty() { "Nothing credited" } else { parts.join(", ") }
   "{credits}, against {length(day.owed)} owed."
+}
+
+pub fn start_to_stop(shift: Shift) -> Text {
+  stop = if shift.is_over { clock(shift.last_stamp()) } else { "" }
+  "{clock(shift.start())}–{stop}"
 }

@@ -3,6 +3,7 @@ import ../rules/ledger
 import ../rules/logbook { Logbook }
 import ../wall_clock
 import ./balance { BalancePanel }
+import ./calendar { CalendarPanel }
 import ./parts { Brand }
 import ./today { TodayPanel }
 
@@ -15,6 +16,7 @@ pub view Workspace(log: Logbook) {
     <main class="overview">
       <TodayPanel log={log} statement={@forecast[0]} today={wall_clock.today}/>
       <BalancePanel statement={@forecast[0]}/>
+      <CalendarPanel log={log} statements={@statements} today={wall_clock.today}/>
     </main>
   </div>
 }

@@ -1,0 +1,32 @@
+import test_tabs { css }
+import ../pages { busy_week, open_with, shown, tile }
+import ../rules/fixtures { april }
+
+with test_tabs
+
+test "a past month shows each day, and the sum that they make" {
+  tab = open_with(busy_week())
+  tab.click("Previous month")
+  expect shown(tab, "#calendar h2") == "February 2027" and tab.is_disabled("Previous month")
+  expect tab.texts(css(".day")) == [
+    "Monday 22 +1h 08:00–17:30",
+    "Tuesday 23 −20m 08:00–16:10 10m break deducted",
+    "Wednesday 24 Public holiday",
+    "Thursday 25 +10m ½ paid leave 08:00–12:10 Dentist",
+    "Friday 26 Paid leave",
+    "Saturday 27 +45m 10:00–10:45",
+    "Sunday 28",
+  ]
+  expect shown(tab, ".sum dd") == "+9h | 41h 35m | 40h | 35m | +10h"
+  expect shown(tab, ".forecast-note") == ""
+}
+
+test "this month and later ones are forecasts" {
+  tab = open_with(busy_week())
+  expect shown(tab, ".sum dd") == "+10h | 184h | 184h | 0h | +10h"
+  tab.click("Next month")
+  expect shown(tab, ".forecast-note").contains("credits 176h that")
+  expect tab.attribute(css(tile(april(1))), "style") == "grid-column: 4;"
+  tab.click("This month")
+  expect shown(tab, ".day[aria-current]") == "Monday 1"
+}
