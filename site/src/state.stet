@@ -13,6 +13,6 @@ pub live log = @saved.value.log
 
 pub fn replace_log(take replacement: Logbook) { @saved.set(Saved { log: replacement }) }
 
-pub fn change(make_change: pure fn(edit Logbook)) {
+pub fn change<E>(make_change: pure fn(edit Logbook) fails E) fails E {
   @saved.change(it => if edit it.log is some(book) { make_change(edit book) })
 }

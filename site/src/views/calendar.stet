@@ -10,7 +10,7 @@ import ../rules/minutes { length }
 import ./parts { Signed }
 import ./words
 
-pub view CalendarPanel(log: Logbook, statements: [Statement], today: Date) {
+pub view CalendarPanel(log: Logbook, statements: [Statement], today: Date, on.open: Date) {
   var months_from_now = 0
   live this_month = statements.count(each => each.month < today.year_month())
 
@@ -46,7 +46,12 @@ pub view CalendarPanel(log: Logbook, statements: [Statement], today: Date) {
         <small aria-hidden="true">{dates.abbreviated(name)}</small>
       }
       for day in @statement.days {
-        <DayTile day={day} entry={log.entry_on(day.date)} is_today={day.date == today}/>
+        <DayTile
+          day={day}
+          entry={log.entry_on(day.date)}
+          is_today={day.date == today}
+          on.click={on.open(day.date)}
+        />
       }
     </div>
   </section>

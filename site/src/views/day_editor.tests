@@ -1,0 +1,79 @@
+import test_tabs { css }
+import ../pages { balance, busy_week, open_with, shown, tile }
+import ../rules/fixtures { february, full_time_from, march, running }
+
+with test_tabs
+
+test "forgotten days are pointed out until they're filled in" {
+  var log = full_time_from(february(25))
+  log.set_shift(february(26), running([800]))
+  tab = open_with(log)
+  expect shown(tab, ".gaps p").starts_with("2 past days are missing") and balance(tab) == "−16h"
+  tab.click("Fill in Thursday 25 February")
+  tab.click("Sick leave")
+  tab.click("Save")
+  tab.click("Fill in Friday 26 February")
+  tab.type("Stopped", "4:45")
+  expect shown(tab, ".preview") == "+15m 8h 45m worked, less 30m of missing break, against 8h owed."
+  tab.press("enter")
+  expect shown(tab, ".gaps") == "" and balance(tab) == "+15m"
+}
+
+test "leave repeats over a week, around a public holiday, and changes nothing" {
+  var log = full_time_from(march(1), opening: 100)
+  log.write(march(8), Entry.whole_day(:holiday))
+  tab = open_with(log)
+  tab.click(css(tile(march(4))))
+  tab.click("Paid leave")
+  tab.type("Repeat until (optional)", each("2027-03-03", "2207-03-09"))
+  tab.click("Save")
+  expect shown(tab, "dialog .alert") == "Repeat until a day within the year after this one."
+  tab.type("Repeat until (optional)", "2027-03-09")
+  expect shown(tab, ".preview").contains("also fills 2 later workdays")
+  tab.click("Save")
+  expect tab.texts(css(".day:has(.absence)")) == [
+    "Thursday 4 Paid leave",
+    "Friday 5 Paid leave",
+    "Monday 8 Public holiday",
+    "Tuesday 9 Paid leave",
+  ]
+  expect shown(tab, ".sum dd") == "+1h 40m | 184h | 184h | 0h | +1h 40m"
+}
+
+test "an afternoon of leave halves today, and clearing the day takes that back" {
+  tab = open_with(full_time_from(march(1)))
+  tab.click(css(tile(march(1))))
+  tab.click("Half days")
+  tab.click(css("[name=afternoon][value=leave]"))
+  tab.type("Started", "8")
+  tab.click("Save")
+  expect shown(tab, ".headline") == "You can go home at 12:00" and tab.value("Started") == "08:00"
+  tab.click(css(tile(march(1))))
+  tab.click("Clear day")
+  expect shown(tab, ".headline") == "Start now, go home at 17:30"
+}
+
+test "a day is left as it was after a mistake, a change of mind or Escape" {
+  tab = open_with(busy_week())
+  tab.click("Previous month")
+  tab.click(css(tile(february(22))))
+  tab.click("Paid leave")
+  tab.click("Work")
+  expect tab.value("Stopped") == "17:30"
+  tab.type("Stopped", "late")
+  tab.click("Save")
+  expect shown(tab, "dialog .alert") == "“late” isn’t a time. Type it like 8:30 or 17:00."
+  tab.press("escape")
+  expect shown(tab, tile(february(22))) == "Monday 22 +1h 08:00–17:30"
+}
+
+test "a second break in a past month is carried into today's balance" {
+  tab = open_with(busy_week())
+  tab.click("Previous month")
+  tab.click(css(tile(february(22))))
+  tab.click("Add a break")
+  tab.type("Break 2 from", "3")
+  tab.type("Break 2 to", "4")
+  tab.click("Save")
+  expect balance(tab) == "+9h 35m"
+}
