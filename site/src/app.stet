@@ -1,4 +1,5 @@
 import site
+import widgets/toasts
 import widgets/tooltips
 import ./state
 import ./views/welcome { Welcome }
@@ -8,5 +9,6 @@ const config = site.Config { base: "./" }
 
 view Page() {
   if state.log is some(log) { <Workspace log={log}/> } else { <Welcome/> }
+  <toasts.ToastList/>
   <tooltips.Tooltips/>
 }

@@ -11,6 +11,7 @@ pub fn abbreviated(name: Str) -> Str { name.first_bytes(3) }
 
 pub fn month_and_year(month: YearMonth) -> Text { "{month_name(month)} {month.year}" }
 pub fn day_and_month(date: Date) -> Text { "{date.day} {month_name(date.year_month())}" }
+pub fn short(date: Date) -> Text { "{date.day} {abbreviated(month_name(date.year_month()))}" }
 pub fn with_weekday(date: Date) -> Text { "{weekday(date)} {day_and_month(date)}" }
 pub fn with_year(date: Date) -> Text { "{day_and_month(date)} {date.year}" }
 

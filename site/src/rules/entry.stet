@@ -21,7 +21,8 @@ pub data Entry is Json {
 
 pub fn Entry.whole_day(kind: Kind) -> Entry { Entry { morning: kind, afternoon: kind } }
 
-pub fn Entry.has_work(self) -> Bool { @morning == :work or @afternoon == :work }
+pub fn Entry.has(self, kind: Kind) -> Bool { @morning == kind or @afternoon == kind }
+pub fn Entry.has_work(self) -> Bool { @has(:work) }
 
 // A blank day has no times and no absence, though it may have a note.
 pub fn Entry.is_blank(self) -> Bool { @morning == :work and @afternoon == :work and @shift is none }

@@ -67,6 +67,10 @@ pub fn Logbook.is_free_workday(self, date: Date) -> Bool {
   @owed_on(date) > 0 and @entry_on(date).is_blank()
 }
 
+pub fn Logbook.next_time_off(self, today: Date) -> Date? {
+  @entries.keys().filter(date => date > today and @entries[date].has(:time_off)).min()
+}
+
 // Marks how a day is spent, and keeps its note.
 pub fn Logbook.book(edit self, date: Date, morning: Kind, afternoon: Kind) {
   @write(date, Entry { morning, afternoon, note: @entry_on(date).note })

@@ -5,3 +5,4 @@
 }
 
 .gaps { grid-column: 1 / -1; padding: 0.6rem var(--gutter); border-radius: 1rem; background: var(--sick); }
+.side-panels { display: grid; grid-template-rows: auto 1fr; gap: 1rem; }

@@ -3,6 +3,7 @@ import time { Date }
 import ../dates
 import ../rules/ledger { Statement }
 import ../rules/logbook { Logbook }
+import ./advice { AdvicePanel }
 import ./balance { BalancePanel }
 import ./calendar { CalendarPanel }
 import ./day_editor { DayEditor }
@@ -15,7 +16,10 @@ pub view Overview(log: Logbook, statements: [Statement], today: Date) {
   <div class="overview">
     <GapNotice statements={statements} on.open={@editing = value}/>
     <TodayPanel log={log} statement={@forecast[0]} today={today}/>
-    <BalancePanel statement={@forecast[0]}/>
+    <div class="side-panels">
+      <BalancePanel statement={@forecast[0]}/>
+      <AdvicePanel log={log} forecast={@forecast} today={today}/>
+    </div>
     <CalendarPanel log={log} statements={statements} today={today} on.open={@editing = value}/>
   </div>
   if @editing is some(date) {
