@@ -17,6 +17,7 @@ pub view Welcome() {
         "Type when you started, stopped and took lunch. This page keeps your balance to the minute, "
         "and finds you a Friday off before any hours are lost."
       </p>
+      <div class="row"><button on.click={state.open_example()}>"Try an example"</button></div>
     </div>
     <SetupForm/>
   </main>
