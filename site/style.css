@@ -22,6 +22,8 @@
 
 body { background: var(--paper); font-variant-numeric: lining-nums tabular-nums; }
 
+p { margin: 0; }
+dialog:not(.confirm) { width: 44rem; }
 h2 { font: 600 1.4rem var(--font-heading); }
 
 .brand { display: flex; align-items: center; gap: 0.5rem; font: 600 1.25rem var(--font-heading); color: var(--over); }
@@ -39,6 +41,8 @@ h2 { font: 600 1.4rem var(--font-heading); }
 }
 
 .eyebrow { font: 600 0.9rem var(--font-sans); letter-spacing: 0; color: var(--muted-foreground); }
+
+footer .apart { margin-inline-end: auto; }
 
 .over { color: var(--over); }
 .under { color: var(--under); }

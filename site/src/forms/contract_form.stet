@@ -1,8 +1,10 @@
 // A contract as it stands in its form, where any field may be half typed.
+import time { Date }
+import ../dates
 import ../rules/breaks { BreakPolicy, BreakRule }
 import ../rules/contract { Contract, Limit }
+import ../rules/logbook { Logbook }
 import ../rules/minutes { DayLength }
-import ../dates
 import ./typed { Problem }
 
 pub data BreakRuleDraft { after: Text = "", minimum: Text = "" }
@@ -72,3 +74,33 @@ fn BreakRuleDraft.to_rule(self) -> BreakRule {
 }
 
 fn day_length(text: Str) -> DayLength? { DayLength.of(try typed.amount(text)) }
+
+// Which of the log's contracts a form is for.
+pub type Target = first | change(Date) | new
+
+// Contracts mostly change at the start of a month. The first one has no date.
+pub fn Target.suggested_date(self, today: Date) -> Date? {
+  match self {
+    :first => none
+    :change(from) => from
+    :new => today.with_day(1).plus_months(1)
+  }
+}
+
+pub fn ContractDraft.save(self, edit log: Logbook, target: Target, from: Date?) fails Problem {
+  claim if fails { identical(log, old log) }
+
+  terms = @to_contract()
+  if target == :first {
+    log.first_contract = terms
+    return
+  }
+
+  date = from else fail Problem { message: "Choose the day on which the change takes effect." }
+  if log.contract_changes.has(date) and target != :change(date) {
+    fail Problem { message: "Another change takes effect on that day. Edit that one instead." }
+  }
+
+  if target is :change(previous) { _ = log.contract_changes.swap_remove(previous) }
+  log.change_contract(date, terms)
+}

@@ -54,6 +54,7 @@ pub view CalendarPanel(log: Logbook, statements: [Statement], today: Date, on.op
         />
       }
     </div>
+    <small>"Choose a day to type its times, or to mark leave, a holiday or a half day."</small>
   </section>
 }
 
@@ -97,6 +98,9 @@ view DayTile(day: Day, entry: Entry, is_today: Bool, ...button) {
       <span class="detail">"{length(day.tally.deducted)} break deducted"</span>
     }
     if day.status.needs_times { <span class="detail">"Needs times"</span> }
+    if day.status == :ahead and day.expected > 0 {
+      <span class="detail">"{length(day.expected)} due"</span>
+    }
     if entry.note != "" { <i class="detail">{entry.note}</i> }
   </button>
 }

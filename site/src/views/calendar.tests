@@ -27,6 +27,7 @@ test "this month and later ones are forecasts" {
   tab.click("Next month")
   expect shown(tab, ".forecast-note").contains("credits 176h that")
   expect tab.attribute(css(tile(april(1))), "style") == "grid-column: 4;"
+  expect shown(tab, tile(april(1))) == "Thursday 1 8h due"
   tab.click("This month")
   expect shown(tab, ".day[aria-current]") == "Monday 1"
 }

@@ -20,4 +20,3 @@ fieldset { display: flex; flex-flow: row wrap; gap: 0.4rem; }
 }
 
 .preview b { font-size: 1.3rem; white-space: nowrap; }
-.clear { margin-inline-end: auto; }

@@ -28,7 +28,12 @@ pub view DayEditor(log: Logbook, date: Date, on.close) {
   // A stray click outside mustn't throw away what she has typed.
   <dialog.AlertDialog aria-label={dates.with_weekday(date)} on.close={on.close()}>
     <form on.submit={save(@draft)} on.input={@problem = none}>
-      <h2>"{dates.with_weekday(date)} {date.year}"</h2>
+      <header class="row">
+        <h2>"{dates.with_weekday(date)} {date.year}"</h2>
+        <label class="end">
+          <input type="checkbox" role="switch" checked={edit @draft.is_split}/>"Half days"
+        </label>
+      </header>
       <KindChoice
         name="morning"
         legend={if @draft.is_split { "Morning" } else { "Whole day" }}
@@ -37,9 +42,6 @@ pub view DayEditor(log: Logbook, date: Date, on.close) {
       if @draft.is_split {
         <KindChoice name="afternoon" legend="Afternoon" kind={edit @draft.afternoon}/>
       }
-      <label>
-        <input type="checkbox" role="switch" checked={edit @draft.is_split}/>"Half days"
-      </label>
       if @draft.has_work() {
         <ShiftFields draft={edit @draft.times}/>
       } else {
@@ -52,7 +54,7 @@ pub view DayEditor(log: Logbook, date: Date, on.close) {
       <ProblemNote message={@problem}/>
       <footer>
         if log.entries.has(date) {
-          <button type="button" class="ghost clear" on.click={save(DayDraft.of(date, Entry {}))}>
+          <button type="button" class="ghost apart" on.click={save(DayDraft.of(date, Entry {}))}>
             "Clear day"
           </button>
         }

@@ -2,7 +2,13 @@ section { align-content: space-between; }
 [tabindex] { outline: none; }
 
 .verdict { display: grid; gap: 0.4rem; color: var(--muted-foreground); }
-.verdict:last-child { padding-bottom: 2rem; }
+
+/* This stands in for the timeline on a day off. */
+.sunrise {
+  height: 9rem;
+  border-radius: var(--radius);
+  background: radial-gradient(circle at 78% 100%, var(--at-risk) 3.5rem, var(--time-off) 3.55rem, var(--leave) 22rem);
+}
 
 .headline { font: 600 clamp(1.7rem, 4.2vw, 3rem) / 1.1 var(--font-heading); color: var(--foreground); }
 b { color: var(--over); font-weight: 650; }

@@ -46,6 +46,8 @@ pub view TodayPanel(log: Logbook, statement: Statement, today: Date) {
       shift = @entry.shift else Shift.started_at(wall_clock.now)
       <Timeline shift={shift} now={wall_clock.now} home={@outlook.home}/>
       <PunchCard key={today} date={today} saved={@entry.shift}/>
+    } else {
+      <div class="sunrise" aria-hidden="true"></div>
     }
   </section>
 }

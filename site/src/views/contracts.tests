@@ -1,0 +1,54 @@
+import test_tabs { in_row }
+import ../pages { balance, busy_week, open_with, shown }
+import ../rules/fixtures { april, part_time }
+
+with test_tabs
+
+test "a move to part time changes what's owed from its day on" {
+  tab = open_with(busy_week())
+  tab.click("Settings")
+  tab.click("Add a change")
+  tab.type("In force from", "2027-02-23")
+  for day in ["Monday", "Tuesday", "Wednesday", "Thursday"] { tab.type(day, "6") }
+  tab.type("Friday", "")
+  tab.click("Remove rule 1")
+  tab.type("Carryover limit", "5")
+  tab.click("Save")
+  expect shown(tab, "article.current")
+    == "From 23 February 2027 In force Edit Mon 6h Tue 6h Wed 6h Thu 6h Week 24h "
+      + "The minimum break is 45m after 9h. At most 5h carries over."
+  tab.click("Overview")
+  tab.click("Previous month")
+
+  // The days are credited 9h, 7h 50m, 6h, 4h 10m and 3h, nothing, and 45m.
+  expect shown(tab, ".sum dd") == "+9h | 30h 45m | 26h | 8h 45m | +5h"
+}
+
+test "a change can be moved or removed, but can't land on another" {
+  var log = busy_week()
+  log.change_contract(april(1), part_time)
+  tab = open_with(log)
+  tab.click("Settings")
+  tab.click("Add a change")
+  tab.click("Save")
+  expect shown(tab, "dialog .alert").starts_with("Another change takes effect on that day.")
+  tab.click("Cancel")
+  tab.click(in_row("From 1 April 2027", "Edit"))
+  tab.type("In force from", "2027-05-01")
+  tab.click("Save")
+  expect shown(tab, "article h3") == "From 1 May 2027 | First contract"
+  expect shown(tab, ".total dd") == "24h | 40h"
+  tab.click(in_row("From 1 May 2027", "Edit"))
+  tab.click("Remove change")
+  expect shown(tab, "article h3") == "First contract"
+}
+
+test "correcting the first contract gives back what it had forfeited" {
+  tab = open_with(busy_week())
+  tab.click("Settings")
+  tab.click(in_row("First contract", "Edit"))
+  tab.type("Carryover limit", "")
+  tab.click("Save")
+  tab.click("Overview")
+  expect balance(tab) == "+10h 35m"
+}
