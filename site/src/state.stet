@@ -1,14 +1,19 @@
 // The logbook that the page is showing, and the ways to change it.
 import json { Json }
 import storage
+import extra/undo { History }
 import ./example
 import ./rules/logbook { Logbook }
 import ./wall_clock
 
 data Saved is Json { log: Logbook? = none }
 
-// This area outlasts a browser that crashes.
-live saved = storage.slot("flexible-hours", Saved {}, area: :unsent)
+var history = History<Logbook>.new(max_steps: 50)
+
+// This area outlasts a browser that crashes. After another tab has saved, an undo would erase that
+// tab's work, so the history is dropped.
+live saved =
+  storage.slot("flexible-hours", Saved {}, area: :unsent, on.outside_change: @history.clear())
 
 // While the example is open it takes every change, so nothing is saved.
 var example_log: Logbook? = none
@@ -16,8 +21,27 @@ var example_log: Logbook? = none
 // It's none until she has set up her contract.
 pub live log = if @is_example { @example_log } else { @saved.value.log }
 pub live is_example = @example_log is not none
+pub live can_undo = @history.can_undo()
+pub live can_redo = @history.can_redo()
 
+// Makes a change that can be undone.
 pub fn change<E>(make_change: pure fn(edit Logbook) fails E) fails E {
+  before = @log else return
+  apply(make_change)
+  if @log != before { @history.record(before) }
+}
+
+pub fn undo_change() {
+  var book = copy @log else return
+  if @history.undo(edit book) { apply(it => it = copy book) }
+}
+
+pub fn redo_change() {
+  var book = copy @log else return
+  if @history.redo(edit book) { apply(it => it = copy book) }
+}
+
+fn apply<E>(make_change: pure fn(edit Logbook) fails E) fails E {
   if edit @example_log is some(book) {
     make_change(edit book)
   } else {
@@ -25,10 +49,13 @@ pub fn change<E>(make_change: pure fn(edit Logbook) fails E) fails E {
   }
 }
 
-pub fn replace_log(take replacement: Logbook) { @saved.set(Saved { log: replacement }) }
+pub fn start_log(take first: Logbook) { @saved.set(Saved { log: first }) }
 
 pub fn open_example() {
   @example_log = example.logbook_as_of(wall_clock.today, wall_clock.now)
 }
 
-pub fn close_example() { @example_log = none }
+pub fn close_example() {
+  @example_log = none
+  @history.clear()
+}

@@ -41,10 +41,10 @@ view Warning(risk: Risk) {
       "That uses {length(best.cost)} of your balance, and saves {length(best.saved)} from being lost."
     </p>
     <div class="row">
-      <button class="primary" on.click={book(best)}>"Book it"</button>
+      <button class="primary" on.click={book(best, event)}>"Book it"</button>
       if risk.offers.size > 1 { <span>"or"</span> }
       for i, offer in risk.offers if 1 <= i <= most_other_offers {
-        <button class="small" on.click={book(offer)}>
+        <button class="small" on.click={book(offer, event)}>
           {dates.short(offer.date)}
           if offer.is_half_day { " (½)" }
         </button>
@@ -61,7 +61,9 @@ fn describe(offer: Offer) -> Text {
   if offer.is_half_day { "the afternoon of {day}" } else { day }
 }
 
-fn book(offer: Offer) {
+fn book(offer: Offer, click: PointerEvent) {
+  // The second half of a double click would book the next offer too.
+  if click.click_count > 1 { return }
   state.change(log => day_off.book(edit log, offer.date, offer.is_half_day))
   toasts.show("You have {describe(offer)} off.", kind: :success)
 }

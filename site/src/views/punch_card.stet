@@ -38,32 +38,34 @@ pub view PunchCard(date: Date, saved: Shift?) {
 
 fn save_shift(date: Date, typed: Shift?) { state.change(log => log.set_shift(date, typed)) }
 
+table punch_label(current: Phase?, next: Phase) -> Str? {
+  none            | :working  => "Start now"
+  some(:working)  | :on_break => "Take a break"
+  some(:working)  | :over     => "Stop now"
+  some(:on_break) | :working  => "Back to work"
+  some(:on_break) | :over     => "Call it a day"
+  some(:over)     | :working  => "Start again"
+  _               | _         => none
+}
+
 pub view PunchButtons(saved: Shift?) {
   // A stamp can't go before a time that she has typed ahead.
   live is_ahead = (saved?.last_stamp() else 0) > wall_clock.now
 
-  match saved?.phase() {
-    none => <button class="primary" on.click={punch(:working)}>
-      <Icon name={icons.play}/>"Start now"
-    </button>
-    some(:working) => {
-      <button disabled={@is_ahead} on.click={punch(:on_break)}>
-        <Icon name={icons.coffee}/>"Take a break"
-      </button>
-      <button disabled={@is_ahead} on.click={punch(:over)}>
-        <Icon name={icons.house}/>"Stop now"
-      </button>
-    }
-    some(:on_break) => {
-      <button class="primary" disabled={@is_ahead} on.click={punch(:working)}>
-        <Icon name={icons.play}/>"Back to work"
-      </button>
-      <button disabled={@is_ahead} on.click={punch(:over)}>
-        <Icon name={icons.house}/>"Call it a day"
-      </button>
-    }
-    some(:over) => <button disabled={@is_ahead} on.click={punch(:working)}>
-      <Icon name={icons.play}/>"Start again"
+  for next in Phase.all {
+    label = punch_label(saved?.phase(), next) else continue
+    // The second half of a double click would land on the button that takes this one's place.
+    <button
+      class.primary={next == :working and saved?.phase() != :over}
+      disabled={@is_ahead}
+      on.click={if event.click_count <= 1 { punch(next) }}
+    >
+      match next {
+        :working => <Icon name={icons.play}/>
+        :on_break => <Icon name={icons.coffee}/>
+        :over => <Icon name={icons.house}/>
+      }
+      {label}
     </button>
   }
 }

@@ -31,7 +31,7 @@ view SetupForm() {
   fn start_log() {
     {
       (start, opening) = @beginning.to_start()
-      state.replace_log(Logbook { start, opening, first_contract: @terms.to_contract() })
+      state.start_log(Logbook { start, opening, first_contract: @terms.to_contract() })
     } catch e {
       @problem = e.message
     }

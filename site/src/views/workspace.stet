@@ -1,4 +1,6 @@
 // The frame around a logbook's screens.
+import icons { Icon }
+import widgets/shortcuts { Command }
 import widgets/tabs
 import ../rules/ledger
 import ../rules/logbook { Logbook }
@@ -13,12 +15,30 @@ table Screen | label: Str {
   settings   | "Settings"
 }
 
+type Step = undo | redo
+
+const commands = [
+  Command { id: Step.undo, label: "Undo", keys: "mod+z" },
+  Command { id: Step.redo, label: "Redo", keys: "mod+shift+z" },
+]
+
+fn run(step: Step) {
+  match step {
+    :undo => state.undo_change()
+    :redo => state.redo_change()
+  }
+}
+
 pub view Workspace(log: Logbook) {
+  var listener = shortcuts.Listener()
   var screen = Screen.overview
   live today = wall_clock.today
   live statements = ledger.statements(log, @today)
 
-  <div class="workspace">
+  <div
+    class="workspace"
+    on.keydown={if @listener.press(event, commands) is some(step) { run(step) }}
+  >
     <header>
       <h1><Brand/></h1>
       <nav>
@@ -32,6 +52,26 @@ pub view Workspace(log: Logbook) {
           view label(each) { {each.label} }
         </tabs.Tabs>
       </nav>
+      <div class="row end">
+        <button
+          class="ghost icon"
+          aria-label="Undo"
+          data-tip="Undo"
+          disabled={not state.can_undo}
+          on.click={run(:undo)}
+        >
+          <Icon name={icons.undo_2}/>
+        </button>
+        <button
+          class="ghost icon"
+          aria-label="Redo"
+          data-tip="Redo"
+          disabled={not state.can_redo}
+          on.click={run(:redo)}
+        >
+          <Icon name={icons.redo_2}/>
+        </button>
+      </div>
     </header>
     if state.is_example {
       <div class="example-notice row">
