@@ -54,11 +54,10 @@ pub view PunchButtons(saved: Shift?) {
 
   for next in Phase.all {
     label = punch_label(saved?.phase(), next) else continue
-    // The second half of a double click would land on the button that takes this one's place.
     <button
       class.primary={next == :working and saved?.phase() != :over}
       disabled={@is_ahead}
-      on.click={if event.click_count <= 1 { punch(next) }}
+      on.click={punch(next)}
     >
       match next {
         :working => <Icon name={icons.play}/>
