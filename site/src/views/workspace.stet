@@ -9,9 +9,11 @@ import ../wall_clock
 import ./contracts { ContractsPanel }
 import ./overview { Overview }
 import ./parts { Brand }
+import ./statements { StatementsPanel }
 
 table Screen | label: Str {
   overview   | "Overview"
+  history    | "History"
   settings   | "Settings"
 }
 
@@ -33,7 +35,8 @@ pub view Workspace(log: Logbook) {
   var listener = shortcuts.Listener()
   var screen = Screen.overview
   live today = wall_clock.today
-  live statements = ledger.statements(log, @today)
+  live months = ledger.statements(log, @today)
+  live through_next_month = @months[..@months.count(each => each.month <= @today.year_month()) + 1]
 
   <div
     class="workspace"
@@ -84,7 +87,8 @@ pub view Workspace(log: Logbook) {
     <main>
       <tabs.Panel id="screens" class="screen">
         match @screen {
-          :overview => <Overview log={log} statements={@statements} today={@today}/>
+          :overview => <Overview log={log} statements={@months} today={@today}/>
+          :history => <StatementsPanel statements={@through_next_month} today={@today}/>
           :settings => <ContractsPanel log={log} today={@today}/>
         }
       </tabs.Panel>
