@@ -1,10 +1,13 @@
 // The first screen, where she sets up her contract.
+import ../example
 import ../forms/contract_form { ContractDraft }
 import ../forms/start_form { StartDraft }
 import ../rules/contract
+import ../rules/ledger
 import ../rules/logbook { Logbook }
 import ../state
 import ../wall_clock
+import ./chart { BalanceChart }
 import ./contract_fields { ContractFields, StartFields }
 import ./parts { Brand, ProblemNote }
 
@@ -17,10 +20,22 @@ pub view Welcome() {
         "Type when you started, stopped and took lunch. This page keeps your balance to the minute, "
         "and finds you a Friday off before any hours are lost."
       </p>
-      <div class="row"><button on.click={state.open_example()}>"Try an example"</button></div>
+      <Sample/>
     </div>
     <SetupForm/>
   </main>
+}
+
+view Sample() {
+  live log = example.logbook_as_of(wall_clock.today, 0)
+
+  <div class="sample">
+    <BalanceChart statements={ledger.statements(@log, wall_clock.today)[..6]}/>
+    <div class="row">
+      <button on.click={state.open_example()}>"Try an example"</button>
+      <small class="muted">"It’s the made-up log in this chart."</small>
+    </div>
+  </div>
 }
 
 view SetupForm() {

@@ -6,10 +6,13 @@ import ../rules/ledger
 import ../rules/logbook { Logbook }
 import ../state
 import ../wall_clock
+import ./chart { BalanceChart }
 import ./contracts { ContractsPanel }
 import ./overview { Overview }
 import ./parts { Brand }
 import ./statements { StatementsPanel }
+
+const months_in_chart = 12
 
 table Screen | label: Str {
   overview   | "Overview"
@@ -88,7 +91,17 @@ pub view Workspace(log: Logbook) {
       <tabs.Panel id="screens" class="screen">
         match @screen {
           :overview => <Overview log={log} statements={@months} today={@today}/>
-          :history => <StatementsPanel statements={@through_next_month} today={@today}/>
+          :history => <div class="stack">
+            <section class="panel">
+              <h2>"Balance, day by day"</h2>
+              <BalanceChart
+                statements={
+                  @through_next_month[max(0, @through_next_month.size - months_in_chart)..]
+                }
+              />
+            </section>
+            <StatementsPanel statements={@through_next_month} today={@today}/>
+          </div>
           :settings => <ContractsPanel log={log} today={@today}/>
         }
       </tabs.Panel>
