@@ -28,6 +28,13 @@ h2 { font: 600 1.4rem var(--font-heading); }
 
 .brand { display: flex; align-items: center; gap: 0.5rem; font: 600 1.25rem var(--font-heading); color: var(--over); }
 
+.with-sidebar, .side-panels { display: grid; grid-template-columns: minmax(0, 1fr); gap: 1rem; }
+.side-panels { grid-template-rows: auto 1fr; }
+
+@media (min-width: 58rem) {
+  .with-sidebar { grid-template-columns: minmax(0, 1fr) 24rem; }
+}
+
 .panel {
   display: grid;
   grid-template-columns: minmax(0, 1fr);

@@ -1,4 +1,5 @@
 import site
+import widgets/dialog
 import widgets/toasts
 import widgets/tooltips
 import ./state
@@ -7,8 +8,11 @@ import ./views/workspace { Workspace }
 
 const config = site.Config { base: "./" }
 
+claim before state.erase() { dialog.confirm returned true }
+
 view Page() {
   if state.log is some(log) { <Workspace log={log}/> } else { <Welcome/> }
+  <dialog.ConfirmDialog/>
   <toasts.ToastList/>
   <tooltips.Tooltips/>
 }

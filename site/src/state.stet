@@ -6,14 +6,15 @@ import ./example
 import ./rules/logbook { Logbook }
 import ./wall_clock
 
+const storage_key = "flexible-hours"
+
 data Saved is Json { log: Logbook? = none }
 
 var history = History<Logbook>.new(max_steps: 50)
 
 // This area outlasts a browser that crashes. After another tab has saved, an undo would erase that
 // tab's work, so the history is dropped.
-live saved =
-  storage.slot("flexible-hours", Saved {}, area: :unsent, on.outside_change: @history.clear())
+live saved = storage.slot(storage_key, Saved {}, area: :unsent, on.outside_change: @history.clear())
 
 // While the example is open it takes every change, so nothing is saved.
 var example_log: Logbook? = none
@@ -21,6 +22,7 @@ var example_log: Logbook? = none
 // It's none until she has set up her contract.
 pub live log = if @is_example { @example_log } else { @saved.value.log }
 pub live is_example = @example_log is not none
+pub live is_unreadable = @saved.is_unreadable
 pub live can_undo = @history.can_undo()
 pub live can_redo = @history.can_redo()
 
@@ -50,6 +52,13 @@ fn apply<E>(make_change: pure fn(edit Logbook) fails E) fails E {
 }
 
 pub fn start_log(take first: Logbook) { @saved.set(Saved { log: first }) }
+
+pub fn erase() {
+  @saved.set(Saved {})
+  @history.clear()
+}
+
+pub fn saved_text() -> Text { Storage.get(:unsent, storage_key) else "" }
 
 pub fn open_example() {
   @example_log = example.logbook_as_of(wall_clock.today, wall_clock.now)

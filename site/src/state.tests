@@ -27,7 +27,7 @@ test "an undo can't erase another tab's work" {
 
 test "an undo can't bring the example into her own log" {
   tab = open_tab("/")
-  for button in ["Try an example", "Book it", "Leave the example", "Start my log"] {
+  for button in ["Try this example", "Book it", "Leave the example", "Start my log"] {
     tab.click(button)
   }
 

@@ -13,7 +13,7 @@ pub view Overview(log: Logbook, statements: [Statement], today: Date) {
   var editing: Date? = none
   live forecast = statements.filter(each => each.month >= today.year_month())
 
-  <div class="overview">
+  <div class="with-sidebar">
     <GapNotice statements={statements} on.open={@editing = value}/>
     <TodayPanel log={log} statement={@forecast[0]} today={today}/>
     <div class="side-panels">

@@ -7,6 +7,7 @@ import ../rules/ledger
 import ../rules/logbook { Logbook }
 import ../state
 import ../wall_clock
+import ./backup { RestoreButton, UnreadableNotice }
 import ./chart { BalanceChart }
 import ./contract_fields { ContractFields, StartFields }
 import ./parts { Brand, ProblemNote }
@@ -15,6 +16,7 @@ pub view Welcome() {
   <main class="welcome">
     <div class="pitch">
       <Brand/>
+      if state.is_unreadable { <UnreadableNotice/> }
       <h1>"Know when you can go home."</h1>
       <p>
         "Type when you started, stopped and took lunch. This page keeps your balance to the minute, "
@@ -32,8 +34,8 @@ view Sample() {
   <div class="sample">
     <BalanceChart statements={ledger.statements(@log, wall_clock.today)[..6]}/>
     <div class="row">
-      <button on.click={state.open_example()}>"Try an example"</button>
-      <small class="muted">"It’s the made-up log in this chart."</small>
+      <button on.click={state.open_example()}>"Try this example"</button>
+      <RestoreButton/>
     </div>
   </div>
 }

@@ -7,9 +7,9 @@ import ../rules/logbook { Logbook }
 import ../state
 import ../wall_clock
 import ./chart { BalanceChart }
-import ./contracts { ContractsPanel }
 import ./overview { Overview }
 import ./parts { Brand }
+import ./settings { Settings }
 import ./statements { StatementsPanel }
 
 const months_in_chart = 12
@@ -102,7 +102,7 @@ pub view Workspace(log: Logbook) {
             </section>
             <StatementsPanel statements={@through_next_month} today={@today}/>
           </div>
-          :settings => <ContractsPanel log={log} today={@today}/>
+          :settings => <Settings log={log} today={@today}/>
         }
       </tabs.Panel>
     </main>

@@ -1,0 +1,77 @@
+import test_tabs { css, open_tab }
+import ../pages { balance, busy_week, open_with, shown }
+
+with test_tabs
+
+test "moving the start leaves earlier days out, but keeps them" {
+  tab = open_with(busy_week())
+  for (start, opening, expected) in [("2027-02-25", "-1", "−5m"), ("2027-02-22", "", "+1h 35m")] {
+    tab.click("Settings")
+    tab.type("Count from", start)
+    tab.type("Balance before that day", opening)
+    tab.click("Save starting point")
+    tab.click("Overview")
+    expect balance(tab) == expected
+  }
+}
+
+test "a backup restores in another browser, and asks before it replaces a log" {
+  tab = open_with(busy_week())
+  tab.click("Settings")
+  tab.click("Backup")
+  other = open_tab("/", browser: "phone")
+  other.add_file("backup.json", "application/json", tab.downloads()[0].body)
+  (answer, expected) = each(("", "+10h"), ("Replace", "+10h"), ("Cancel", "0h"))
+  if answer != "" {
+    for button in ["Start my log", "Settings"] { other.click(button) }
+  }
+
+  other.type(css("input[type=file]"), "backup.json")
+  if answer != "" {
+    for button in [answer, "Overview"] { other.click(button) }
+  }
+
+  expect balance(other) == expected
+}
+
+test "a file that isn't a sound backup changes nothing" {
+  tab = open_with(busy_week())
+  tab.click("Settings")
+  tab.click("Backup")
+  out_of_order = tab.downloads()[0].text().replace("[600,645]", "[645,600]")
+  tab.add_file("bad.json", "application/json", each(out_of_order, "\{}", "hello").bytes)
+  tab.type(css("input[type=file]"), "bad.json")
+  expect shown(tab, ".toast").starts_with("That file isn’t a backup")
+  expect tab.is_disabled("Undo")
+}
+
+test "the timesheet has each counted day" {
+  tab = open_with(busy_week())
+  tab.click("Settings")
+  tab.click("Timesheet (CSV)")
+  expect tab.downloads()[0].text().replace("\"", "").lines()[1..] == [
+    "2027-02-22,Work,Work,08:00 12:00 12:30 17:30,540,0,0,480,0,600,",
+    "2027-02-23,Work,Work,08:00 12:00 12:20 16:10,470,10,0,480,0,580,",
+    "2027-02-24,Public holiday,Public holiday,,0,0,480,480,0,580,",
+    "2027-02-25,Work,Paid leave,08:00 12:10,250,0,240,480,0,590,Dentist",
+    "2027-02-26,Paid leave,Paid leave,,0,0,480,480,0,590,",
+    "2027-02-27,Work,Work,10:00 10:45,45,0,0,0,0,635,",
+    "2027-02-28,Work,Work,,0,0,0,0,35,600,",
+  ]
+}
+
+test "erasing asks first" {
+  tab = open_with(busy_week())
+  answer = each("Cancel", "Erase")
+  for button in ["Settings", "Erase everything", answer] { tab.click(button) }
+  tab.reload()
+  expect tab.is_visible("Start my log") == (answer == "Erase")
+}
+
+test "a saved log that can't be read is offered for download" {
+  tab = open_tab("/")
+  tab.store(:unsent, "flexible-hours", "damaged")
+  tab.reload()
+  tab.click("Download it")
+  expect tab.downloads()[0].text() == "damaged"
+}
