@@ -1,4 +1,4 @@
-section { gap: 0.5rem; outline: none; color: var(--muted-foreground); }
+section.panel { gap: 0.75rem; outline: none; color: var(--muted-foreground); }
 
 .at-risk { border-color: color-mix(in srgb, var(--at-risk) 45%, transparent); background: color-mix(in srgb, var(--time-off) 60%, var(--card)); }
 .at-risk .eyebrow { color: var(--warning); }

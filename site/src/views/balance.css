@@ -1,4 +1,4 @@
-section { gap: 0.5rem; }
+section.panel { gap: 0.75rem; }
 
 .figure { font: 600 2.6rem / 1.1 var(--font-heading); }
 

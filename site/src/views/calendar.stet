@@ -72,7 +72,7 @@ view MonthSum(statement: Statement, is_forecast: Bool) {
   if is_forecast {
     expected = statement.days.sum(day => day.expected)
     <small class="forecast-note">
-      "This is a forecast, which credits {length(expected)} that you have yet to work."
+      "This is a forecast. It credits {length(expected)} that’s due on days that aren’t over yet."
     </small>
   }
 }

@@ -30,10 +30,16 @@ pub view PunchCard(date: Date, saved: Shift?) {
     save_shift(date, typed)
   }
 
-  <div on.change={save()}><ShiftFields draft={edit @draft}/></div>
-  if @problem is some(message) {
-    <p class="alert warning" role="alert">"Not saved yet. {message}"</p>
-  }
+  <div on.change={save()}>
+    <ShiftFields draft={edit @draft}/>
+    <p class="hint" class.unsaved={@problem is not none} role="status">
+      if @problem is some(message) {
+        "Not saved yet. {message}"
+      } else {
+        "Type 830, 8:30 or 5pm. It’s saved when you leave the field."
+      }
+    </p>
+  </div>
 }
 
 fn save_shift(date: Date, typed: Shift?) { state.change(log => log.set_shift(date, typed)) }

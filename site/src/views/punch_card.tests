@@ -27,11 +27,11 @@ test "typed times are tidied and saved, but not while they're half filled" {
   tab.type("Lunch from", "12")
   tab.type("Stopped", "5")
   tab.press("enter")
-  expect shown(tab, ".alert") == "Not saved yet. Type when the break from 12:00 ended."
+  expect shown(tab, ".unsaved") == "Not saved yet. Type when the break from 12:00 ended."
   expect balance(tab) == "0h"
   tab.type("Lunch to", "1")
   tab.press("enter")
-  expect shown(tab, ".alert") == ""
+  expect shown(tab, ".unsaved") == ""
   tab.reload()
   expect times(tab) == ["07:30", "12:00", "13:00", "17:00"]
   expect balance(tab) == "+30m"

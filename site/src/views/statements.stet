@@ -35,7 +35,7 @@ pub view StatementsPanel(statements: [Statement], today: Date) {
         match field {
           "month" => {
             "{dates.month_and_year(row.month.year_month())} "
-            if row.month >= today.with_day(1) { <span class="badge">"forecast"</span> }
+            if row.month >= today.with_day(1) { <i class="muted">"forecast"</i> }
           }
           "opening" => <Signed amount={row.opening}/>
           "credited" => "{length(row.credited)}"

@@ -1,11 +1,12 @@
-section { align-content: space-between; }
+/* There is room for the longest verdict, so that saving a field moves nothing under a click. */
+section.panel { min-height: 28rem; align-content: space-between; }
 [tabindex] { outline: none; }
 
 .verdict { display: grid; gap: 0.4rem; color: var(--muted-foreground); }
 
 /* This stands in for the timeline on a day off. */
 .sunrise {
-  height: 9rem;
+  height: 14rem;
   border-radius: var(--radius);
   background: radial-gradient(circle at 78% 100%, var(--at-risk) 3.5rem, var(--time-off) 3.55rem, var(--leave) 22rem);
 }
