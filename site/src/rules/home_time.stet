@@ -35,6 +35,23 @@ pub fn break_still_due(stop: Time, shift: Shift, policy: BreakPolicy, now: Time)
   resumed(shift, now).tally(policy, stop).deducted
 }
 
+// Returns when staying on past `home` would take her back under `target`, as it can when a day
+// ends just short of a break rule's threshold.
+pub fn short_again_at(
+  home: Time,
+  target: Int,
+  shift: Shift,
+  policy: BreakPolicy,
+  now: Time,
+) -> Time? {
+  working = resumed(shift, now)
+  for stop in home..minutes.per_day {
+    if working.tally(policy, stop).credited() < target { return stop }
+  }
+
+  none
+}
+
 fn resumed(shift: Shift, now: Time) -> Shift {
   shift.punched(:working, max(now, shift.last_stamp())) else panic("no stamp is later than that")
 }

@@ -1,6 +1,6 @@
 // How today stands, and the times at which she could end it.
 import time { Date }
-import ./home_time { break_still_due, home_time }
+import ./home_time { break_still_due, home_time, short_again_at }
 import ./ledger { Statement }
 import ./logbook { Logbook }
 import ./minutes { Time }
@@ -14,6 +14,7 @@ pub data Outlook {
   so_far: Tally,
   home: Time?,
   break_due: Size,
+  short_again: Time?,
   balanced: Time?,
   nothing_lost: Time?,
 }
@@ -34,6 +35,11 @@ pub fn Outlook.of(log: Logbook, statement: Statement, today: Date, now: Time) ->
     so_far: shift.tally(policy, now),
     home,
     break_due: home.map(stop => break_still_due(stop, shift, policy, now)) else 0,
+    short_again: if home is some(stop) {
+      short_again_at(stop, shares.work, shift, policy, now)
+    } else {
+      none
+    },
     balanced: alternative(home_time(to_balance, shift, policy, now), earliest, home),
     nothing_lost: alternative(home_time(to_limit, shift, policy, now), earliest, home),
   }

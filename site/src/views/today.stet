@@ -81,7 +81,11 @@ view AtWork(outlook: Outlook, now: Time) {
     if outlook.break_due > 0 {
       " This allows for {length(outlook.break_due)} of required break that you haven’t taken."
     }
+    if outlook.short_again is some(late) {
+      <span class="warning">" Stop before {clock(late)}, when a missing break is deducted."</span>
+    }
   </p>
+  if outlook.home is some(home) and home > now { <title>"Home at {clock(home)}"</title> }
   <ul class="alternatives">
     if outlook.balanced is some(stop) {
       <li><b>{clock(stop)}</b> " brings your balance to zero"</li>

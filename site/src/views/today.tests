@@ -48,6 +48,20 @@ test "a half day on part time asks for half of the new hours" {
   expect shown(tab, ".alternatives li") == "12:00 brings your balance to zero"
 }
 
+test "a six-hour day without a break warns against staying on" {
+  var log = full_time_from(march(1))
+  log.first_contract = part_time
+  tab = open_with(log)
+  tab.click("Start now")
+  expect shown(tab, ".verdict .warning") == "Stop before 15:01, when a missing break is deducted."
+  expect tab.title() == "Home at 15:00"
+  wait(6h + 1m)
+  expect shown(tab, ".headline") == "You can go home at 15:30"
+  expect shown(tab, ".verdict .warning") == ""
+  tab.click("Stop now")
+  expect tab.title() == "Flexible Hours Balance"
+}
+
 test "a day of leave asks for no times, and leaves the balance alone" {
   var log = full_time_from(march(1), opening: 75)
   log.write(march(1), Entry.whole_day(:leave))
