@@ -41,6 +41,16 @@ pub fn Day.of(log: Logbook, date: Date, today: Date) -> Day {
     result.change() == -result.owed
   }
 
+  // A break is judged by the rules of that day's own contract.
+  claim result.tally.deducted
+    == log.contract_on(date).breaks.deduction(result.tally.worked, result.tally.rested)
+
+  // On a finished day, every minute between the start and the stop is accounted for.
+  claim if written.shift is some(times) and times.is_over {
+    result.credited() - result.paid_leave
+      == times.last_stamp() - times.start() - result.tally.rested - result.tally.deducted
+  }
+
   // The forecast's trust never reaches the real balance, and no day in the past is left out of it.
   claim if result.status.is_counted { result.expected == 0 }
   claim if date < today { result.status.is_counted }

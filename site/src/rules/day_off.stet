@@ -91,5 +91,9 @@ fn balances(forecast: [Statement]) -> List<Int> {
 }
 
 fn is_affordable(before: [Int], after: [Int]) -> Bool {
+  claim if result {
+    before.size == after.size and every i, balance in after { balance >= 0 or balance >= before[i] }
+  }
+
   before.size == after.size and every i, balance in after { balance >= min(0, before[i]) }
 }

@@ -49,3 +49,9 @@ test "a lower limit under a coming contract is seen in time" {
   expect offers(log, march(22))
     == [Offer { date: march(26), is_half_day: false, cost: 480, saved: 250 }]
 }
+
+test "an offer is never in the past or after the loss" (days_on: u8, extra: u8) {
+  today = march(1).plus_days(days_on) else panic("that's a date")
+  var log = full_time_from(today.with_day(1), opening: 20_000 + Int(extra))
+  for date in dates(log, today) { expect today <= date <= today.year_month().last_day() }
+}

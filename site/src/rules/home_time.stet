@@ -3,30 +3,28 @@ import ./breaks { BreakPolicy }
 import ./minutes { Time }
 import ./shift { Shift }
 
-// Returns the first minute, from `earliest` until midnight, at which stopping earns `target`.
-// It tries each one, because crossing a break rule's threshold can make the credit drop.
-fn first_time_with(target: Int, shift: Shift, policy: BreakPolicy, earliest: Time) -> Time? {
+// Returns the first minute before midnight at which she can stop with `target` minutes credited, if
+// she takes no breaks but those that are written down. A break that she's on is taken to end now.
+pub fn home_time(target: Int, shift: Shift, policy: BreakPolicy, now: Time) -> Time? {
+  spec from = max(now, shift.last_stamp())
+
   // Going home then never leaves her short.
   claim if result is some(found) {
-    found >= earliest and shift.tally(policy, found).credited() >= target
+    found >= from and resumed(shift, now).tally(policy, found).credited() >= target
   }
 
   // She isn't kept a minute longer than she has to be.
-  claim every sooner in earliest..(result else minutes.per_day) {
-    shift.tally(policy, sooner).credited() < target
+  claim every sooner in from..(result else minutes.per_day) {
+    resumed(shift, now).tally(policy, sooner).credited() < target
   }
 
-  for stop in earliest..minutes.per_day {
-    if shift.tally(policy, stop).credited() >= target { return stop }
+  // Each minute is tried, because crossing a break rule's threshold can make the credit drop.
+  working = resumed(shift, now)
+  for stop in max(now, shift.last_stamp())..minutes.per_day {
+    if working.tally(policy, stop).credited() >= target { return stop }
   }
 
   none
-}
-
-// Returns when she can stop with `target` minutes credited, if she takes no breaks but those that
-// are written down. A break that she's on is taken to end now.
-pub fn home_time(target: Int, shift: Shift, policy: BreakPolicy, now: Time) -> Time? {
-  first_time_with(target, resumed(shift, now), policy, max(now, shift.last_stamp()))
 }
 
 // Returns how much of a required break would still be missing, if she worked from now to `stop`.

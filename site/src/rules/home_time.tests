@@ -20,3 +20,20 @@ test "a target that's been met says now, and one that's out of reach says none" 
   expect home_time(-60, running([800]), usual_breaks, at(900)) == at(900)
   expect home_time(480, running([1600]), usual_breaks, at(1700)) is none
 }
+
+test "stopping at the time that's given earns the target" (
+  offsets: List<u8>,
+  wait: u8,
+  target: minutes.DayLength,
+) {
+  shift = Shift {
+    stamps: (offsets + [0]).sorted().map(offset => Time(at(800) + offset)),
+    is_over: false,
+  }
+
+  now = shift.last_stamp() + wait
+  home = home_time(target, shift, usual_breaks, now) else return
+  stopped =
+    shift.punched(:working, now)?.punched(:over, home) else panic("the punches are in order")
+  expect stopped.tally(usual_breaks, home).credited() >= target
+}

@@ -28,6 +28,11 @@ fn Statement.of(log: Logbook, month: YearMonth, opening: Int, today: Date) -> St
   claim result.month == month and result.opening == opening
   claim result.limit == log.contract_on(month.last_day()).carryover_limit
 
+  // Every day of the month since the start is counted, and just once.
+  spec dates = max(month.first_day(), log.start).through(month.last_day())
+  claim result.days.size == dates.size
+  claim every i, date in dates { result.days[i] == Day.of(log, date, today) }
+
   days = max(month.first_day(), log.start)
     .through(month.last_day())
     .map(date => Day.of(log, date, today))
