@@ -1,4 +1,7 @@
 import test_tabs { css, open_tab }
+import time { Date }
+import ./pages { balance, open_with }
+import ./rules/fixtures { february, full_time_from, worked }
 
 with test_tabs
 
@@ -19,4 +22,18 @@ test "clicking and typing at random breaks nothing" {
   tab = open_tab("/")
   tab.click(each("Try this example", "Start my log"))
   tab.run_random_steps(60)
+}
+
+test "ten years of days load, add up and take a change" {
+  set_time_limit(120s)
+  var log = full_time_from(Date { year: 2017, month: 3, day: 1 })
+  for date in log.start.through(february(28)) {
+    if date.weekday() <= 5 { log.write(date, worked([800, 1200, 1230, 1631])) }
+  }
+
+  tab = open_with(log)
+  tab.click("Start now")
+  expect balance(tab) == "+10h" and tab.value("Started") == "09:00"
+  tab.click("History")
+  expect tab.count(css(".months small")) == 12 and tab.count(css("#statements tbody tr")) == 25
 }
