@@ -55,3 +55,15 @@ test "an offer is never in the past or after the loss" (days_on: u8, extra: u8) 
   var log = full_time_from(today.with_day(1), opening: 20_000 + Int(extra))
   for date in dates(log, today) { expect today <= date <= today.year_month().last_day() }
 }
+
+test "a long Friday that saves more comes before next month's short ones" {
+  var log = full_time_from(march(22), opening: 550)
+  short_days = Contract {
+    ..full_time,
+    hours: [360, 360, 360, 360, 360, 0, 0],
+    carryover_limit: 120,
+  }
+
+  log.change_contract(april(1), short_days)
+  expect dates(log, march(22)) == [march(26), april(30), april(23), april(16), april(9), april(2)]
+}

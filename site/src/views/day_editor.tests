@@ -77,3 +77,12 @@ test "a second break in a past month is carried into today's balance" {
   tab.click("Save")
   expect balance(tab) == "+9h 35m"
 }
+
+test "changing a half day's note leaves the rest of it alone" {
+  tab = open_with(busy_week())
+  tab.click("Previous month")
+  tab.click(css(tile(february(25))))
+  tab.type("Note", " Optician ")
+  tab.click("Save")
+  expect shown(tab, tile(february(25))) == "Thursday 25 +10m ½ paid leave 08:00–12:10 Optician"
+}

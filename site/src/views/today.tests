@@ -1,7 +1,9 @@
 import test_tabs { BrowserTab, wait }
 import ../pages { balance, open_with, shown }
+import ../rules/breaks { BreakPolicy }
+import ../rules/contract { Contract }
 import ../rules/entry { Entry }
-import ../rules/fixtures { april, full_time_from, march, part_time, running }
+import ../rules/fixtures { april, full_time, full_time_from, march, part_time, running }
 
 with test_tabs
 
@@ -22,7 +24,9 @@ test "the time to go home follows the day" {
   tab.click("Back to work")
   wait(4h + 5m)
   expect verdict(tab) == "You can go home now | 8h 05m of 8h is done."
+  expect shown(tab, "#balance h2") == "Balance before today"
   tab.click("Stop now")
+  expect shown(tab, "#balance h2") == "Balance"
   expect verdict(tab) == "Done for today: +5m | 8h 05m worked, against 8h owed."
 }
 
@@ -73,4 +77,10 @@ test "a day of leave asks for no times, and leaves the balance alone" {
 test "a log that begins next month waits for it" {
   tab = open_with(full_time_from(april(5), opening: -30))
   expect verdict(tab) == "Your log begins on 5 April 2027" and balance(tab) == "−30m"
+}
+
+test "today goes by the break rules that are now in force" {
+  var log = full_time_from(march(1))
+  log.change_contract(march(1), Contract { ..full_time, breaks: BreakPolicy {} })
+  expect shown(open_with(log), ".headline") == "Start now, go home at 17:00"
 }
