@@ -6,13 +6,10 @@ import ../rules/ledger
 import ../rules/logbook { Logbook }
 import ../state
 import ../wall_clock
-import ./chart { BalanceChart }
+import ./history { History }
 import ./overview { Overview }
 import ./parts { Brand }
 import ./settings { Settings }
-import ./statements { StatementsPanel }
-
-const months_in_chart = 12
 
 table Screen | label: Str {
   overview   | "Overview"
@@ -38,8 +35,7 @@ pub view Workspace(log: Logbook) {
   var listener = shortcuts.Listener()
   var screen = Screen.overview
   live today = wall_clock.today
-  live months = ledger.statements(log, @today)
-  live through_next_month = @months[..@months.count(each => each.month <= @today.year_month()) + 1]
+  live statements = ledger.statements(log, @today)
 
   <div
     class="workspace"
@@ -58,53 +54,49 @@ pub view Workspace(log: Logbook) {
           view label(each) { {each.label} }
         </tabs.Tabs>
       </nav>
-      <div class="row end">
-        <button
-          class="ghost icon"
-          aria-label="Undo"
-          data-tip="Undo"
-          disabled={not state.can_undo}
-          on.click={run(:undo)}
-        >
-          <Icon name={icons.undo_2}/>
-        </button>
-        <button
-          class="ghost icon"
-          aria-label="Redo"
-          data-tip="Redo"
-          disabled={not state.can_redo}
-          on.click={run(:redo)}
-        >
-          <Icon name={icons.redo_2}/>
-        </button>
-      </div>
+      <UndoButtons/>
     </header>
     if state.is_example {
-      <div class="example-notice row">
-        <p>
-          "This is an example of someone who has just moved to part time. Nothing here is saved."
-        </p>
-        <button class="end" on.click={state.close_example()}>"Leave the example"</button>
-      </div>
+      <ExampleNotice/>
     }
     <main>
       <tabs.Panel id="screens" class="screen">
         match @screen {
-          :overview => <Overview log={log} statements={@months} today={@today}/>
-          :history => <div class="stack">
-            <section class="panel">
-              <h2>"Balance, day by day"</h2>
-              <BalanceChart
-                statements={
-                  @through_next_month[max(0, @through_next_month.size - months_in_chart)..]
-                }
-              />
-            </section>
-            <StatementsPanel statements={@through_next_month} today={@today}/>
-          </div>
+          :overview => <Overview log={log} statements={@statements} today={@today}/>
+          :history => <History statements={@statements} today={@today}/>
           :settings => <Settings log={log} today={@today}/>
         }
       </tabs.Panel>
     </main>
+  </div>
+}
+
+view UndoButtons() {
+  <div class="row end">
+    <button
+      class="ghost icon"
+      aria-label="Undo"
+      data-tip="Undo"
+      disabled={not state.can_undo}
+      on.click={run(:undo)}
+    >
+      <Icon name={icons.undo_2}/>
+    </button>
+    <button
+      class="ghost icon"
+      aria-label="Redo"
+      data-tip="Redo"
+      disabled={not state.can_redo}
+      on.click={run(:redo)}
+    >
+      <Icon name={icons.redo_2}/>
+    </button>
+  </div>
+}
+
+view ExampleNotice() {
+  <div class="example-notice row">
+    <p>"This is an example of someone who has just moved to part time. Nothing here is saved."</p>
+    <button class="end" on.click={state.close_example()}>"Leave the example"</button>
   </div>
 }
