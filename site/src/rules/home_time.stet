@@ -6,21 +6,19 @@ import ./shift { Shift }
 // Returns the first minute before midnight at which she can stop with `target` minutes credited, if
 // she takes no breaks but those that are written down. A break that she's on is taken to end now.
 pub fn home_time(target: Int, shift: Shift, policy: BreakPolicy, now: Time) -> Time? {
-  spec from = max(now, shift.last_stamp())
-
   // Going home then never leaves her short.
   claim if result is some(found) {
-    found >= from and resumed(shift, now).tally(policy, found).credited() >= target
+    now <= found < minutes.per_day and resumed(shift, now).tally(policy, found).credited() >= target
   }
 
-  // She isn't kept a minute longer than she has to be.
-  claim every sooner in from..(result else minutes.per_day) {
+  // She isn't kept a minute longer than she has to be, even by a time that she has typed ahead.
+  claim every sooner in now..(result else minutes.per_day) {
     resumed(shift, now).tally(policy, sooner).credited() < target
   }
 
   // Each minute is tried, because crossing a break rule's threshold can make the credit drop.
   working = resumed(shift, now)
-  for stop in max(now, shift.last_stamp())..minutes.per_day {
+  for stop in now..minutes.per_day {
     if working.tally(policy, stop).credited() >= target { return stop }
   }
 

@@ -21,6 +21,20 @@ test "a target that's been met says now, and one that's out of reach says none" 
   expect home_time(480, running([1600]), usual_breaks, at(1700)) is none
 }
 
+test "times that are typed ahead don't keep her once the hours are done" {
+  lunch_ahead = running([700, 1200, 1230])
+  expect home_time(240, lunch_ahead, usual_breaks, at(900)) == at(1100)
+  expect home_time(240, lunch_ahead, usual_breaks, at(1210)) == at(1210)
+  expect home_time(300, lunch_ahead, usual_breaks, at(900)) == at(1200)
+  expect home_time(301, lunch_ahead, usual_breaks, at(900)) == at(1231)
+  expect home_time(240, running([700, 1200]), usual_breaks, at(900)) == at(1100)
+  expect home_time(240, running([1800, 2430, 2500]), usual_breaks, at(1900)) == at(2200)
+}
+
+test "the hours can be done during a late break, as it wins back what was deducted" {
+  expect home_time(360, running([800, 1410, 1440]), usual_breaks, at(1405)) == at(1430)
+}
+
 test "stopping at the time that's given earns the target" (
   offsets: List<u8>,
   wait: u8,

@@ -26,7 +26,6 @@ pub fn Outlook.of(log: Logbook, statement: Statement, today: Date, now: Time) ->
   shares = entry.shares(log.owed_on(today))
   shift = entry.shift else Shift.started_at(now)
   home = home_time(shares.work, shift, policy, now)
-  earliest = max(now, shift.last_stamp())
   to_balance = shares.work + shares.time_off - statement.balance_so_far()
   to_limit = shares.work - statement.forfeited
 
@@ -40,11 +39,11 @@ pub fn Outlook.of(log: Logbook, statement: Statement, today: Date, now: Time) ->
     } else {
       none
     },
-    balanced: alternative(home_time(to_balance, shift, policy, now), earliest, home),
-    nothing_lost: alternative(home_time(to_limit, shift, policy, now), earliest, home),
+    balanced: alternative(home_time(to_balance, shift, policy, now), now, home),
+    nothing_lost: alternative(home_time(to_limit, shift, policy, now), now, home),
   }
 }
 
-fn alternative(stop: Time?, earliest: Time, home: Time?) -> Time? {
-  if stop == earliest or stop == home { none } else { stop }
+fn alternative(stop: Time?, now: Time, home: Time?) -> Time? {
+  if stop == now or stop == home { none } else { stop }
 }

@@ -52,6 +52,17 @@ test "a half day on part time asks for half of the new hours" {
   expect shown(tab, ".alternatives li") == "12:00 brings your balance to zero"
 }
 
+test "a lunch that's typed ahead doesn't keep her past the end of a half day" {
+  var log = full_time_from(march(1), opening: 45)
+  log.write(march(1), Entry { afternoon: :leave, shift: running([700, 1200, 1230]) })
+  tab = open_with(log)
+  expect verdict(tab) == "You can go home at 11:00 | 2h of 4h is done."
+  expect shown(tab, ".alternatives li") == "10:15 brings your balance to zero"
+  wait(2h)
+  expect verdict(tab) == "You can go home now | 4h of 4h is done."
+  expect shown(tab, ".alternatives li") == ""
+}
+
 test "a six-hour day without a break warns against staying on" {
   var log = full_time_from(march(1))
   log.first_contract = part_time
