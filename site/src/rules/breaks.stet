@@ -29,6 +29,15 @@ pub fn BreakPolicy.deduction(self, worked: Size, taken: Size) -> DayLength {
   spec missing = max(0, @required(worked) - taken)
   claim if not @is_phased { result == min(missing, worked) }
 
+  // A phased deduction is the least work that would have had to be a break, to keep every rule.
+  claim if @is_phased {
+    @is_kept(worked - result, taken + result)
+      and every less in 0..result { not @is_kept(worked - less, taken + less) }
+  }
+
+  // Under either policy, a day that breaks a rule loses something, and no other day does.
+  claim (result == 0) == @is_kept(worked, taken)
+
   // Nobody pays twice for a break that she took, or loses more time than she worked.
   claim result <= missing and result <= worked
 
@@ -40,4 +49,30 @@ pub fn BreakPolicy.deduction(self, worked: Size, taken: Size) -> DayLength {
   }
 
   largest
+}
+
+spec fn BreakPolicy.is_kept(self, worked: Int, taken: Int) -> Bool {
+  every rule in @rules { worked <= rule.after or taken >= rule.minimum }
+}
+
+pub proof fn phased_work_never_earns_less(
+  policy: BreakPolicy,
+  shorter: Size,
+  longer: Size,
+  taken: Size,
+) {
+  require policy.is_phased and shorter <= longer
+
+  claim shorter - policy.deduction(shorter, taken) <= longer - policy.deduction(longer, taken)
+}
+
+pub proof fn more_rest_never_deducts_more(
+  policy: BreakPolicy,
+  worked: Size,
+  shorter: Size,
+  longer: Size,
+) {
+  require shorter <= longer
+
+  claim policy.deduction(worked, longer) <= policy.deduction(worked, shorter)
 }
