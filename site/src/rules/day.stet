@@ -30,7 +30,21 @@ pub fn Day.change(self) -> Int { @credited() - @owed }
 
 pub fn Day.of(log: Logbook, date: Date, today: Date) -> Day {
   spec written = log.entry_on(date)
+  spec is_stopped = written.shift is some(times) and times.is_over
+  spec is_wholly_off = written.morning != :work and written.afternoon != :work
+  spec work_due = written.minutes_of(:work, log.owed_on(date))
   claim result.date == date and result.owed == log.owed_on(date)
+
+  // Leave is paid for the halves that are marked so, and for no others.
+  claim result.paid_leave == written.paid_minutes(result.owed)
+
+  // So on any day, the balance moves only by work over or under what's due, and by time off.
+  claim result.change()
+    == result.tally.worked
+      - result.tally.deducted
+      + result.expected
+      - work_due
+      - written.minutes_of(:time_off, result.owed)
 
   // A day of paid leave leaves the balance unchanged, whatever the contract is.
   claim if written.morning.is_paid_leave and written.afternoon.is_paid_leave {
@@ -51,9 +65,27 @@ pub fn Day.of(log: Logbook, date: Date, today: Date) -> Day {
       == times.last_stamp() - times.start() - result.tally.rested - result.tally.deducted
   }
 
+  // A day that was never stopped counts up to its last time, and one with no times has no work.
+  claim if written.shift is some(times) and (is_stopped or date < today) {
+    result.tally == times.tally(log.contract_on(date).breaks, times.last_stamp())
+  } else {
+    result.tally == Tally {}
+  }
+
   // The forecast's trust never reaches the real balance, and no day in the past is left out of it.
   claim if result.status.is_counted { result.expected == 0 }
   claim if date < today { result.status.is_counted }
+
+  // Today joins the balance once it's over. Until then, a day is trusted to get the work that's
+  // due.
+  claim if date >= today {
+    result.status.is_counted == (date == today and (is_stopped or is_wholly_off))
+      and result.expected == if is_stopped { 0 } else { work_due }
+  }
+
+  // No past day costs her hours for want of a time without being pointed out.
+  claim result.status.needs_times
+    == (date < today and not is_stopped and (written.shift is not none or work_due > 0))
 
   (entry, contract) = (log.entry_on(date), log.contract_on(date))
   owed = contract.owed_on(date)

@@ -31,7 +31,22 @@ pub fn Entry.is_blank(self) -> Bool { @morning == :work and @afternoon == :work 
 pub data Shares { work: Size, paid_leave: Size, time_off: Size }
 
 // Each half of the day takes half of its hours, and the morning gets an odd minute.
+pub spec fn Entry.minutes_of(self, kind: Kind, owed: Int) -> Int {
+  in_morning = if @morning == kind { (owed + 1) / 2 } else { 0 }
+  in_afternoon = if @afternoon == kind { owed / 2 } else { 0 }
+  in_morning + in_afternoon
+}
+
+pub spec fn Entry.paid_minutes(self, owed: Int) -> Int {
+  @minutes_of(:leave, owed) + @minutes_of(:holiday, owed) + @minutes_of(:sick, owed)
+}
+
 pub fn Entry.shares(self, owed: DayLength) -> Shares {
+  claim result.work == @minutes_of(:work, owed)
+  claim result.paid_leave == @paid_minutes(owed)
+  claim result.time_off == @minutes_of(:time_off, owed)
+
+  // No minute is lost to rounding, or covered twice.
   claim result.work + result.paid_leave + result.time_off == owed
   claim if @morning.is_paid_leave and @afternoon.is_paid_leave { result.paid_leave == owed }
   claim if @morning.is_paid_leave != @afternoon.is_paid_leave {
