@@ -49,5 +49,14 @@ pub fn short_again_at(
 }
 
 fn resumed(shift: Shift, now: Time) -> Shift {
+  claim never panics
+  claim result.start() == shift.start() and not result.is_over
+
+  // She works when her times say so, and from when they run out, but no past break becomes work.
+  claim every minute: Int {
+    result.is_at_work(minute)
+      == (shift.is_at_work(minute) or (minute >= now and minute >= shift.last_stamp()))
+  }
+
   shift.punched(:working, max(now, shift.last_stamp())) else panic("no stamp is later than that")
 }

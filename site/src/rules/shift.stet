@@ -23,6 +23,18 @@ pub fn Shift.phase(self) -> Phase {
 pub fn Shift.start(self) -> Time { @stamps[0] }
 pub fn Shift.last_stamp(self) -> Time { @stamps[@stamps.size - 1] }
 
+// She's at work from each stamp that starts work until the next stamp, if there is one.
+pub spec fn Shift.is_at_work(self, minute: Int) -> Bool {
+  any i, stamp in @stamps {
+    i % 2 == 0 and stamp <= minute and (i == @stamps.size - 1 or minute < @stamps[i + 1])
+  }
+}
+
+pub spec fn Shift.minutes_at_work(self, until: Int) -> Int {
+  if until <= 0 { return 0 }
+  @minutes_at_work(until - 1) + if @is_at_work(until - 1) { 1 } else { 0 }
+}
+
 // `worked` leaves out the breaks that were taken, and `deducted` is for those that weren't.
 pub data Tally { worked: Size = 0, rested: Size = 0, deducted: Size = 0 } where deducted <= worked
 
@@ -33,14 +45,20 @@ pub fn Shift.tally(self, policy: BreakPolicy, until: Time) -> Tally {
   // Every minute since the start is either work or a break.
   spec end = if @is_over { min(until, @last_stamp()) } else { until }
   claim result.worked + result.rested == max(0, end - @start())
+  claim result.worked == @minutes_at_work(until)
   claim result.deducted == policy.deduction(result.worked, result.rested)
 
   var worked: Size = 0, rested: Size = 0
+  proof count_stretch(self, 0, 0, min(@stamps[0], until))
   for i in 1..@stamps.size {
+    invariant worked == @minutes_at_work(min(@stamps[i - 1], until))
+
+    proof count_stretch(self, i, min(@stamps[i - 1], until), min(@stamps[i], until))
     stretch = min(@stamps[i], until) - min(@stamps[i - 1], until)
     if i % 2 == 1 { worked += stretch } else { rested += stretch }
   }
 
+  proof count_stretch(self, @stamps.size, min(@last_stamp(), until), until)
   since_last_stamp = max(0, until - @last_stamp())
   match @phase() {
     :working => worked += since_last_stamp
@@ -51,12 +69,38 @@ pub fn Shift.tally(self, policy: BreakPolicy, until: Time) -> Tally {
   Tally { worked, rested, deducted: policy.deduction(worked, rested) }
 }
 
+// Between two stamps, either every minute is work or none is. `passed` stamps come before `from`.
+proof fn count_stretch(shift: Shift, passed: Int, from: Int, to: Int) {
+  require 0 <= passed <= shift.stamps.size and 0 <= from <= to
+  require from == to or passed == 0 or shift.stamps[passed - 1] <= from
+  require from == to or passed == shift.stamps.size or to <= shift.stamps[passed]
+
+  claim shift.minutes_at_work(to)
+    == shift.minutes_at_work(from) + if passed % 2 == 1 { to - from } else { 0 }
+
+  if from < to {
+    count_stretch(shift, passed, from, to - 1)
+    prove every j in 0..shift.stamps.size {
+      every i in 0..=j { shift.stamps[i] <= shift.stamps[j] }
+    }
+
+    prove shift.is_at_work(to - 1) == (passed % 2 == 1)
+  }
+}
+
 // Returns the shift after a punch at `now` that puts it in `next`. Going home from a break ends the
 // day where the break began, and coming back after going home makes the time away a break.
 // Returns none if the shift already has a later time.
 pub fn Shift.punched(self, next: Phase, now: Time) -> Shift? {
   claim (result is none) == (now < @last_stamp())
   claim if result is some(shift) { shift.phase() == next and shift.start() == @start() }
+
+  // A punch says what she does from now on, and never changes what she has done.
+  claim if result is some(shift) {
+    every minute: Int {
+      shift.is_at_work(minute) == if minute < now { @is_at_work(minute) } else { next == :working }
+    }
+  }
 
   if now < @last_stamp() { return none }
   var stamps = copy @stamps
