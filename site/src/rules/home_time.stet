@@ -1,25 +1,25 @@
 // When she can go home.
 import ./breaks { BreakPolicy }
 import ./minutes { Time }
-import ./shift { Shift }
+import ./shift { Shift, Tally, leaving_gives_its_tally }
 
-// Returns the first minute before midnight at which she can stop with `target` minutes credited, if
-// she takes no breaks but those that are written down. A break that she's on is taken to end now.
+// Returns the first minute before midnight at which she can stop with `target` minutes credited.
 pub fn home_time(target: Int, shift: Shift, policy: BreakPolicy, now: Time) -> Time? {
   // Going home then never leaves her short.
   claim if result is some(found) {
-    now <= found < minutes.per_day and resumed(shift, now).tally(policy, found).credited() >= target
+    now <= found < minutes.per_day and tally_at(found, shift, policy, now).credited() >= target
   }
 
   // She isn't kept a minute longer than she has to be, even by a time that she has typed ahead.
   claim every sooner in now..(result else minutes.per_day) {
-    resumed(shift, now).tally(policy, sooner).credited() < target
+    tally_at(sooner, shift, policy, now).credited() < target
   }
 
   // Each minute is tried, because crossing a break rule's threshold can make the credit drop.
   working = resumed(shift, now)
   for stop in now..minutes.per_day {
-    if working.tally(policy, stop).credited() >= target { return stop }
+    card = if stop > now { working } else { shift }
+    if card.tally_on_leaving(policy, stop).credited() >= target { return stop }
   }
 
   none
@@ -28,7 +28,7 @@ pub fn home_time(target: Int, shift: Shift, policy: BreakPolicy, now: Time) -> T
 // Returns how much of a required break would still be missing, if she worked from now to `stop`.
 // Taking that much more costs her nothing, since it would be deducted anyway.
 pub fn break_still_due(stop: Time, shift: Shift, policy: BreakPolicy, now: Time) -> Size {
-  resumed(shift, now).tally(policy, stop).deducted
+  tally_at(stop, shift, policy, now).deducted
 }
 
 // Returns when staying on past `home` would take her back under `target`, as it can when a day
@@ -40,12 +40,28 @@ pub fn short_again_at(
   policy: BreakPolicy,
   now: Time,
 ) -> Time? {
+  claim if result is some(late) {
+    late >= home and tally_at(late, shift, policy, now).credited() < target
+  }
+
+  claim every sooner in home..(result else minutes.per_day) {
+    tally_at(sooner, shift, policy, now).credited() >= target
+  }
+
   working = resumed(shift, now)
   for stop in home..minutes.per_day {
-    if working.tally(policy, stop).credited() < target { return stop }
+    card = if stop > now { working } else { shift }
+    if card.tally_on_leaving(policy, stop).credited() < target { return stop }
   }
 
   none
+}
+
+// Returns what the day comes to if she goes home at `stop`, with no breaks but those that are
+// written down. A break that she's on is taken to end now, but counts only if she comes back.
+pub fn tally_at(stop: Time, shift: Shift, policy: BreakPolicy, now: Time) -> Tally {
+  card = if stop > now { resumed(shift, now) } else { shift }
+  card.tally_on_leaving(policy, stop)
 }
 
 fn resumed(shift: Shift, now: Time) -> Shift {
@@ -59,4 +75,18 @@ fn resumed(shift: Shift, now: Time) -> Shift {
   }
 
   shift.punched(:working, max(now, shift.last_stamp())) else panic("no stamp is later than that")
+}
+
+// If she follows the advice with the buttons, her card comes to just what the advice supposed.
+pub proof fn the_card_agrees(stop: Time, shift: Shift, policy: BreakPolicy, now: Time) {
+  claim if shift.punched(:over, now) is some(card) {
+    card.tally(policy, card.last_stamp()) == tally_at(now, shift, policy, now)
+  }
+
+  claim if stop > now and shift.punched(:working, now)?.punched(:over, stop) is some(card) {
+    card.tally(policy, card.last_stamp()) == tally_at(stop, shift, policy, now)
+  }
+
+  leaving_gives_its_tally(shift, policy, now)
+  if shift.punched(:working, now) is some(back) { leaving_gives_its_tally(back, policy, stop) }
 }

@@ -31,8 +31,11 @@ test "times that are typed ahead don't keep her once the hours are done" {
   expect home_time(240, running([1800, 2430, 2500]), usual_breaks, at(1900)) == at(2200)
 }
 
-test "the hours can be done during a late break, as it wins back what was deducted" {
-  expect home_time(360, running([800, 1410, 1440]), usual_breaks, at(1405)) == at(1430)
+test "a late break wins back what was deducted only once she's back from it" {
+  expect home_time(360, running([800, 1410, 1440]), usual_breaks, at(1405)) == at(1440)
+  expect home_time(480, running([800, 1600]), usual_breaks, at(1630)) == at(1631)
+  expect home_time(480, running([800, 1600, 1630]), usual_breaks, at(1630)) == at(1630)
+  expect home_time(450, running([800, 1600]), usual_breaks, at(1630)) == at(1630)
 }
 
 test "stopping at the time that's given earns the target" (

@@ -47,6 +47,7 @@ pub fn Shift.tally(self, policy: BreakPolicy, until: Time) -> Tally {
   claim result.worked + result.rested == max(0, end - @start())
   claim result.worked == @minutes_at_work(until)
   claim result.deducted == policy.deduction(result.worked, result.rested)
+  claim never panics
 
   var worked: Size = 0, rested: Size = 0
   proof count_stretch(self, 0, 0, min(@stamps[0], until))
@@ -69,6 +70,64 @@ pub fn Shift.tally(self, policy: BreakPolicy, until: Time) -> Tally {
   Tally { worked, rested, deducted: policy.deduction(worked, rested) }
 }
 
+pub fn Shift.tally_on_leaving(self, policy: BreakPolicy, stop: Time) -> Tally {
+  @tally(policy, @end_for(stop))
+}
+
+// Returns where the day ends if she goes home at `stop`. From a break, that's where it began.
+fn Shift.end_for(self, stop: Time) -> Time {
+  claim result <= stop and every minute in result..stop { not @is_at_work(minute) }
+  claim if @is_at_work(stop) { result == stop }
+  claim if stop >= @last_stamp() {
+    result == if @phase() == :working { stop } else { @last_stamp() }
+  }
+
+  latest = @stamps.find_last_where(stamp => stamp <= stop) else return stop
+  if latest % 2 == 1 { @stamps[latest] } else { stop }
+}
+
+// Returns the shift after a punch at `now` that puts it in `next`. Going home from a break ends the
+// day where the break began, and coming back after going home makes the time away a break.
+// Returns none if the shift already has a later time.
+pub fn Shift.punched(self, next: Phase, now: Time) -> Shift? {
+  claim (result is none) == (now < @last_stamp())
+  claim if result is some(shift) { shift.phase() == next and shift.start() == @start() }
+  claim if next == :over and result is some(shift) { shift.last_stamp() == @end_for(now) }
+
+  // A punch says what she does from now on, and never changes what she has done.
+  claim if result is some(shift) {
+    every minute: Int {
+      shift.is_at_work(minute) == if minute < now { @is_at_work(minute) } else { next == :working }
+    }
+  }
+
+  if now < @last_stamp() { return none }
+  var stamps = copy @stamps
+  if (@phase() == :working) != (next == :working) {
+    // A break that ends in the minute that it began was a slip of the finger.
+    if next == :working and now == @last_stamp() { _ = stamps.pop() } else { stamps.push(now) }
+  }
+
+  Shift { stamps, is_over: next == :over }
+}
+
+pub proof fn leaving_gives_its_tally(shift: Shift, policy: BreakPolicy, stop: Time) {
+  claim if shift.punched(:over, stop) is some(card) {
+    card.tally(policy, card.last_stamp()) == shift.tally_on_leaving(policy, stop)
+  }
+
+  if shift.punched(:over, stop) is some(card) {
+    same_work(card, shift, card.last_stamp())
+    prove card.last_stamp() == shift.end_for(stop)
+    prove card.is_over
+    prove if shift.is_over { shift.last_stamp() == card.last_stamp() }
+    prove card.tally(policy, card.last_stamp()).worked
+      == shift.tally(policy, card.last_stamp()).worked
+    prove card.tally(policy, card.last_stamp()).rested
+      == shift.tally(policy, card.last_stamp()).rested
+  }
+}
+
 // Between two stamps, either every minute is work or none is. `passed` stamps come before `from`.
 proof fn count_stretch(shift: Shift, passed: Int, from: Int, to: Int) {
   require 0 <= passed <= shift.stamps.size and 0 <= from <= to
@@ -88,26 +147,8 @@ proof fn count_stretch(shift: Shift, passed: Int, from: Int, to: Int) {
   }
 }
 
-// Returns the shift after a punch at `now` that puts it in `next`. Going home from a break ends the
-// day where the break began, and coming back after going home makes the time away a break.
-// Returns none if the shift already has a later time.
-pub fn Shift.punched(self, next: Phase, now: Time) -> Shift? {
-  claim (result is none) == (now < @last_stamp())
-  claim if result is some(shift) { shift.phase() == next and shift.start() == @start() }
+proof fn same_work(one: Shift, other: Shift, until: Int) {
+  require every minute in 0..until { one.is_at_work(minute) == other.is_at_work(minute) }
 
-  // A punch says what she does from now on, and never changes what she has done.
-  claim if result is some(shift) {
-    every minute: Int {
-      shift.is_at_work(minute) == if minute < now { @is_at_work(minute) } else { next == :working }
-    }
-  }
-
-  if now < @last_stamp() { return none }
-  var stamps = copy @stamps
-  if (@phase() == :working) != (next == :working) {
-    // A break that ends in the minute that it began was a slip of the finger.
-    if next == :working and now == @last_stamp() { _ = stamps.pop() } else { stamps.push(now) }
-  }
-
-  Shift { stamps, is_over: next == :over }
+  claim one.minutes_at_work(until) == other.minutes_at_work(until)
 }

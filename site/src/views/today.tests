@@ -63,6 +63,25 @@ test "a lunch that's typed ahead doesn't keep her past the end of a half day" {
   expect shown(tab, ".alternatives li") == ""
 }
 
+test "she isn't sent home from a break that counts only if she comes back" {
+  var log = full_time_from(march(1))
+  log.set_shift(march(1), running([800]))
+  tab = open_with(log)
+  wait(7h)
+  tab.click("Take a break")
+  wait(30m)
+  advice = shown(tab, ".headline")
+  tab.click("Call it a day")
+  expect balance(tab) == "−30m"
+  expect advice == "You can go home at 16:31"
+  tab.click("Undo")
+  tab.click("Back to work")
+  expect shown(tab, ".headline") == "You can go home now"
+  wait(5s)
+  tab.click("Stop now")
+  expect shown(tab, ".headline") == "Done for today: 0h"
+}
+
 test "a six-hour day without a break warns against staying on" {
   var log = full_time_from(march(1))
   log.first_contract = part_time
