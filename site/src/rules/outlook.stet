@@ -1,6 +1,7 @@
 // How today stands, and the times at which she could end it.
 import time { Date }
-import ./home_time { break_still_due, home_time, short_again_at }
+import ./breaks { BreakPolicy }
+import ./home_time { break_still_due, home_time, short_again_at, tally_at }
 import ./ledger { Statement }
 import ./logbook { Logbook }
 import ./minutes { Time }
@@ -21,6 +22,30 @@ pub data Outlook {
 
 // `statement` is this month's. If she hasn't started, this supposes that she starts now.
 pub fn Outlook.of(log: Logbook, statement: Statement, today: Date, now: Time) -> Outlook {
+  spec written = log.entry_on(today)
+  spec owed = log.owed_on(today)
+  spec times = written.shift else Shift.started_at(now)
+  spec rules = log.contract_on(today).breaks
+
+  // The advice is for today's own times, hours and break rules.
+  claim result.due == written.minutes_of(:work, owed)
+  claim result.so_far == times.tally(rules, now)
+  claim result.home == home_time(result.due, times, rules, now)
+  claim if result.home is some(stop) {
+    result.break_due == tally_at(stop, times, rules, now).deducted
+      and result.short_again == short_again_at(stop, result.due, times, rules, now)
+  }
+
+  // The other times do just what they say, to the minute.
+  claim if result.balanced is some(stop) {
+    earned = tally_at(stop, times, rules, now).credited() + written.paid_minutes(owed)
+    stop > now and statement.balance_so_far() + earned - owed == 0
+  }
+
+  claim if result.nothing_lost is some(stop) {
+    stop > now and result.due - tally_at(stop, times, rules, now).credited() == statement.forfeited
+  }
+
   entry = log.entry_on(today)
   policy = log.contract_on(today).breaks
   shares = entry.shares(log.owed_on(today))
@@ -39,11 +64,14 @@ pub fn Outlook.of(log: Logbook, statement: Statement, today: Date, now: Time) ->
     } else {
       none
     },
-    balanced: alternative(home_time(to_balance, shift, policy, now), now, home),
-    nothing_lost: alternative(home_time(to_limit, shift, policy, now), now, home),
+    balanced: alternative(to_balance, shift, policy, now, home),
+    nothing_lost: alternative(to_limit, shift, policy, now, home),
   }
 }
 
-fn alternative(stop: Time?, now: Time, home: Time?) -> Time? {
-  if stop == now or stop == home { none } else { stop }
+// Coming back from a late break can win back many minutes at once, and so jump over `target`.
+fn alternative(target: Int, shift: Shift, policy: BreakPolicy, now: Time, home: Time?) -> Time? {
+  stop = try home_time(target, shift, policy, now)
+  is_exact = tally_at(stop, shift, policy, now).credited() == target
+  if is_exact and stop != now and stop != home { stop } else { none }
 }
