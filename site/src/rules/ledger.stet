@@ -24,14 +24,18 @@ pub type Statement {
   // No minute is lost that could have been kept, and a deficit is never written off.
   claim @forfeited == 0 or (@forfeited > 0 and @limit == @closing)
 
+// The limit is that of the contract on the month's last day, and every day of the month since the
+// start is counted, just once.
+pub spec fn Statement.is_true_to(self, log: Logbook, today: Date) -> Bool {
+  dates = max(@month.first_day(), log.start).through(@month.last_day())
+  @limit == log.contract_on(@month.last_day()).carryover_limit
+    and @days.size == dates.size
+    and every i, date in dates { @days[i] == Day.of(log, date, today) }
+}
+
 fn Statement.of(log: Logbook, month: YearMonth, opening: Int, today: Date) -> Statement {
   claim result.month == month and result.opening == opening
-  claim result.limit == log.contract_on(month.last_day()).carryover_limit
-
-  // Every day of the month since the start is counted, and just once.
-  spec dates = max(month.first_day(), log.start).through(month.last_day())
-  claim result.days.size == dates.size
-  claim every i, date in dates { result.days[i] == Day.of(log, date, today) }
+  claim result.is_true_to(log, today)
 
   days = max(month.first_day(), log.start)
     .through(month.last_day())
@@ -51,6 +55,8 @@ pub fn carry(log: Logbook, months: [YearMonth], opening: Int, today: Date) -> Li
       and statement.opening == if i == 0 { opening } else { result[i - 1].closing }
   }
 
+  claim every statement in result { statement.is_true_to(log, today) }
+
   var carried = List<Statement>()
   for month in months {
     carried.push(Statement.of(log, month, carried.last()?.closing else opening, today))
@@ -61,9 +67,56 @@ pub fn carry(log: Logbook, months: [YearMonth], opening: Int, today: Date) -> Li
 
 // Returns every statement from the start of the log to the end of the forecast.
 pub fn statements(log: Logbook, today: Date) -> List<Statement> {
+  // The first month is the one that she started in, and opens with the balance that she gave.
+  claim result.size > 0
+  claim result[0].month == log.start.year_month() and result[0].opening == log.opening
+
+  // No month is skipped or repeated, and each opens with what the one before it closed with.
+  claim every i in 1..result.size {
+    result[i - 1].month.months_until(result[i].month) == 1
+      and result[i].opening == result[i - 1].closing
+  }
+
+  claim max(today, log.start).year_month().months_until(result[result.size - 1].month) == 12
+  claim every statement in result { statement.is_true_to(log, today) }
+
+  // However many years go by, no minute appears or vanishes without a statement showing it.
+  claim every i, statement in result {
+    statement.closing
+      == log.opening + result[..i + 1].sum(each => each.credited - each.owed - each.forfeited)
+  }
+
   last = max(today, log.start).year_month().plus_months(months_of_forecast)
     else panic("the clock is nowhere near the year 9999")
-  carry(log, log.start.year_month().through(last), log.opening, today)
+  carry(log, months_through(log.start.year_month(), last), log.opening, today)
+}
+
+// YearMonth.through gives the same list, but has no claims for a proof to use.
+fn months_through(first: YearMonth, last: YearMonth) -> List<YearMonth> {
+  claim result.size == max(0, first.months_until(last) + 1)
+  claim every i, month in result { first.months_until(month) == i }
+
+  var months = List<YearMonth>()
+  for i in 0..=first.months_until(last) {
+    months.push(first.plus_months(i) else panic("it's no later than the last month"))
+  }
+
+  months
+}
+
+// Returns the statements from this month on, or all of them if the log hasn't begun.
+pub fn forecast(all: [Statement], today: Date) -> List<Statement> {
+  first = all.first() else return []
+  all[first.month.months_until(today.year_month()).clamp(0, all.size)..]
+}
+
+pub proof fn the_forecast_begins_this_month(log: Logbook, today: Date) {
+  claim if statements(log, today) returns all {
+    ahead = forecast(all, today)
+    ahead.size == 13
+      and ahead[0].month == max(today, log.start).year_month()
+      and ahead == all[all.size - 13..]
+  }
 }
 
 // The balance at the end of a day, before anything is forfeited.
@@ -73,6 +126,7 @@ pub fn Statement.readings(self) -> List<Reading> {
   claim result.size == @days.size
   claim every i, reading in result {
     reading.date == @days[i].date
+      and reading.is_forecast != @days[i].status.is_counted
       and reading.balance == @opening + @days[..i + 1].sum(day => day.change())
   }
 
@@ -87,5 +141,7 @@ pub fn Statement.readings(self) -> List<Reading> {
 
 // Returns the balance so far, leaving out the days that are only forecast.
 pub fn Statement.balance_so_far(self) -> Int {
+  claim result == @opening + @days.filter(day => day.status.is_counted).sum(day => day.change())
+
   @opening + @days.sum(day => if day.status.is_counted { day.change() } else { 0 })
 }

@@ -36,6 +36,16 @@ test "the balance so far leaves out time off that's only planned" {
   expect (statement.balance_so_far(), statement.closing) == (530, 50)
 }
 
+test "the months run on through a new year and a leap day" {
+  log = full_time_from(Date { year: 2027, month: 12, day: 31 }, opening: -45)
+  today = Date { year: 2028, month: 2, day: 29 }
+  all = statements(log, today)
+  expect all[..4].map(statement => "{statement.month}: {statement.days.size}")
+    == ["2027-12: 1", "2028-01: 31", "2028-02: 29", "2028-03: 31"]
+  expect all[0].opening == -45 and forecast(all, today) == all[2..]
+  expect forecast(statements(log, march(1)), march(1))[0].opening == -45
+}
+
 type Stretch = Int where 0 <= it <= 700
 data Jotting { offset: u8, kind: Kind, before_lunch: Stretch, lunch: u8, after_lunch: Stretch }
 

@@ -11,7 +11,7 @@ import ./today { TodayPanel }
 
 pub view Overview(log: Logbook, statements: [Statement], today: Date) {
   var editing: Date? = none
-  live forecast = statements.filter(each => each.month >= today.year_month())
+  live forecast = ledger.forecast(statements, today)
 
   <div class="with-sidebar">
     <GapNotice statements={statements} on.open={@editing = value}/>
