@@ -90,6 +90,41 @@ pub fn Target.suggested_date(self, today: Date) -> Date? {
 pub fn ContractDraft.save(self, edit log: Logbook, target: Target, from: Date?) fails Problem {
   claim if fails { identical(log, old log) }
 
+  // Terms that can be read are refused only for want of a free date.
+  claim if @to_contract() returns _ {
+    succeeds
+      == (target == :first
+        or (from is some(day)
+          and (target == :change(day) or not (old log).contract_changes.has(day))))
+  }
+
+  // Her times, her absences and her starting point are never touched.
+  claim identical(log.entries, old log.entries)
+  claim log.start == old log.start and log.opening == old log.opening
+
+  claim if succeeds and target == :first {
+    log.first_contract == @to_contract()
+      and identical(log.contract_changes, old log.contract_changes)
+  }
+
+  // A change takes effect on its day and leaves its old one, and the others stay as they were.
+  claim if succeeds and target != :first and from is some(day) {
+    log.contract_changes.get(day) == @to_contract()
+      and log.first_contract == old log.first_contract
+      and every other: Date {
+        kept = if target == :change(other) { none } else { (old log).contract_changes.get(other) }
+        other == day or log.contract_changes.get(other) == kept
+      }
+  }
+
+  // No day before a change gets other terms. If the change was moved, that's before both its dates.
+  claim if target != :first and from is some(day) {
+    earliest = if target is :change(before) { min(before, day) } else { day }
+    every past: Date {
+      if past < earliest { log.contract_on(past) == (old log).contract_on(past) }
+    }
+  }
+
   terms = @to_contract()
   if target == :first {
     log.first_contract = terms
@@ -101,6 +136,6 @@ pub fn ContractDraft.save(self, edit log: Logbook, target: Target, from: Date?) 
     fail Problem { message: "Another change takes effect on that day. Edit that one instead." }
   }
 
-  if target is :change(previous) { _ = log.contract_changes.swap_remove(previous) }
+  if target is :change(previous) { log.remove_contract_change(previous) }
   log.change_contract(date, terms)
 }

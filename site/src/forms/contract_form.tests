@@ -1,4 +1,4 @@
-import ../rules/fixtures { full_time }
+import ../rules/fixtures { april, full_time, full_time_from, march, part_time }
 
 test "a contract comes back from its form unchanged" (any_contract: Contract) {
   expect ContractDraft.of(any_contract).to_contract() == any_contract
@@ -17,4 +17,28 @@ test "an empty limit is no limit, and a limit of zero carries nothing over" {
   expect ContractDraft { ..draft, carryover_limit: " " }.to_contract().carryover_limit is none
   expect ContractDraft { ..draft, carryover_limit: "0" }.to_contract().carryover_limit == 0
   expect ContractDraft { ..draft, carryover_limit: "-1" }.to_contract() fails Problem { .. }
+}
+
+test "moving a change rewrites only the days between its two dates" {
+  var log = full_time_from(march(1))
+  draft = ContractDraft.of(part_time)
+  mondays = [march(1), march(8), march(15), march(22)]
+  draft.save(edit log, :new, march(15))
+  expect mondays.map(date => log.owed_on(date)) == [480, 480, 360, 360]
+  draft.save(edit log, :change(march(15)), march(8))
+  expect mondays.map(date => log.owed_on(date)) == [480, 360, 360, 360]
+  draft.save(edit log, :change(march(8)), march(22))
+  expect mondays.map(date => log.owed_on(date)) == [480, 480, 480, 360]
+}
+
+test "a change needs a date that no other change has" {
+  var log = full_time_from(march(1))
+  log.change_contract(march(15), part_time)
+  log.change_contract(april(1), full_time)
+  draft = ContractDraft.of(full_time)
+  expect draft.save(edit log, :new, none) fails Problem { .. }
+  expect draft.save(edit log, :change(april(1)), march(15)) fails Problem { .. }
+  expect log.contract_changes.size == 2 and log.owed_on(march(15)) == 360
+  draft.save(edit log, :change(march(15)), march(15))
+  expect log.contract_changes.size == 2 and log.owed_on(march(15)) == 480
 }

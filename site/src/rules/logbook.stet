@@ -34,7 +34,17 @@ pub fn Logbook.latest_change(self, date: Date) -> Date? {
   latest
 }
 
+// A change on `from` reaches each day from then until the next change.
+pub spec fn Logbook.change_reaches(self, from: Date, date: Date) -> Bool {
+  from <= date and every other, _ in @contract_changes { other <= from or other > date }
+}
+
 pub fn Logbook.contract_on(self, date: Date) -> read Contract {
+  claim if every from, _ in @contract_changes { from > date } { result == @first_contract }
+  claim every from, contract in @contract_changes {
+    if @change_reaches(from, date) { result == contract }
+  }
+
   if @latest_change(date) is some(from) { @contract_changes[from] } else { @first_contract }
 }
 
@@ -49,6 +59,20 @@ pub fn Logbook.change_contract(edit self, from: Date, take contract: Contract) {
   }
 
   @contract_changes[from] = contract
+}
+
+pub fn Logbook.remove_contract_change(edit self, from: Date) {
+  claim identical(self, Logbook { ..old self, contract_changes: @contract_changes })
+  claim every date: Date {
+    @contract_changes.get(date)
+      == if date == from { none } else { (old @contract_changes).get(date) }
+  }
+
+  claim every date: Date {
+    if date < from { @contract_on(date) == (old self).contract_on(date) }
+  }
+
+  _ = @contract_changes.swap_remove(from)
 }
 
 pub fn Logbook.entry_on(self, date: Date) -> Entry { @entries.get(date) else Entry {} }

@@ -94,7 +94,7 @@ view ContractEditor(log: Logbook, target: Target, today: Date, on.close) {
   }
 
   fn remove(date: Date) {
-    state.change(book => _ = book.contract_changes.swap_remove(date))
+    state.change(book => book.remove_contract_change(date))
     on.close()
   }
 
