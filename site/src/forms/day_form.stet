@@ -35,7 +35,11 @@ fn DayDraft.halves(self) -> Entry {
   Entry { morning: @morning, afternoon: if @is_split { @afternoon } else { @morning } }
 }
 
-pub fn DayDraft.has_work(self) -> Bool { @halves().has_work() }
+pub fn DayDraft.has_work(self) -> Bool {
+  claim result == (@morning == :work or (@is_split and @afternoon == :work))
+
+  @halves().has_work()
+}
 
 // Returns the later days that saving would give the same absence.
 pub fn DayDraft.repeats(self, log: Logbook) -> List<Date> fails Problem {
@@ -50,10 +54,53 @@ pub fn DayDraft.repeats(self, log: Logbook) -> List<Date> fails Problem {
 
 pub fn DayDraft.save(self, edit log: Logbook) fails Problem {
   claim if fails { identical(log, old log) }
+  claim identical(log, Logbook { ..old log, entries: log.entries })
+
+  // It's refused only for times that can't be read, or a repeat that's out of range.
+  claim if @has_work() and @times.to_shift() returns _ { succeeds }
+  claim if not @has_work() {
+    succeeds == (0 <= time.days_between(@date, @repeat_until else @date) <= 366)
+  }
+
+  // The day gets what the form shows.
+  claim if succeeds {
+    saved = log.entry_on(@date)
+    saved.morning == @morning
+      and saved.afternoon == (if @is_split { @afternoon } else { @morning })
+      and saved.shift == (if @has_work() { @times.to_shift() } else { none })
+      and saved.note == @note.trim()
+  }
+
+  // No other day loses its times, its absence or its note.
+  claim every other: Date {
+    (before, after) = ((old log).entry_on(other), log.entry_on(other))
+    other == @date or after == before or before == Entry { note: after.note }
+  }
+
+  // A repeat fills every free workday that it covers, and nothing else changes.
+  claim every other: Date {
+    (before, after) = ((old log).entry_on(other), log.entry_on(other))
+    is_covered = not @has_work() and @date < other <= (@repeat_until else @date)
+    if succeeds and is_covered and (old log).is_free_workday(other) {
+      after == Entry { ..@halves(), note: before.note }
+    } else {
+      other == @date or after == before
+    }
+  }
 
   shift = if @has_work() { @times.to_shift() } else { none }
   later_days = @repeats(log)
   halves = @halves()
   log.write(@date, Entry { ..halves, shift, note: @note.trim() })
-  for date in later_days { log.book(date, halves.morning, halves.afternoon) }
+  spec written = log
+  for i, date in later_days {
+    invariant identical(log, Logbook { ..written, entries: log.entries })
+    invariant every other: Date {
+      before = written.entry_on(other)
+      log.entry_on(other)
+        == if later_days[..i].has(other) { Entry { ..halves, note: before.note } } else { before }
+    }
+
+    log.book(date, halves.morning, halves.afternoon)
+  }
 }

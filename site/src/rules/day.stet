@@ -109,3 +109,11 @@ fn status_of(entry: Entry, work_due: Size, date: Date, today: Date) -> Status {
   if entry.shift is not none { return :unfinished }
   if work_due > 0 { :missing } else { :settled }
 }
+
+// So a change that leaves a day's entry and contract alone leaves its figures alone too.
+pub proof fn a_day_stands_alone(one: Logbook, other: Logbook, date: Date, today: Date) {
+  require one.entry_on(date) == other.entry_on(date)
+  require one.contract_on(date) == other.contract_on(date)
+
+  claim Day.of(one, date, today) == Day.of(other, date, today)
+}

@@ -77,17 +77,30 @@ pub fn Logbook.remove_contract_change(edit self, from: Date) {
 
 pub fn Logbook.entry_on(self, date: Date) -> Entry { @entries.get(date) else Entry {} }
 
+pub spec fn Logbook.differs_only_on(self, date: Date, before: Logbook) -> Bool {
+  identical(self, Logbook { ..before, entries: @entries })
+    and every other: Date { other == date or @entry_on(other) == before.entry_on(other) }
+}
+
 pub fn Logbook.write(edit self, date: Date, take entry: Entry) {
+  claim @entry_on(date) == old entry and @differs_only_on(date, old self)
+
   if entry == Entry {} { _ = @entries.swap_remove(date) } else { @entries[date] = entry }
 }
 
 // Returns the days after `first`, up to `last`, that a longer absence goes on to. It passes over
 // days without contract hours, and days that are already spoken for, such as a public holiday.
 pub fn Logbook.free_workdays_after(self, first: Date, last: Date) -> List<Date> {
+  claim every date: Date {
+    result.has(date) == (first < date <= last and @is_free_workday(date))
+  }
+
   first.through(last).filter(date => date > first and @is_free_workday(date))
 }
 
 pub fn Logbook.is_free_workday(self, date: Date) -> Bool {
+  claim result == (@owed_on(date) > 0 and @entry_on(date) == Entry { note: @entry_on(date).note })
+
   @owed_on(date) > 0 and @entry_on(date).is_blank()
 }
 
@@ -97,17 +110,33 @@ pub fn Logbook.next_time_off(self, today: Date) -> Date? {
 
 // Marks how a day is spent, and keeps its note.
 pub fn Logbook.book(edit self, date: Date, morning: Kind, afternoon: Kind) {
+  claim @entry_on(date) == Entry { morning, afternoon, note: (old self).entry_on(date).note }
+  claim @differs_only_on(date, old self)
+
   @write(date, Entry { morning, afternoon, note: @entry_on(date).note })
 }
 
 // A day that's wholly off has no times, so it stays as it is.
 pub fn Logbook.set_shift(edit self, date: Date, shift: Shift?) {
+  spec before = (old self).entry_on(date)
+  claim @entry_on(date) == if before.has_work() { Entry { ..before, shift } } else { before }
+  claim @differs_only_on(date, old self)
+
   entry = @entry_on(date)
   if entry.has_work() { @write(date, Entry { ..entry, shift }) }
 }
 
 // A punch that can't follow the day's times is ignored.
 pub fn Logbook.punch(edit self, date: Date, next: Phase, now: Time) {
+  spec before = (old self).entry_on(date)
+  claim @entry_on(date) == Entry { ..before, shift: @entry_on(date).shift }
+  claim @differs_only_on(date, old self)
+
+  // A punch never loses the times that the day has.
+  claim if before.shift is some(times) {
+    @entry_on(date).shift == (times.punched(next, now) else times)
+  }
+
   match @entry_on(date).shift {
     none => if next == :working { @set_shift(date, Shift.started_at(now)) }
     some(shift) => @set_shift(date, shift.punched(next, now) else return)

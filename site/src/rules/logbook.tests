@@ -1,4 +1,4 @@
-import ./fixtures { april, full_time, full_time_from, march, part_time, worked }
+import ./fixtures { april, full_time, full_time_from, march, part_time, running, worked }
 
 test "each day is owed by the contract in force, in whatever order the changes were made" {
   var log = full_time_from(march(1))
@@ -33,4 +33,15 @@ test "booked time off keeps the day's note, and is the next until its day comes"
   log.book(march(5), :work, :time_off)
   expect log.entry_on(march(5)).note == "Birthday"
   expect log.next_time_off(march(4)) == march(5) and log.next_time_off(march(5)) is none
+}
+
+test "a punch that can't follow the day's times changes nothing" {
+  var log = full_time_from(march(1))
+  log.set_shift(march(1), running([800, 1200, 1230]))
+  log.write(march(2), Entry.whole_day(:leave))
+  before = copy log
+  log.punch(march(1), :over, 660)
+  log.punch(march(2), :working, 660)
+  log.punch(march(3), :over, 660)
+  expect log == before
 }
