@@ -67,3 +67,48 @@ test "a long Friday that saves more comes before next month's short ones" {
   log.change_contract(april(1), short_days)
   expect dates(log, march(22)) == [march(26), april(30), april(23), april(16), april(9), april(2)]
 }
+
+type Opening = Int where 0 <= it <= 2000
+type Offset = Int where 0 <= it <= 100
+
+fn nth_day(offset: Offset) -> Date { march(1).plus_days(offset) else panic("that's a date") }
+
+test "booking an offer does to the real statements what it said" (
+  opening: Opening,
+  days_on: Offset,
+  part_time_offset: Offset,
+  planned_offset: Offset,
+) {
+  today = nth_day(days_on)
+  var log = full_time_from(march(1), opening: opening)
+  log.first_contract.hours[4] = 461
+  log.change_contract(nth_day(part_time_offset), part_time)
+  for offset in 0..days_on { log.write(nth_day(offset), Entry.whole_day(:leave)) }
+  log.write(nth_day(planned_offset), Entry { morning: :leave, afternoon: :time_off })
+  before = ledger.statements(log, today)
+  risk = next_risk(log, ledger.forecast(before, today), today) else return
+
+  for offer in risk.offers {
+    var changed = copy log
+    book(edit changed, offer.date, offer.is_half_day)
+    after = ledger.statements(changed, today)
+    expect before.sum(each => each.credited) - after.sum(each => each.credited) == offer.cost
+    expect before.sum(each => each.forfeited) - after.sum(each => each.forfeited) == offer.saved
+
+    // It lessens the very loss that she was warned of, and saves no more than it costs.
+    warned = after.first_where(each => each.month == risk.statement.month)
+    expect warned?.forfeited == max(0, risk.statement.forfeited - offer.cost)
+    expect offer.saved <= offer.cost
+  }
+}
+
+test "a loss is pointed out two months ahead, but not three" {
+  (month, is_warned) = each((5, true), (6, false))
+  var log = full_time_from(march(1), opening: 550)
+  log.change_contract(Date { year: 2027, month, day: 1 }, part_time)
+  expect (next_risk(log, ledger.statements(log, march(1)), march(1)) is not none) == is_warned
+}
+
+test "nothing is offered before the log begins" {
+  expect dates(full_time_from(march(15), opening: 700), march(1)) == [march(26), march(19)]
+}

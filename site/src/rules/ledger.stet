@@ -122,12 +122,16 @@ pub proof fn the_forecast_begins_this_month(log: Logbook, today: Date) {
 // The balance at the end of a day, before anything is forfeited.
 pub data Reading { key date: Date, balance: Int, is_forecast: Bool }
 
+pub spec fn Statement.balance_after(self, nth_day: Int) -> Int {
+  @opening + @days[..nth_day + 1].sum(day => day.change())
+}
+
 pub fn Statement.readings(self) -> List<Reading> {
   claim result.size == @days.size
   claim every i, reading in result {
     reading.date == @days[i].date
       and reading.is_forecast != @days[i].status.is_counted
-      and reading.balance == @opening + @days[..i + 1].sum(day => day.change())
+      and reading.balance == @balance_after(i)
   }
 
   var readings = List<Reading>(), balance = @opening
