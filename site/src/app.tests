@@ -1,7 +1,7 @@
-import test_tabs { css, open_tab }
+import test_tabs { css, open_blank_tab, open_tab, wait }
 import time { Date }
-import ./pages { balance, open_with }
-import ./rules/fixtures { february, full_time_from, worked }
+import ./pages { balance, open_with, shown, store_log, tile }
+import ./rules/fixtures { february, full_time_from, running, worked }
 
 with test_tabs
 
@@ -22,6 +22,21 @@ test "clicking and typing at random breaks nothing" {
   tab = open_tab("/")
   tab.click(each("Try this example", "Start my log"))
   tab.run_random_steps(60)
+}
+
+test "a page that's left open closes the month at midnight" {
+  var log = full_time_from(february(28), opening: 650)
+  log.set_shift(february(28), running([2000, 2100, 2130]))
+  tab = open_blank_tab()
+  tab.set_time_zone("Pacific/Honolulu")  // There it's 23:00 on 28 February.
+  tab.visit("/")
+  store_log(tab, log)
+  expect balance(tab) == "+10h 50m"
+  wait(1h)
+  expect balance(tab) == "+10h" and shown(tab, "#calendar h2") == "March 2027"
+  tab.click("Previous month")
+  expect shown(tab, ".sum dd") == "+10h 50m | 1h | 0h | 1h 50m | +10h"
+  expect shown(tab, tile(february(28))) == "Sunday 28 +1h 20:00– Needs times"
 }
 
 test "ten years of days load, add up and take a change" {

@@ -8,8 +8,12 @@ import ./rules/logbook { Logbook }
 
 pub fn open_with(log: Logbook) -> BrowserTab {
   tab = open_tab("/")
-  tab.store(:unsent, "flexible-hours", "\{\"log\":{json.encode(log)}}")
+  store_log(tab, log)
   tab
+}
+
+pub fn store_log(tab: BrowserTab, log: Logbook) {
+  tab.store(:unsent, "flexible-hours", "\{\"log\":{json.encode(log)}}")
 }
 
 pub fn shown(tab: BrowserTab, selector: Str) -> Text { tab.texts(css(selector)).join(" | ") }

@@ -1,5 +1,5 @@
-import test_tabs { open_tab }
-import ./pages { open_with, shown }
+import test_tabs { css, open_tab }
+import ./pages { open_with, shown, tile }
 import ./rules/fixtures { full_time_from, march }
 
 with test_tabs
@@ -23,6 +23,33 @@ test "an undo can't erase another tab's work" {
   first.click("Start now")
   second.click("Book it")
   expect first.is_disabled("Undo") and shown(first, ".absence") == "Flex time off"
+}
+
+test "a second tab can't start a log over the one that the first has begun" {
+  (first, second) = (open_tab("/"), open_tab("/"))
+  expect second.is_visible("Start my log")
+  for button in ["Start my log", "Start now"] { first.click(button) }
+  expect not second.is_visible("Start my log") and second.value("Started") == "09:00"
+}
+
+test "a day that's saved in one tab keeps what another saved while its editor was open" {
+  (first, second) = (open_with(full_time_from(march(1))), open_tab("/"))
+  first.click(css(tile(march(2))))
+  first.click("Paid leave")
+  first.type("Repeat until (optional)", "2027-03-04")
+  second.click(css(tile(march(3))))
+  for button in ["Public holiday", "Save", "Start now"] { second.click(button) }
+  first.click("Save")
+  second.reload()
+  expect shown(second, ".absence") == "Paid leave | Public holiday | Paid leave"
+  expect second.value("Started") == "09:00"
+}
+
+test "she's told when the browser won't save" {
+  tab = open_with(full_time_from(march(1)))
+  tab.set_storage_full(true)
+  tab.click("Start now")
+  expect shown(tab, "[role=alert]").starts_with("Your changes couldn't be saved on this device.")
 }
 
 test "an undo can't bring the example into her own log" {

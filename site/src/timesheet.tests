@@ -1,0 +1,23 @@
+import time { Date }
+import ./rules/entry { Entry }
+import ./rules/fixtures { february, full_time_from, march, worked }
+
+fn rows(log: Logbook, today: Date) -> List<Text> {
+  to_csv(log, ledger.statements(log, today)).lines()[1..].map(row => row.replace("\"", ""))
+}
+
+test "a deficit is written as a number, and a note isn't written as a formula" {
+  var log = full_time_from(march(1))
+  log.write(march(1), Entry { ..Entry.whole_day(:time_off), note: "=1+1" })
+  expect rows(log, march(2)) == ["2027-03-01,Flex time off,Flex time off,,0,0,0,480,0,-480,'=1+1"]
+}
+
+test "a month goes on from what was carried over, as far as a today that's over" {
+  var log = full_time_from(february(28), opening: 650)
+  for day in [1, 2] { log.write(march(day), worked([800, 1400])) }
+  expect rows(log, march(1)) == [
+    "2027-02-28,Work,Work,,0,0,0,0,50,600,",
+    "2027-03-01,Work,Work,08:00 14:00,360,0,0,480,0,480,",
+  ]
+  expect rows(log, february(27)).is_empty()
+}
