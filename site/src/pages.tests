@@ -12,8 +12,9 @@ pub fn open_with(log: Logbook) -> BrowserTab {
   tab
 }
 
-pub fn store_log(tab: BrowserTab, log: Logbook) {
-  tab.store(:unsent, "flexible-hours", "\{\"log\":{json.encode(log)}}")
+// This is another tab's save. A tab that the browser has put to sleep doesn't hear of one.
+pub fn store_log(tab: BrowserTab, log: Logbook, is_heard: Bool = true) {
+  tab.store(:unsent, "flexible-hours", "\{\"log\":{json.encode(log)}}", is_heard: is_heard)
 }
 
 pub fn shown(tab: BrowserTab, selector: Str) -> Text { tab.texts(css(selector)).join(" | ") }

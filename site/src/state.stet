@@ -28,20 +28,26 @@ pub live can_redo = @history.can_redo()
 
 // Makes a change that can be undone.
 pub fn change<E>(make_change: pure fn(edit Logbook) fails E) fails E {
+  catch_up()
   before = @log else return
   apply(make_change)
   if @log != before { @history.record(before) }
 }
 
 pub fn undo_change() {
+  catch_up()
   var book = copy @log else return
   if @history.undo(edit book) { apply(it => it = copy book) }
 }
 
 pub fn redo_change() {
+  catch_up()
   var book = copy @log else return
   if @history.redo(edit book) { apply(it => it = copy book) }
 }
+
+// A tab that the browser put to sleep hasn't heard of what other tabs saved meanwhile.
+fn catch_up() { @saved.read_again() }
 
 fn apply<E>(make_change: pure fn(edit Logbook) fails E) fails E {
   if edit @example_log is some(book) {
@@ -51,7 +57,10 @@ fn apply<E>(make_change: pure fn(edit Logbook) fails E) fails E {
   }
 }
 
-pub fn start_log(take first: Logbook) { @saved.set(Saved { log: first }) }
+// It never replaces a log, not even one from another tab that this one hasn't yet heard of.
+pub fn start_log(first: Logbook) {
+  @saved.change(it => if it.log is none { it.log = copy first })
+}
 
 pub fn erase() {
   @saved.set(Saved {})

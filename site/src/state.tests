@@ -1,5 +1,5 @@
-import test_tabs { css, open_tab }
-import ./pages { open_with, shown, tile }
+import test_tabs { BrowserTab, css, open_tab, wait }
+import ./pages { open_with, shown, store_log, tile }
 import ./rules/fixtures { full_time_from, march }
 
 with test_tabs
@@ -45,11 +45,49 @@ test "a day that's saved in one tab keeps what another saved while its editor wa
   expect second.value("Started") == "09:00"
 }
 
+fn save_unheard_holiday(tab: BrowserTab) {
+  var newer = full_time_from(march(1))
+  newer.book(march(3), :holiday, :holiday)
+  store_log(tab, newer, is_heard: false)
+}
+
+test "a tab that slept through another's save can't start a log over it" {
+  tab = open_tab("/")
+  save_unheard_holiday(tab)
+  tab.click("Start my log")
+  tab.reload()
+  expect shown(tab, ".absence") == "Public holiday"
+}
+
+test "a tab that slept through another's save can't undo or redo over it" {
+  tab = open_with(full_time_from(march(1), opening: 700))
+  for button in ["Start now", "Book it", "Undo"] { tab.click(button) }
+  save_unheard_holiday(tab)
+  tab.click(each("Undo", "Redo"))
+  tab.reload()
+  expect shown(tab, ".absence") == "Public holiday"
+}
+
+test "a tab that slept through another's save undoes only its own next change" {
+  tab = open_with(full_time_from(march(1)))
+  save_unheard_holiday(tab)
+  for button in ["Start now", "Undo"] { tab.click(button) }
+  tab.reload()
+  expect shown(tab, ".absence") == "Public holiday" and tab.value("Started") == ""
+}
+
 test "she's told when the browser won't save" {
   tab = open_with(full_time_from(march(1)))
   tab.set_storage_full(true)
   tab.click("Start now")
   expect shown(tab, "[role=alert]").starts_with("Your changes couldn't be saved on this device.")
+
+  // What couldn't be saved is kept, and goes with the next save that works.
+  tab.set_storage_full(false)
+  wait(1h)
+  tab.click("Take a break")
+  tab.reload()
+  expect [tab.value("Started"), tab.value("Lunch from")] == ["09:00", "10:00"]
 }
 
 test "an undo can't bring the example into her own log" {

@@ -74,4 +74,7 @@ test "a saved log that can't be read is offered for download" {
   tab.reload()
   tab.click("Download it")
   expect tab.downloads()[0].text() == "damaged"
+  tab.click("Start my log")
+  tab.reload()
+  expect balance(tab) == "0h"
 }
