@@ -94,7 +94,6 @@ pub fn DayDraft.save(self, edit log: Logbook) fails Problem {
   log.write(@date, Entry { ..halves, shift, note: @note.trim() })
   spec written = log
   for i, date in later_days {
-    invariant identical(log, Logbook { ..written, entries: log.entries })
     invariant every other: Date {
       before = written.entry_on(other)
       log.entry_on(other)

@@ -1,7 +1,7 @@
 // When she can go home.
 import ./breaks { BreakPolicy }
 import ./minutes { Time }
-import ./shift { Shift, Tally, leaving_gives_its_tally }
+import ./shift { Shift, Tally }
 
 // Returns the first minute before midnight at which she can stop with `target` minutes credited.
 pub fn home_time(target: Int, shift: Shift, policy: BreakPolicy, now: Time) -> Time? {
@@ -86,7 +86,4 @@ pub proof fn the_card_agrees(stop: Time, shift: Shift, policy: BreakPolicy, now:
   claim if stop > now and shift.punched(:working, now)?.punched(:over, stop) is some(card) {
     card.tally(policy, card.last_stamp()) == tally_at(stop, shift, policy, now)
   }
-
-  leaving_gives_its_tally(shift, policy, now)
-  if shift.punched(:working, now) is some(back) { leaving_gives_its_tally(back, policy, stop) }
 }

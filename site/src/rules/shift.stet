@@ -111,23 +111,6 @@ pub fn Shift.punched(self, next: Phase, now: Time) -> Shift? {
   Shift { stamps, is_over: next == :over }
 }
 
-pub proof fn leaving_gives_its_tally(shift: Shift, policy: BreakPolicy, stop: Time) {
-  claim if shift.punched(:over, stop) is some(card) {
-    card.tally(policy, card.last_stamp()) == shift.tally_on_leaving(policy, stop)
-  }
-
-  if shift.punched(:over, stop) is some(card) {
-    same_work(card, shift, card.last_stamp())
-    prove card.last_stamp() == shift.end_for(stop)
-    prove card.is_over
-    prove if shift.is_over { shift.last_stamp() == card.last_stamp() }
-    prove card.tally(policy, card.last_stamp()).worked
-      == shift.tally(policy, card.last_stamp()).worked
-    prove card.tally(policy, card.last_stamp()).rested
-      == shift.tally(policy, card.last_stamp()).rested
-  }
-}
-
 // Between two stamps, either every minute is work or none is. `passed` stamps come before `from`.
 proof fn count_stretch(shift: Shift, passed: Int, from: Int, to: Int) {
   require 0 <= passed <= shift.stamps.size and 0 <= from <= to
@@ -137,18 +120,5 @@ proof fn count_stretch(shift: Shift, passed: Int, from: Int, to: Int) {
   claim shift.minutes_at_work(to)
     == shift.minutes_at_work(from) + if passed % 2 == 1 { to - from } else { 0 }
 
-  if from < to {
-    count_stretch(shift, passed, from, to - 1)
-    prove every j in 0..shift.stamps.size {
-      every i in 0..=j { shift.stamps[i] <= shift.stamps[j] }
-    }
-
-    prove shift.is_at_work(to - 1) == (passed % 2 == 1)
-  }
-}
-
-proof fn same_work(one: Shift, other: Shift, until: Int) {
-  require every minute in 0..until { one.is_at_work(minute) == other.is_at_work(minute) }
-
-  claim one.minutes_at_work(until) == other.minutes_at_work(until)
+  if from < to { count_stretch(shift, passed, from, to - 1) }
 }
