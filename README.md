@@ -24,30 +24,74 @@ Undo and Redo are at the top right. They last until a reload, or until another t
 
 ## The rules that it keeps
 
-These are proved for every input, about the code in site/src/rules.
+These are proved for every input, about the functions in site/src/rules and site/src/forms that the
+page calls.
+
+The balance:
 
 - **Each month's opening balance plus time credited, less time owed and forfeited, equals its closing
-  balance to the minute,** and the next month opens with that. Time credited and owed are the sums
-  of the month's days, each counted once.
+  balance to the minute,** and the next month opens with that. The first month opens with the balance
+  that you gave, and no month is skipped or repeated from there to a year ahead. Time credited and
+  owed are the sums of the month's days, each counted once.
 - **Only the missing part of a required break is deducted,** by the rules of that day's contract,
-  and never more than was worked.
+  and never more than was worked. A phased deduction is exactly the least work that would have had
+  to be a break to keep every rule, and with it, working longer never earns less.
 - **A day of paid leave leaves the balance unchanged,** as does a public holiday or a sick day. A
-  flex day off costs exactly that day's hours.
+  flex day off costs exactly that day's hours. A half day covers its half, and a day with no leave
+  is paid none.
 - No more than the limit is carried over. Nothing is forfeited that could have been kept, and a
   deficit is never written off.
-- Adding a contract change leaves every earlier day under the contract that it had.
-- Every minute between a start and a stop is either work or a break. Which of the two is only tested.
-- The time to go home is the first minute still to come at which a given amount is credited. Working
-  out that amount for today is only tested.
-- A day off is offered only after it has been booked in a copy of the log, where it saved what it
-  says and made no day of the forecast negative, or more so. That is checked on every offer, and it's
-  proved that none skips the check. That a good Friday is found, and which comes first, is only tested.
+- The minutes worked are just those that your times put at work, and the rest between the start and
+  the stop are breaks.
+- The balance so far has every past day and nothing that's only forecast. Every past day that lacks
+  its times or its stop is marked as needing them.
 
-It's also proved that "Erase everything" does nothing until you confirm it.
+Changing the log:
 
-Everything else is only tested: the balance so far, reading what you type, saving, undo, backups, the
-timesheet and all that the page draws. The statements are compared with a plain walk through the
-calendar, and page tests read the figures, the timeline and the chart back.
+- Adding or removing a contract change leaves every earlier day's terms and figures as they were. So
+  does moving one, for the days before both its dates. No contract form touches your times.
+- Saving a day leaves every other day's times, absence and note alone, except that a repeat fills
+  exactly the free workdays in its range. Stamping a time or booking an offer changes only that day,
+  and a stamp never changes which earlier minutes were work.
+- A day's or a contract's form that's refused changes nothing. If its fields can be read, it's refused
+  only for a date that's missing, taken or out of range.
+- "Erase everything" does nothing until you confirm it.
+
+The advice:
+
+- The time to go home is the first minute, from now until midnight, at which leaving earns the work
+  that today asks for, even with later times typed ahead. If you follow it with the buttons, ending
+  any break that you're on now, the day comes to what it supposed.
+- The warning against staying on names the first minute that would leave you short again.
+- You're warned of the first loss in the first three months of the forecast, if there is one.
+- A day off that's offered is a free workday, today or later, and no later than the loss. It costs
+  what it says. Every Friday that passes the check below is among the offers, and if none does, every
+  other workday that passes. They're in order of what they save, and then the latest first.
+
+### Checked on every call
+
+The code tests these answers before it gives them, and it's proved that none skips its test.
+
+- A day off has been booked in a copy of the log, where it saved what it says and made no day of the
+  forecast negative, or more so.
+- A time that "brings your balance to zero" does so to the minute. One that "leaves nothing to
+  forfeit" shortens today by exactly what this month would forfeit.
+
+The types also require that a day's times are in order, and that a day that's wholly off has none.
+That's checked as the page runs, and whenever a saved log or a backup is read.
+
+### Only tested
+
+The proofs are about calls that return, and stop where values come in and go out. They rest on Stet's
+calendar, and the one about erasing on its experimental model of a page. So these are only tested:
+
+- Reading what you type and the device's clock, and picking a weekday's hours from a contract.
+- That the page gives the rules the right log, month and time, and all that it draws. Page tests read
+  the figures, the timeline and the chart back. It shows only the best five offers.
+- Storage, several tabs, undo, backups, the starting point's form and the timesheet.
+- That the times to reach zero or to forfeit nothing are given when there are such times.
+- That the parts add up end to end. On generated logs, the statements are compared with a plain walk
+  through the calendar, and worked out again after going home or taking a day off as advised.
 
 ## Where the brief was silent
 
@@ -55,16 +99,20 @@ Your employer may see these differently.
 
 - **A break rule applies as soon as you've worked more than its hours.** So 6h 10m with no break earns
   5h 40m, which is less than stopping at 6h. The page warns when staying on would leave today short.
-  A contract can instead phase the deduction in, so that working longer never earns less (tested).
+  A contract can instead phase the deduction in, so that working longer never earns less.
   Breaks of any length add up.
+- **A break counts only if you come back from it.** Going home from one ends the day where it began,
+  and the time to go home allows for that.
+- Times that you type ahead are taken as your plan, but don't keep you once the hours are done. The
+  buttons can't stamp before such a time, so to leave earlier, clear it first.
 - **A past workday with no times is owed in full,** and one that was never stopped counts up to its
   last time. The page points these out until they're filled in.
 - The forecast runs a year ahead. It supposes that you work your contract hours, apart from what
   you've entered. Today joins the balance once it has a stop, or is wholly off.
 - A month's limit is that of the contract in force on its last day. There's no limit on a deficit.
-- A loss is pointed out up to two months after this one. The Friday that saves most is offered first,
-  and of those the latest. If a whole day would overdraw you, its afternoon is offered, and if no
-  Friday will do, another workday.
+- A loss is pointed out up to two months after this one, or after the first if the log hasn't begun.
+  The Friday that saves most is offered first, and of those the latest. If a whole day would overdraw
+  you, its afternoon is offered, and if no Friday will do, another workday.
 - Half a day is half of that day's hours, and the morning gets an odd minute. A day that's wholly off
   takes no times. Public holidays are marked by hand, and leave isn't counted against an allowance.
 - A repeated absence passes over days with no contract hours, and days with times or another absence.
@@ -75,7 +123,8 @@ Your employer may see these differently.
 ## The code
 
 In site/src, rules/ has the arithmetic and its claims, forms/ turns typed text into values, and
-views/ draws them. state.stet holds the log, and saved/ at the top records its layout.
+views/ draws them. state.stet holds the log, and saved/ at the top records its layout. proofs/
+keeps the proofs that took a long search.
 
 The page uses Stet's look, tabs, dialogs, toasts, tooltips, shortcuts, uploads, icons, undo and data
 table. The calendar isn't a data table, since it's a grid of buttons with nothing to sort. The chart
