@@ -15,6 +15,7 @@ pub data Offer { key date: Date, is_half_day: Bool, cost: Int, saved: Int }
 pub fn book(edit log: Logbook, date: Date, is_half_day: Bool) {
   claim log.differs_only_on(date, old log)
   claim log.entry_on(date).afternoon == :time_off
+  claim log.entry_on(date).morning == if is_half_day { :work } else { :time_off }
 
   log.book(date, if is_half_day { :work } else { :time_off }, :time_off)
 }

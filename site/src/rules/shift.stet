@@ -77,7 +77,12 @@ pub fn Shift.tally_on_leaving(self, policy: BreakPolicy, stop: Time) -> Tally {
 // Returns where the day ends if she goes home at `stop`. From a break, that's where it began.
 fn Shift.end_for(self, stop: Time) -> Time {
   claim result <= stop and every minute in result..stop { not @is_at_work(minute) }
-  claim if @is_at_work(stop) { result == stop }
+  claim if @is_at_work(stop) or stop < @start() {
+    result == stop
+  } else {
+    @stamps.has(result) and every stamp in @stamps { stamp <= result or stamp > stop }
+  }
+
   claim if stop >= @last_stamp() {
     result == if @phase() == :working { stop } else { @last_stamp() }
   }
