@@ -18,3 +18,7 @@ test "the start has to be a day in this century" {
 
   expect StartDraft { start: Date { ..march(3), year: each(2000, 2099) } }.to_start() succeeds
 }
+
+test "a balance with a space for its colon is hours and minutes" {
+  expect StartDraft { start: march(3), opening: "3 20" }.to_start().1 == 200
+}
