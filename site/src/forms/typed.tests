@@ -35,3 +35,26 @@ test "no text makes a reader panic" (text: Text) {
   _ = time_of_day(text)
   _ = amount(text)
 }
+
+type Hour = Int where 0 <= it < 24
+type Minute = Int where 0 <= it < 60
+
+test "two numbers are hours and minutes or are refused, whatever is around them" (
+  hour: Hour,
+  minute: Minute,
+  is_padded: Bool,
+) {
+  past = minute.zero_pad(if is_padded { 2 } else { 1 })
+  meant = hour * 60 + minute
+  for gap in [" ", "  ", ":", " : ", "h", " h ", "\t", "\u{a0}", "-"] {
+    for unit in ["", "m", " min", "h"] {
+      text = "{hour}{gap}{past}{unit}"
+      if amount(text) is some(size) { expect size == meant }
+      if amount("- {text}") is some(size) { expect size == -meant }
+      if time_of_day(text) is some(time) { expect time == meant }
+    }
+  }
+
+  spaced = "{hour} {minute.zero_pad(2)}"
+  expect amount(spaced) == meant and time_of_day(spaced) == meant
+}
