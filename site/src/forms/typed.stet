@@ -9,7 +9,7 @@ pub data Problem { message: Text }
 // Reads "8", "830", "8:30", "8.30" or "5:30 pm". A bare "5:30" is taken for the afternoon if it
 // would otherwise come before `previous`, but "05:30" is always in the morning.
 pub fn time_of_day(text: Str, previous: Time = 0) -> Time? {
-  typed = text.replace(" ", "").lower_ascii()
+  typed = without_spaces(text).lower_ascii()
   if typed.strip_suffix("am") is some(face) { return twelve_hour_time(face) }
   if typed.strip_suffix("pm") is some(face) { return Time.of(noon + try twelve_hour_time(face)) }
   plain = try clock_face(typed)
@@ -36,7 +36,7 @@ fn clock_face(text: Str) -> Time? {
 
 // Reads "7:30", "7.5", "7,5", "7h 30m" or "45m", with or without a sign. A bare number is hours.
 pub fn amount(text: Str) -> Amount? {
-  typed = text.replace(" ", "").replace("−", "-").replace(",", ".").lower_ascii()
+  typed = without_spaces(text).replace("−", "-").replace(",", ".").lower_ascii()
   if typed.strip_prefix("-") is some(size) { return Amount.of(-(try length(size))) }
   Amount.of(try length(typed.strip_prefix("+") else typed))
 }
@@ -63,6 +63,17 @@ fn decimal_hours(text: Str) -> Int? {
 fn hours_and_minutes(hours: Str, rest: Str) -> Int? {
   past = try digits(rest)
   if rest.size == 2 and past < per_hour { (try digits(hours)) * per_hour + past } else { none }
+}
+
+// A space between two digits stands for a colon, so that "3 20" isn't read as 320.
+fn without_spaces(text: Str) -> Text {
+  var joined = ""
+  for word in text.words() {
+    if joined.bytes.last() is some('0'..='9') and word[0].is_digit() { joined.add(":") }
+    joined.add(word)
+  }
+
+  joined
 }
 
 // No Amount needs more than six digits, and with so few, no sum here can overflow.
