@@ -86,3 +86,13 @@ test "changing a half day's note leaves the rest of it alone" {
   tab.click("Save")
   expect shown(tab, tile(february(25))) == "Thursday 25 +10m ½ paid leave 08:00–12:10 Optician"
 }
+
+test "a later start doesn't move a stop that she hasn't touched" {
+  tab = open_with(busy_week())
+  tab.click("Previous month")
+  tab.click(css(tile(february(27))))
+  tab.type("Started", "11")
+  tab.click("Save")
+  expect shown(tab, tile(february(27))) == "Saturday 27 +45m 10:00–10:45"
+  expect shown(tab, "dialog .alert").starts_with("The stop is before the start.")
+}

@@ -66,3 +66,19 @@ test "the day and the time are those of her own zone, and midnight begins a new 
   wait(1h)
   expect shown(tab, "#today h2") == "Today, Monday 1 March" and tab.value("Started") == ""
 }
+
+test "a stop before a lunch that's typed ahead isn't moved to the night" {
+  tab = open_with(full_time_from(march(1)))
+  for (label, text) in [("Started", "7"), ("Lunch from", "12"), ("Lunch to", "12:30")] {
+    tab.type(label, text)
+  }
+
+  tab.type("Stopped", each("11:00", "11"))
+  tab.press("enter")
+  expect balance(tab) == "0h"
+  expect shown(tab, ".unsaved") == "Not saved yet. A break ends after the stop at 11:00."
+  for label in ["Lunch from", "Lunch to"] { tab.type(label, "") }
+  tab.press("enter")
+  tab.reload()
+  expect times(tab) == ["07:00", "", "", "11:00"]
+}
