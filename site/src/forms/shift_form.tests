@@ -36,3 +36,35 @@ test "a shift comes back from its fields unchanged" (
   saved = Shift { stamps, is_over: goes_home and stamps.size % 2 == 0 }
   expect ShiftDraft.of(saved).to_shift() == saved
 }
+
+type Daytime = Int where 0 <= it < minutes.per_day
+
+// `meant` has the start, a break and the stop, in order or not.
+fn expect_as_meant(meant: [Time], texts: [Text]) {
+  times = draft(texts[0], [(texts[1], texts[2])], texts[3])
+  if meant == meant.sorted() {
+    expect times.to_shift() == Shift { stamps: meant, is_over: true }
+  } else {
+    expect times.to_shift() fails Problem { .. }
+  }
+}
+
+test "times that are written in full are saved as they stand, or refused" (picks: [Daytime; 4]) {
+  meant = picks.map(pick => Time(pick))
+  expect_as_meant(meant, meant.map(time => minutes.clock(time)))
+}
+
+test "times on a twelve-hour face are saved as she meant them, or refused" (
+  start: Daytime,
+  picks: [Daytime; 3],
+) {
+  // A face can show any time in the twelve hours from the start, as far as midnight.
+  reach = min(12 * 60, minutes.per_day - start)
+  later = picks.map(pick => Time(start + pick % reach))
+  faces = later.map(time => {
+    hour = if time >= 13 * 60 { time / 60 - 12 } else { time / 60 }
+    "{hour}.{(time % 60).zero_pad(2)}"
+  })
+
+  expect_as_meant([Time(start)] + later, [minutes.clock(start)] + faces)
+}

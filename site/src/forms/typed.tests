@@ -27,7 +27,7 @@ test "an amount can be typed in several ways" {
 }
 
 test "whatever the page writes reads back" (time: Time, previous: Time, size: Amount) {
-  expect time_of_day(minutes.clock(time), previous: min(previous, time)) == time
+  expect time_of_day(minutes.clock(time), previous: previous) == time
   expect amount(minutes.signed(size)) == size
 }
 
