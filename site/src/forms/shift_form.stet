@@ -62,7 +62,7 @@ fn BreakDraft.times(self, start: Time) -> (Time, Time?) {
   if @from.is_blank() { fail Problem { message: "Type when the break began." } }
   from = read_time(@from, start)
   if @to.is_blank() { return (from, none) }
-  to = read_time(@to, from)
+  to = read_time(@to, start)
   if to < from {
     fail Problem { message: "A break can’t end before it begins." }
   }
@@ -71,17 +71,22 @@ fn BreakDraft.times(self, start: Time) -> (Time, Time?) {
 }
 
 fn read_stop(text: Str, start: Time, previous: Time) -> Time {
-  stop = read_time(text, previous)
+  stop = read_time(text, start)
   if stop < start {
     fail Problem {
       message: "The stop is before the start. For 01:30 the next morning, type 25:30.",
     }
   }
 
+  if stop < previous {
+    fail Problem { message: "A break ends after the stop at {minutes.clock(stop)}." }
+  }
+
   stop
 }
 
-fn read_time(text: Str, previous: Time) -> Time {
-  typed.time_of_day(text, previous: previous)
+// Only the start says whether a bare time is in the afternoon, so no break can move another time.
+fn read_time(text: Str, start: Time) -> Time {
+  typed.time_of_day(text, previous: start)
     else fail Problem { message: "“{text.trim()}” isn’t a time. Type it like 8:30 or 17:00." }
 }

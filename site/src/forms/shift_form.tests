@@ -24,7 +24,7 @@ test "times that make no sense are explained" {
   expect complaint(draft("8", [("13", "12:30")], "")) == "A break can’t end before it begins."
   expect complaint(draft("18", [], "1:30")).starts_with("The stop is before the start.")
   expect complaint(draft("8", [("12", "13"), ("12:30", "14")], "")).ends_with("can’t overlap.")
-  expect complaint(draft("8", [("12", "13")], "12:30")).ends_with("can’t overlap.")
+  expect complaint(draft("8", [("12", "13")], "12:30")) == "A break ends after the stop at 12:30."
 }
 
 test "a shift comes back from its fields unchanged" (
