@@ -69,10 +69,11 @@ fn hours_and_minutes(hours: Str, rest: Str) -> Int? {
 
 // A space between two digits stands for a colon, so that "3 20" isn't read as 320.
 fn without_spaces(text: Str) -> Text {
-  var joined = ""
+  var joined = "", follows_digit = false
   for word in text.words() {
-    if joined.bytes.last() is some('0'..='9') and word[0].is_digit() { joined.add(":") }
+    if follows_digit and word[0].is_digit() { joined.add(":") }
     joined.add(word)
+    follows_digit = word[word.size - 1].is_digit()
   }
 
   joined
