@@ -1,6 +1,6 @@
-import test_tabs { BrowserTab, css, open_tab, wait }
+import test_tabs { BrowserTab, css, in_row, open_tab, wait }
 import ./pages { open_with, shown, store_log, tile }
-import ./rules/fixtures { full_time_from, march }
+import ./rules/fixtures { april, full_time_from, march, part_time }
 
 with test_tabs
 
@@ -43,6 +43,42 @@ test "a day that's saved in one tab keeps what another saved while its editor wa
   second.reload()
   expect shown(second, ".absence") == "Paid leave | Public holiday | Paid leave"
   expect second.value("Started") == "09:00"
+}
+
+test "a day's editor that was left open can't erase a stamp from another tab" {
+  (first, second) = (open_with(full_time_from(march(1))), open_tab("/"))
+  first.click(css(tile(march(1))))
+  first.type("Note", "At home")
+  second.click("Start now")
+  first.click("Save")
+  expect second.value("Started") == "09:00"
+  expect shown(first, "dialog .alert").starts_with("Another tab has changed this day.")
+  expect first.value("Note") == "At home"
+}
+
+test "a contract's editor that was left open can't bring back a change that has been moved" {
+  var book = full_time_from(march(1))
+  book.change_contract(april(1), part_time)
+  (first, second) = (open_with(book), open_tab("/"))
+  for tab in [first, second] {
+    tab.click("Settings")
+    tab.click(in_row("From 1 April 2027", "Edit"))
+  }
+
+  second.type("In force from", "2027-05-01")
+  for tab in [second, first] { tab.click("Save") }
+  expect shown(second, "article h3") == "From 1 May 2027 | First contract"
+  expect shown(first, "dialog .alert").starts_with("Another tab has changed this contract.")
+}
+
+test "an offer that's out of date can't turn paid leave into time off" {
+  var book = full_time_from(march(1), opening: 700)
+  tab = open_with(book)
+  book.book(march(26), :leave, :leave)
+  store_log(tab, book, is_heard: false)
+  tab.click("Book it")
+  expect shown(tab, ".absence") == "Paid leave"
+  expect shown(tab, ".toast").starts_with("Another tab has changed that day.")
 }
 
 fn save_unheard_holiday(tab: BrowserTab) {
