@@ -1,6 +1,6 @@
 import test_tabs { BrowserTab, css, in_row, open_tab, wait }
 import ./pages { open_with, shown, store_log, tile }
-import ./rules/fixtures { april, full_time_from, march, part_time }
+import ./rules/fixtures { april, full_time, full_time_from, march, part_time, running, worked }
 
 with test_tabs
 
@@ -143,4 +143,93 @@ test "a double click does one thing" {
   tab.double_click("Start now")
   tab.double_click("Book it")
   expect tab.value("Stopped") == "" and shown(tab, ".absence") == "Flex time off"
+}
+
+type Part = today | friday | first_contract | contract_change | starting_point
+
+// Each way in which the page replaces a part of the log. The punch card saves as the focus moves.
+table Form       | part: Part       | button: Str {
+  punch_card     | :today           | "Add a break"
+  day            | :today           | "Save"
+  cleared_day    | :today           | "Clear day"
+  offer          | :friday          | "Book it"
+  first_contract | :first_contract  | "Save"
+  change         | :contract_change | "Save"
+  removed_change | :contract_change | "Remove change"
+  starting_point | :starting_point  | "Save starting point"
+}
+
+fn Form.fill_in(self, tab: BrowserTab) {
+  match @part {
+    :today if self == :punch_card => tab.type("Stopped", "17")
+    :today => {
+      tab.click(css(tile(march(1))))
+      tab.type("Note", "At home")
+    }
+    :friday => {}
+    :first_contract | :contract_change => {
+      title = if self == :first_contract { "First contract" } else { "From 1 April 2027" }
+      for target in ["Settings", in_row(title, "Edit")] { tab.click(target) }
+      tab.type("Monday", "5")
+    }
+    :starting_point => {
+      tab.click("Settings")
+      tab.type("Count from", "2027-02-27")
+    }
+  }
+}
+
+// What another tab may have saved meanwhile.
+table Elsewhere    | part: Part {
+  lunch            | :today
+  sickness         | :today
+  leave_on_friday  | :friday
+  times_on_friday  | :friday
+  first_limit      | :first_contract
+  corrected_change | :contract_change
+  moved_change     | :contract_change
+  opening          | :starting_point
+}
+
+fn Elsewhere.apply(self, edit book: Logbook) {
+  match self {
+    :lunch => book.set_shift(march(1), running([700, 800, 900]))
+    :sickness => book.book(march(1), :sick, :sick)
+    :leave_on_friday => book.book(march(26), :leave, :work)
+    :times_on_friday => book.write(march(26), worked([800, 1700]))
+    :first_limit => book.first_contract.carryover_limit = 660
+    :corrected_change => book.change_contract(april(1), full_time)
+    :moved_change => {
+      book.remove_contract_change(april(1))
+      book.change_contract(april(15), part_time)
+    }
+    :opening => book.opening = 790
+  }
+}
+
+fn stored_log(tab: BrowserTab) -> Logbook? {
+  json.try_decode<Saved>(try tab.stored(:unsent, storage_key))?.log
+}
+
+test "a form is saved unless that would replace what she hasn't seen, and then she's told" {
+  set_time_limit(120s)
+  (form, elsewhere) = (each(Form.all), each(Elsewhere.all))
+  var book = full_time_from(march(1), opening: 780)
+  book.set_shift(march(1), running([700]))
+  book.change_contract(april(1), part_time)
+  tab = open_with(book)
+  form.fill_in(tab)
+  elsewhere.apply(edit book)
+  store_log(tab, book, is_heard: false)
+  tab.press_in(form.button, "enter")
+
+  after = stored_log(tab) else panic("a log is stored")
+  is_clash = form.part == elsewhere.part
+  expect (after == book) == is_clash
+  expect shown(tab, ".alert, .toast").contains("Another tab has changed") == is_clash
+
+  // The other tab's change is still there, so making it again does nothing.
+  var again = copy after
+  elsewhere.apply(edit again)
+  expect again == after
 }

@@ -1,6 +1,7 @@
 // Which day to take off, so that surplus is used before it's forfeited.
 import time { Date }
 import ./day { Day }
+import ./entry { Entry }
 import ./ledger { Statement }
 import ./logbook { Logbook }
 
@@ -16,6 +17,10 @@ pub fn book(edit log: Logbook, date: Date, is_half_day: Bool) {
   claim log.differs_only_on(date, old log)
   claim log.entry_on(date).afternoon == :time_off
   claim log.entry_on(date).morning == if is_half_day { :work } else { :time_off }
+
+  // Taking an offer never costs her times, an absence or a note.
+  claim log.entry_on(date) == (old log).entry_on(date)
+    or (old log).entry_on(date) == Entry { note: log.entry_on(date).note }
 
   log.book(date, if is_half_day { :work } else { :time_off }, :time_off)
 }
