@@ -118,7 +118,8 @@ Your employer may see these differently.
 - A repeated absence passes over days with no contract hours, and days with times or another absence.
 - Times are read off the wall clock, so a clock change during a shift isn't allowed for. To stop at
   01:30 the next morning, type `25:30`. A length such as `7.5` is decimal hours.
-- If two tabs edit the same day, the later save wins.
+- If another tab has changed a day, a contract or the starting point since you opened its form, your
+  save is refused, and the page says so.
 
 ## The code
 

@@ -9,7 +9,9 @@ import ./typed { Problem }
 
 pub data BreakRuleDraft { after: Text = "", minimum: Text = "" }
 
+// `opened` is the contract that the fields began with.
 pub data ContractDraft {
+  opened: Contract,
   hours: List<Text>,
   break_rules: List<BreakRuleDraft>,
   is_phased: Bool,
@@ -18,6 +20,7 @@ pub data ContractDraft {
 
 pub fn ContractDraft.of(contract: Contract) -> ContractDraft {
   ContractDraft {
+    opened: contract,
     hours: contract.hours.map(owed => if owed == 0 { "" } else { minutes.length(owed) }),
     break_rules: contract.breaks.rules.map(rule => BreakRuleDraft {
       after: minutes.length(rule.after),
@@ -87,11 +90,39 @@ pub fn Target.suggested_date(self, today: Date) -> Date? {
   }
 }
 
+// Returns whether the log still has the contract that this form was opened to correct.
+fn ContractDraft.is_current(self, log: Logbook, target: Target) -> Bool {
+  match target {
+    :first => log.first_contract == @opened
+    :change(from) => log.contract_changes.get(from) == @opened
+    :new => true
+  }
+}
+
+const changed_elsewhere = "Another tab has changed this contract. Cancel, and open it again."
+
+pub fn ContractDraft.remove(self, edit log: Logbook, from: Date) fails Problem {
+  claim succeeds == ((old log).contract_changes.get(from) == @opened)
+  claim if fails { identical(log, old log) }
+  claim identical(log, Logbook { ..old log, contract_changes: log.contract_changes })
+  claim every date: Date {
+    log.contract_changes.get(date)
+      == if succeeds and date == from { none } else { (old log).contract_changes.get(date) }
+  }
+
+  if not @is_current(log, :change(from)) { fail Problem { message: changed_elsewhere } }
+  log.remove_contract_change(from)
+}
+
 pub fn ContractDraft.save(self, edit log: Logbook, target: Target, from: Date?) fails Problem {
   claim if fails { identical(log, old log) }
 
-  // Terms that can be read are refused only for want of a free date.
-  claim if @to_contract() returns _ {
+  // It never replaces terms that she hasn't seen, or brings back a change that has gone.
+  claim if succeeds and target == :first { old log.first_contract == @opened }
+  claim if succeeds and target is :change(day) { (old log).contract_changes.get(day) == @opened }
+
+  // Otherwise, terms that can be read are refused only for want of a free date.
+  claim if @is_current(old log, target) and @to_contract() returns _ {
     succeeds
       == (target == :first
         or (from is some(day)
@@ -125,6 +156,7 @@ pub fn ContractDraft.save(self, edit log: Logbook, target: Target, from: Date?) 
     }
   }
 
+  if not @is_current(log, target) { fail Problem { message: changed_elsewhere } }
   terms = @to_contract()
   if target == :first {
     log.first_contract = terms

@@ -39,6 +39,6 @@ test "a change needs a date that no other change has" {
   expect draft.save(edit log, :new, none) fails Problem { .. }
   expect draft.save(edit log, :change(april(1)), march(15)) fails Problem { .. }
   expect log.contract_changes.size == 2 and log.owed_on(march(15)) == 360
-  draft.save(edit log, :change(march(15)), march(15))
+  ContractDraft { ..draft, opened: part_time }.save(edit log, :change(march(15)), march(15))
   expect log.contract_changes.size == 2 and log.owed_on(march(15)) == 480
 }

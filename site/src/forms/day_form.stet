@@ -9,9 +9,10 @@ import ./typed { Problem }
 const longest_absence_in_days = 366
 
 // `afternoon` counts only if the day `is_split`. A field that's hidden keeps what was typed in it,
-// in case she changes her mind, but isn't saved.
+// in case she changes her mind, but isn't saved. `opened` is what the day had when she began.
 pub data DayDraft {
   date: Date,
+  opened: Entry,
   is_split: Bool,
   morning: Kind,
   afternoon: Kind,
@@ -23,12 +24,17 @@ pub data DayDraft {
 pub fn DayDraft.of(date: Date, entry: Entry) -> DayDraft {
   DayDraft {
     date,
+    opened: entry,
     is_split: entry.morning != entry.afternoon,
     morning: entry.morning,
     afternoon: entry.afternoon,
     times: ShiftDraft.of(entry.shift),
     note: entry.note,
   }
+}
+
+pub fn DayDraft.cleared(self) -> DayDraft {
+  DayDraft { ..DayDraft.of(@date, Entry {}), opened: @opened }
 }
 
 fn DayDraft.halves(self) -> Entry {
@@ -56,9 +62,13 @@ pub fn DayDraft.save(self, edit log: Logbook) fails Problem {
   claim if fails { identical(log, old log) }
   claim identical(log, Logbook { ..old log, entries: log.entries })
 
-  // It's refused only for times that can't be read, or a repeat that's out of range.
-  claim if @has_work() and @times.to_shift() returns _ { succeeds }
-  claim if not @has_work() {
+  // It never replaces anything that she hasn't seen.
+  spec is_current = (old log).entry_on(@date) == @opened
+  claim is_current or fails
+
+  // Otherwise it's refused only for times that can't be read, or a repeat that's out of range.
+  claim if is_current and @has_work() and @times.to_shift() returns _ { succeeds }
+  claim if is_current and not @has_work() {
     succeeds == (0 <= time.days_between(@date, @repeat_until else @date) <= 366)
   }
 
@@ -86,6 +96,10 @@ pub fn DayDraft.save(self, edit log: Logbook) fails Problem {
     } else {
       other == @date or after == before
     }
+  }
+
+  if log.entry_on(@date) != @opened {
+    fail Problem { message: "Another tab has changed this day. Cancel, and open it again." }
   }
 
   shift = if @has_work() { @times.to_shift() } else { none }

@@ -1,6 +1,6 @@
 // Where the log begins, as it stands in its form.
 import time { Date }
-import ../rules/logbook { StartDate }
+import ../rules/logbook { Logbook, StartDate }
 import ../rules/minutes { Amount }
 import ./typed { Problem }
 
@@ -12,4 +12,17 @@ pub fn StartDraft.to_start(self) -> (StartDate, Amount) fails Problem {
     else fail Problem { message: "Count from a day between 2000 and 2099." }
   opening = if @opening.is_blank() { 0 } else { typed.amount(@opening) }
   (start, opening else fail Problem { message: "Type the balance like +3:20 or -45m." })
+}
+
+// `shown` is the starting point that her form began with.
+pub fn move_start(edit log: Logbook, shown: (StartDate, Amount), start: StartDate, opening: Amount)
+    fails Problem {
+  claim succeeds == (shown == (old log.start, old log.opening))
+  claim identical(log, if succeeds { Logbook { ..old log, start, opening } } else { old log })
+
+  if (log.start, log.opening) != shown {
+    fail Problem { message: "Another tab has changed the starting point. Yours wasn’t saved." }
+  }
+
+  (log.start, log.opening) = (start, opening)
 }

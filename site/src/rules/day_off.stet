@@ -13,20 +13,26 @@ const months_of_warning = 3
 // `cost` comes off the balance, and `saved` is the part of it that would have been forfeited.
 pub data Offer { key date: Date, is_half_day: Bool, cost: Int, saved: Int }
 
-pub fn book(edit log: Logbook, date: Date, is_half_day: Bool) {
-  claim log.differs_only_on(date, old log)
-  claim log.entry_on(date).afternoon == :time_off
-  claim log.entry_on(date).morning == if is_half_day { :work } else { :time_off }
+pub data NotFree {}
+
+pub fn book(edit log: Logbook, date: Date, is_half_day: Bool) fails NotFree {
+  claim succeeds == (old log).is_free_workday(date)
+  claim if fails { identical(log, old log) } else { log.differs_only_on(date, old log) }
+  claim if succeeds {
+    log.entry_on(date).afternoon == :time_off
+      and log.entry_on(date).morning == if is_half_day { :work } else { :time_off }
+  }
 
   // Taking an offer never costs her times, an absence or a note.
   claim log.entry_on(date) == (old log).entry_on(date)
     or (old log).entry_on(date) == Entry { note: log.entry_on(date).note }
 
-  log.book(date, if is_half_day { :work } else { :time_off }, :time_off)
+  if not log.is_free_workday(date) { fail NotFree {} }
+  log = booked(log, date, is_half_day)
 }
 
 fn booked(take log: Logbook, date: Date, is_half_day: Bool) -> Logbook {
-  book(edit log, date, is_half_day)
+  log.book(date, if is_half_day { :work } else { :time_off }, :time_off)
   log
 }
 

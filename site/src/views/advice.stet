@@ -64,6 +64,10 @@ fn describe(offer: Offer) -> Text {
 fn book(offer: Offer, click: PointerEvent) {
   // The second half of a double click would book the next offer too.
   if click.click_count > 1 { return }
-  state.change(log => day_off.book(edit log, offer.date, offer.is_half_day))
+  state.change(log => day_off.book(edit log, offer.date, offer.is_half_day)) catch _ {
+    toasts.show("Another tab has changed that day. Nothing was booked.", kind: :error)
+    return
+  }
+
   toasts.show("You have {describe(offer)} off.", kind: :success)
 }

@@ -93,8 +93,12 @@ view ContractEditor(log: Logbook, target: Target, today: Date, on.close) {
     on.close()
   }
 
-  fn remove(date: Date) {
-    state.change(book => book.remove_contract_change(date))
+  fn remove(typed: ContractDraft, date: Date) {
+    state.change(book => typed.remove(edit book, date)) catch e {
+      @problem = e.message
+      return
+    }
+
     on.close()
   }
 
@@ -111,7 +115,9 @@ view ContractEditor(log: Logbook, target: Target, today: Date, on.close) {
       <ProblemNote message={@problem}/>
       <footer>
         if target is :change(date) {
-          <button type="button" class="ghost apart" on.click={remove(date)}>"Remove change"</button>
+          <button type="button" class="ghost apart" on.click={remove(@draft, date)}>
+            "Remove change"
+          </button>
         }
         <button type="button" on.click={on.close()}>"Cancel"</button>
         <button class="primary">"Save"</button>

@@ -4,7 +4,7 @@ import widgets/dialog
 import ../dates
 import ../forms/day_form { DayDraft }
 import ../rules/day { Day }
-import ../rules/entry { Entry, Kind }
+import ../rules/entry { Kind }
 import ../rules/logbook { Logbook }
 import ../state
 import ../wall_clock
@@ -54,7 +54,7 @@ pub view DayEditor(log: Logbook, date: Date, on.close) {
       <ProblemNote message={@problem}/>
       <footer>
         if log.entries.has(date) {
-          <button type="button" class="ghost apart" on.click={save(DayDraft.of(date, Entry {}))}>
+          <button type="button" class="ghost apart" on.click={save(@draft.cleared())}>
             "Clear day"
           </button>
         }

@@ -1,5 +1,6 @@
 import test_tabs { css }
 import ../pages { balance, busy_week, open_with, shown, tile }
+import ../rules/entry { Entry }
 import ../rules/fixtures { february, full_time_from, march, running }
 
 with test_tabs

@@ -1,33 +1,39 @@
 // Today's times, which she can type or stamp with a button.
 import icons { Icon }
 import time { Date }
+import widgets/toasts
+import ../forms/day_form { DayDraft }
 import ../forms/shift_form { ShiftDraft }
+import ../rules/entry { Entry }
 import ../rules/shift { Phase, Shift }
 import ../state
 import ../wall_clock
 import ./shift_fields { ShiftFields }
 
 // The times are saved whenever she leaves a field, as long as they make sense together.
-pub view PunchCard(date: Date, saved: Shift?) {
-  var draft = ShiftDraft.of(saved)
+pub view PunchCard(date: Date, entry: Entry) {
+  var draft = ShiftDraft.of(entry.shift)
   var problem: Text? = none
 
   // A button, an undo or another tab may change the times too.
   task follow_saved_times {
-    restart on saved
+    restart on entry.shift
 
-    @draft = ShiftDraft.of(saved)
+    @draft = ShiftDraft.of(entry.shift)
     @problem = none
   }
 
   fn save() {
-    typed = @draft.to_shift() catch e {
+    _ = @draft.to_shift() catch e {
       @problem = e.message
       return
     }
 
     @problem = none
-    save_shift(date, typed)
+    day = DayDraft { ..DayDraft.of(date, entry), times: @draft }
+    state.change(log => day.save(edit log)) catch _ {
+      toasts.show("Another tab has changed today. What you typed wasn’t saved.", kind: :error)
+    }
   }
 
   <div on.change={save()}>
@@ -41,8 +47,6 @@ pub view PunchCard(date: Date, saved: Shift?) {
     </p>
   </div>
 }
-
-fn save_shift(date: Date, typed: Shift?) { state.change(log => log.set_shift(date, typed)) }
 
 table punch_label(current: Phase?, next: Phase) -> Str? {
   none            | :working  => "Start now"

@@ -30,7 +30,13 @@ view StartPanel(log: Logbook) {
       return
     }
 
-    state.change(book => (book.start, book.opening) = (start, opening))
+    shown = (log.start, log.opening)
+    state.change(book => start_form.move_start(edit book, shown, start, opening)) catch e {
+      // This panel starts over with the other tab's figures, so it can't show the problem itself.
+      toasts.show(e.message, kind: :error)
+      return
+    }
+
     toasts.show("The starting point is saved.", kind: :success)
   }
 

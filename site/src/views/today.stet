@@ -45,7 +45,7 @@ pub view TodayPanel(log: Logbook, statement: Statement, today: Date) {
     if @takes_times {
       shift = @entry.shift else Shift.started_at(wall_clock.now)
       <Timeline shift={shift} now={wall_clock.now} home={@outlook.home}/>
-      <PunchCard key={today} date={today} saved={@entry.shift}/>
+      <PunchCard key={today} date={today} entry={@entry}/>
     } else {
       <div class="sunrise" aria-hidden="true"></div>
     }
