@@ -78,3 +78,12 @@ test "a saved log that can't be read is offered for download" {
   tab.reload()
   expect balance(tab) == "0h"
 }
+
+test "erasing also removes the copy of a log that couldn't be read" {
+  tab = open_tab("/")
+  tab.store(:unsent, "flexible-hours", "damaged")
+  for button in ["Start my log", "Settings", "Erase everything"] { tab.click(button) }
+  expect tab.stored(:unsent, "flexible-hours.unread") == "damaged"
+  tab.click("Erase")
+  expect tab.stored(:unsent, "flexible-hours.unread") is none
+}
