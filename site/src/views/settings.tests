@@ -1,4 +1,5 @@
-import test_tabs { css, open_tab }
+import json
+import test_tabs { BrowserTab, TabStorageArea, css, open_tab }
 import ../pages { balance, busy_week, open_with, shown }
 
 with test_tabs
@@ -86,4 +87,26 @@ test "erasing also removes the copy of a log that couldn't be read" {
   expect tab.stored(:unsent, "flexible-hours.unread") == "damaged"
   tab.click("Erase")
   expect tab.stored(:unsent, "flexible-hours.unread") is none
+}
+
+fn stores_anywhere(tab: BrowserTab, word: Str) -> Bool {
+  TabStorageArea.all.any(
+    area => tab.stored_keys(area).any(key => tab.stored(area, key)?.contains(word) else false)
+  )
+}
+
+test "whatever was saved, nothing of it is left in any storage once she has erased it" {
+  log = json.encode(busy_week())
+  sound = "\{\"log\":{log}}"
+  from_newer_page = "\{\"log\":{log},\"theme\":\"dark\"}"
+  cut_short = "\{\"log\":{log}"
+  tab = open_tab("/")
+  tab.store(:unsent, "flexible-hours", each(sound, from_newer_page, cut_short))
+  if tab.is_visible("Start my log") { tab.click("Start my log") }
+  if each(false, true) { tab.click("Start now") }
+  for button in ["Settings", "Erase everything"] { tab.click(button) }
+  expect stores_anywhere(tab, "Dentist")
+  tab.click("Erase")
+  tab.reload()
+  expect not stores_anywhere(tab, "Dentist") and not stores_anywhere(tab, "stamps")
 }
