@@ -65,6 +65,11 @@ pub fn start_log(first: Logbook) {
 pub fn erase() {
   @saved.set(Saved {})
   @history.clear()
+
+  // The slot sets aside any text that it couldn't read in full, and may have done so just now.
+  for key in Storage.keys(:unsent) {
+    if key.starts_with("{storage_key}.") { _ = Storage.set(:unsent, key, none) }
+  }
 }
 
 pub fn saved_text() -> Text { Storage.get(:unsent, storage_key) else "" }
