@@ -82,3 +82,19 @@ test "a stop before a lunch that's typed ahead isn't moved to the night" {
   tab.reload()
   expect times(tab) == ["07:00", "", "", "11:00"]
 }
+
+test "times that can't be saved yet are still there after a look at History" {
+  tab = open_with(full_time_from(march(1)))
+  tab.type("Stopped", "17")
+  for screen in ["History", "Overview"] { tab.click(screen) }
+  expect times(tab) == ["", "", "", "17"]
+  expect shown(tab, ".unsaved") == "Not saved yet. Type when you started."
+}
+
+test "the browser asks before a reload takes a time that's still in its field" {
+  tab = open_with(full_time_from(march(1)))
+  tab.click("Start now")
+  tab.type("Stopped", "17")
+  tab.reload()
+  expect tab.browser_messages() == ["Leave site?"]
+}

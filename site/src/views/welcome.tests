@@ -31,3 +31,15 @@ test "a mistake in the setup is explained, and can be put right" {
   tab.click("Start my log")
   expect balance(tab) == "0h"
 }
+
+test "the setup outlasts a look at the example, but not the log that it began" {
+  tab = open_tab("/")
+  tab.type("Friday", "5:30")
+  tab.type("Balance before that day", "+8:30")
+  tab.click("Try this example")
+  expect not tab.is_visible("Start my log")
+  tab.click("Leave the example")
+  expect [tab.value("Friday"), tab.value("Balance before that day")] == ["5:30", "+8:30"]
+  for button in ["Start my log", "Settings", "Erase everything", "Erase"] { tab.click(button) }
+  expect [tab.value("Friday"), tab.value("Balance before that day")] == ["8h", ""]
+}
