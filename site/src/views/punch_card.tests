@@ -1,5 +1,5 @@
-import test_tabs { BrowserTab, open_blank_tab, open_tab, wait }
-import ../pages { balance, open_with, shown }
+import test_tabs { BrowserTab, css, open_blank_tab, open_tab, wait }
+import ../pages { balance, open_with, shown, tile }
 import ../rules/fixtures { full_time_from, march }
 
 with test_tabs
@@ -97,4 +97,51 @@ test "the browser asks before a reload takes a time that's still in its field" {
   tab.type("Stopped", "17")
   tab.reload()
   expect tab.browser_messages() == ["Leave site?"]
+}
+
+type Detour = history | settings | note_for_today | booking | undone_booking | other_window
+
+fn Detour.make(self, tab: BrowserTab) {
+  match self {
+    :history => for button in ["History", "Overview"] { tab.click(button) }
+    :settings => for button in ["Settings", "Save starting point", "Overview"] { tab.click(button) }
+    :note_for_today => {
+      tab.click(css(tile(march(1))))
+      tab.type("Note", "At home")
+      tab.click("Save")
+    }
+    :booking => tab.click("Book it")
+    :undone_booking => for button in ["Book it", "Undo"] { tab.click(button) }
+    :other_window => {
+      tab.hide()
+      wait(10m)
+      tab.show()
+    }
+  }
+}
+
+test "whatever is typed outlasts any detour, and leaving asks just when it would be lost" {
+  tab = open_with(full_time_from(march(1), opening: 700))
+  (label, text) = each(("Started", "8"), ("Started", "8:"), ("Lunch to", "13"), ("Stopped", "17"))
+  tab.type(label, text)
+  tab.press("enter")
+  typed = times(tab)
+  each(Detour.all).make(tab)
+  expect times(tab) == typed
+  tab.reload()
+  expect tab.browser_messages().is_empty() == (times(tab) == typed)
+}
+
+test "times that weren't saved don't follow her to another log or another day" {
+  tab = open_tab("/")
+  tab.click("Try this example")
+  tab.type("Stopped", "soon")
+  for button in ["Leave the example", "Start my log"] { tab.click(button) }
+  expect tab.value("Stopped") == ""
+  tab.type("Stopped", "17")
+  for button in ["Settings", "Erase everything", "Erase", "Start my log"] { tab.click(button) }
+  expect tab.value("Stopped") == ""
+  tab.type("Stopped", "17")
+  wait(15h)
+  expect tab.value("Stopped") == ""
 }
