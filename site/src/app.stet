@@ -11,7 +11,8 @@ const config = site.Config { base: "./" }
 claim before state.erase() { dialog.confirm returned true }
 
 view Page() {
-  if state.log is some(log) { <Workspace log={log}/> } else { <Welcome/> }
+  if state.log is some(log) { <Workspace log={log}/> }
+  if not state.has_own_log { <Welcome/> }
   <dialog.ConfirmDialog/>
   <toasts.ToastList/>
   <tooltips.Tooltips/>

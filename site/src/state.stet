@@ -22,6 +22,7 @@ var example_log: Logbook? = none
 // It's none until she has set up her contract.
 pub live log = if @is_example { @example_log } else { @saved.value.log }
 pub live is_example = @example_log is not none
+pub live has_own_log = @saved.value.log is not none
 pub live is_unreadable = @saved.is_unreadable
 pub live can_undo = @history.can_undo()
 pub live can_redo = @history.can_redo()

@@ -77,6 +77,10 @@ pub fn Logbook.remove_contract_change(edit self, from: Date) {
 
 pub fn Logbook.entry_on(self, date: Date) -> Entry { @entries.get(date) else Entry {} }
 
+pub fn Logbook.takes_times(self, date: Date) -> Bool {
+  date >= @start and @entry_on(date).has_work()
+}
+
 pub spec fn Logbook.differs_only_on(self, date: Date, before: Logbook) -> Bool {
   identical(self, Logbook { ..before, entries: @entries })
     and every other: Date { other == date or @entry_on(other) == before.entry_on(other) }

@@ -1,6 +1,6 @@
 // Today's times, which she can type or stamp with a button.
 import icons { Icon }
-import time { Date }
+import router
 import widgets/toasts
 import ../forms/day_form { DayDraft }
 import ../forms/shift_form { ShiftDraft }
@@ -10,32 +10,49 @@ import ../state
 import ../wall_clock
 import ./shift_fields { ShiftFields }
 
+// What she has typed is kept outside the view, so that it outlasts a look at another screen.
+var draft = ShiftDraft {}
+var problem: Text? = none
+
+// It's none while there's no log, or today takes no times.
+live entry: Entry? = if state.log is some(log) and log.takes_times(wall_clock.today) {
+  log.entry_on(wall_clock.today)
+} else {
+  none
+}
+
+live is_unsaved = (@draft.to_shift() != @entry?.shift) catch _ { true }
+
+// A button, an undo or another tab may change the times too.
+task follow_saved_times {
+  restart on @entry?.shift, @entry is none, wall_clock.today, state.is_example
+
+  @draft = ShiftDraft.of(@entry?.shift)
+  @problem = none
+}
+
+task guard_unsaved_times {
+  run while @is_unsaved
+
+  await router.ask_before_leaving("Leave without saving today’s times?")
+}
+
+fn save() {
+  shown = @entry else return
+  _ = @draft.to_shift() catch e {
+    @problem = e.message
+    return
+  }
+
+  @problem = none
+  day = DayDraft { ..DayDraft.of(wall_clock.today, shown), times: @draft }
+  state.change(log => day.save(edit log)) catch _ {
+    toasts.show("Another tab has changed today. What you typed wasn’t saved.", kind: :error)
+  }
+}
+
 // The times are saved whenever she leaves a field, as long as they make sense together.
-pub view PunchCard(date: Date, entry: Entry) {
-  var draft = ShiftDraft.of(entry.shift)
-  var problem: Text? = none
-
-  // A button, an undo or another tab may change the times too.
-  task follow_saved_times {
-    restart on entry.shift
-
-    @draft = ShiftDraft.of(entry.shift)
-    @problem = none
-  }
-
-  fn save() {
-    _ = @draft.to_shift() catch e {
-      @problem = e.message
-      return
-    }
-
-    @problem = none
-    day = DayDraft { ..DayDraft.of(date, entry), times: @draft }
-    state.change(log => day.save(edit log)) catch _ {
-      toasts.show("Another tab has changed today. What you typed wasn’t saved.", kind: :error)
-    }
-  }
-
+pub view PunchCard() {
   <div on.change={save()}>
     <ShiftFields draft={edit @draft}/>
     <p class="hint" class.unsaved={@problem is not none} role="status">

@@ -18,7 +18,7 @@ pub view TodayPanel(log: Logbook, statement: Statement, today: Date) {
   live entry = log.entry_on(today)
   live day = Day.of(log, today, today)
   live outlook = Outlook.of(log, statement, today, wall_clock.now)
-  live takes_times = today >= log.start and @entry.has_work()
+  live takes_times = log.takes_times(today)
 
   <section class="panel" id="today">
     <header class="row">
@@ -45,7 +45,7 @@ pub view TodayPanel(log: Logbook, statement: Statement, today: Date) {
     if @takes_times {
       shift = @entry.shift else Shift.started_at(wall_clock.now)
       <Timeline shift={shift} now={wall_clock.now} home={@outlook.home}/>
-      <PunchCard key={today} date={today} entry={@entry}/>
+      <PunchCard key={today}/>
     } else {
       <div class="sunrise" aria-hidden="true"></div>
     }

@@ -12,7 +12,12 @@ import ./chart { BalanceChart }
 import ./contract_fields { ContractFields, StartFields }
 import ./parts { Brand, ProblemNote }
 
+// It stays while the example is open, drawing nothing, so that what she has typed is kept.
 pub view Welcome() {
+  var beginning = StartDraft { start: wall_clock.today }
+  var terms = ContractDraft.of(contract.typical)
+
+  if state.is_example { return }
   <main class="welcome">
     <div class="pitch">
       <Brand/>
@@ -24,7 +29,7 @@ pub view Welcome() {
       </p>
       <Sample/>
     </div>
-    <SetupForm/>
+    <SetupForm beginning={edit @beginning} terms={edit @terms}/>
   </main>
 }
 
@@ -40,9 +45,7 @@ view Sample() {
   </div>
 }
 
-view SetupForm() {
-  var beginning = StartDraft { start: wall_clock.today }
-  var terms = ContractDraft.of(contract.typical)
+view SetupForm(edit beginning: StartDraft, edit terms: ContractDraft) {
   var problem: Text? = none
 
   fn start_log() {
