@@ -145,3 +145,11 @@ test "times that weren't saved don't follow her to another log or another day" {
   wait(15h)
   expect tab.value("Stopped") == ""
 }
+
+test "a break that she has added stays while she fills in the one before it" {
+  tab = open_with(full_time_from(march(1)))
+  for button in ["Start now", "Add a break"] { tab.click(button) }
+  tab.type("Break 1 from", "10")
+  tab.press("tab")
+  expect tab.is_visible("Break 2 from")
+}
