@@ -153,3 +153,19 @@ test "a break that she has added stays while she fills in the one before it" {
   tab.press("tab")
   expect tab.is_visible("Break 2 from")
 }
+
+test "a day with any number of breaks can be laid out first, and then typed straight through" {
+  tab = open_with(full_time_from(march(1)))
+  breaks = each(1..=4)
+  for _ in 1..breaks { tab.click("Add a break") }
+  meant = List.filled_by(2 * breaks + 2, i => "{10 + i}:00")
+  tab.focus("Started")
+  for text in meant {
+    tab.type(css("input:focus"), text)
+    tab.press("tab")
+  }
+
+  tab.reload()
+  expect List.filled_by(meant.size, i => tab.value(css(".times label:nth-of-type({i + 1}) input")))
+    == meant
+}
