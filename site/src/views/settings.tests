@@ -110,3 +110,17 @@ test "whatever was saved, nothing of it is left in any storage once she has eras
   tab.reload()
   expect not stores_anywhere(tab, "Dentist") and not stores_anywhere(tab, "stamps")
 }
+
+test "a backup is restored even if another tab erases the log while she's being asked" {
+  (first, second) = (open_tab("/"), open_tab("/"))
+  for button in ["Start my log", "Settings"] { first.click(button) }
+  choose_backup(first)
+  for button in ["Settings", "Erase everything", "Erase"] { second.click(button) }
+  first.click("Replace")
+  expect balance(second) == "+10h"
+}
+
+fn choose_backup(tab: BrowserTab) {
+  tab.add_file("backup.json", "application/json", json.encode(busy_week()).bytes)
+  tab.type(css("input[type=file]"), "backup.json")
+}
