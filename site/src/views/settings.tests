@@ -1,6 +1,7 @@
 import json
 import test_tabs { BrowserTab, TabStorageArea, css, open_tab }
-import ../pages { balance, busy_week, open_with, shown }
+import ../pages { balance, busy_week, open_with, shown, store_log }
+import ../rules/fixtures { full_time_from, march }
 
 with test_tabs
 
@@ -123,4 +124,20 @@ test "a backup is restored even if another tab erases the log while she's being 
 fn choose_backup(tab: BrowserTab) {
   tab.add_file("backup.json", "application/json", json.encode(busy_week()).bytes)
   tab.type(css("input[type=file]"), "backup.json")
+}
+
+test "whatever a tab believes, a backup is restored, and she's asked just when it replaces a log" {
+  (is_log_shown, is_log_saved) = (each(false, true), each(false, true))
+  tab = open_tab("/")
+  if is_log_shown {
+    for button in ["Start my log", "Settings"] { tab.click(button) }
+  }
+
+  tab.store(:unsent, "flexible-hours", none, is_heard: false)
+  if is_log_saved { store_log(tab, full_time_from(march(1)), is_heard: false) }
+  choose_backup(tab)
+  expect tab.is_visible("Replace") == is_log_saved
+  if is_log_saved { tab.click("Replace") }
+  tab.reload()
+  expect balance(tab) == "+10h"
 }
