@@ -9,6 +9,7 @@ import ./views/workspace { Workspace }
 const config = site.Config { base: "./" }
 
 claim before state.erase() { dialog.confirm returned true }
+claim before state.replace_log(_) { dialog.confirm returned true }
 
 view Page() {
   if state.log is some(log) { <Workspace log={log}/> }

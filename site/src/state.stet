@@ -58,9 +58,18 @@ fn apply<E>(make_change: pure fn(edit Logbook) fails E) fails E {
   }
 }
 
-// It never replaces a log, not even one from another tab that this one hasn't yet heard of.
-pub fn start_log(first: Logbook) {
-  @saved.change(it => if it.log is none { it.log = copy first })
+// Returns false if there's a log already, even one that this tab hadn't yet heard of.
+pub fn start_log(first: Logbook) -> ignorable Bool {
+  @saved.change(it => {
+    is_first = it.log is none
+    if is_first { it.log = copy first }
+    is_first
+  })
+}
+
+// Another tab may have erased the log that this was to replace.
+pub fn replace_log(backup: Logbook) {
+  if not start_log(backup) { change(book => book = copy backup) }
 }
 
 pub fn erase() {

@@ -66,14 +66,13 @@ action restore(file: File) {
     return
   }
 
-  if state.log is none {
-    state.start_log(backup)
-  } else if await dialog.confirm(
+  if state.start_log(backup) { return }
+  if await dialog.confirm(
     "Replace your log with this backup?",
     accept: "Replace",
     is_destructive: true,
   ) {
-    state.change(log => log = copy backup)
+    state.replace_log(backup)
   }
 }
 

@@ -126,7 +126,7 @@ fn choose_backup(tab: BrowserTab) {
   tab.type(css("input[type=file]"), "backup.json")
 }
 
-test "whatever a tab believes, a backup is restored, and she's asked just when it replaces a log" {
+test "whatever a tab believes, a backup is never dropped in silence, or replaces a log unasked" {
   (is_log_shown, is_log_saved) = (each(false, true), each(false, true))
   tab = open_tab("/")
   if is_log_shown {
@@ -136,6 +136,15 @@ test "whatever a tab believes, a backup is restored, and she's asked just when i
   tab.store(:unsent, "flexible-hours", none, is_heard: false)
   if is_log_saved { store_log(tab, full_time_from(march(1)), is_heard: false) }
   choose_backup(tab)
+
+  // Finding a log takes her off the first screen, and Stet withdraws a question whose screen has
+  // gone.
+  if is_log_saved and not is_log_shown {
+    expect tab.has_text(css("body"), "This page changed before you could answer")
+    expect balance(tab) == "0h"
+    return
+  }
+
   expect tab.is_visible("Replace") == is_log_saved
   if is_log_saved { tab.click("Replace") }
   tab.reload()
