@@ -141,6 +141,16 @@ pub fn Logbook.punch(edit self, date: Date, next: Phase, now: Time) {
     @entry_on(date).shift == (times.punched(next, now) else times)
   }
 
+  // A day's first punch starts it at that minute, unless the day is wholly off.
+  claim if before.shift is none {
+    @entry_on(date).shift
+      == if next == :working and before.has_work() {
+        some(Shift { stamps: [now], is_over: false })
+      } else {
+        none
+      }
+  }
+
   match @entry_on(date).shift {
     none => if next == :working { @set_shift(date, Shift.started_at(now)) }
     some(shift) => @set_shift(date, shift.punched(next, now) else return)
