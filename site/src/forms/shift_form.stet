@@ -87,6 +87,6 @@ fn read_stop(text: Str, start: Time, previous: Time) -> Time {
 
 // Only the start says whether a bare time is in the afternoon, so no break can move another time.
 fn read_time(text: Str, start: Time) -> Time {
-  typed.time_of_day(text, previous: start)
+  typed.time_of_day(text, start: start)
     else fail Problem { message: "“{text.trim()}” isn’t a time. Type it like 8:30 or 17:00." }
 }

@@ -7,15 +7,15 @@ const noon = 12 * per_hour
 pub data Problem { message: Text }
 
 // Reads "8", "830", "8:30", "8.30" or "5:30 pm". A bare "5:30" is taken for the afternoon if it
-// would otherwise come before `previous`. A time in full, as the page writes "05:30" or "10:45",
+// would otherwise come before `start`. A time in full, as the page writes "05:30" or "10:45",
 // is never moved.
-pub fn time_of_day(text: Str, previous: Time = 0) -> Time? {
+pub fn time_of_day(text: Str, start: Time = 0) -> Time? {
   typed = without_spaces(text).lower_ascii()
   if typed.strip_suffix("am") is some(face) { return twelve_hour_time(face) }
   if typed.strip_suffix("pm") is some(face) { return Time.of(noon + try twelve_hour_time(face)) }
   plain = try clock_face(typed)
   is_in_full = typed.starts_with("0") or typed.find(':') == 2
-  is_afternoon = plain < noon and plain < previous <= plain + noon and not is_in_full
+  is_afternoon = plain < noon and plain < start <= plain + noon and not is_in_full
   if is_afternoon { plain + noon } else { plain }
 }
 

@@ -12,10 +12,10 @@ test "what isn't a time is refused" {
 }
 
 test "a bare time that would come too early is in the afternoon" {
-  expect time_of_day("5:30", previous: at(900)) == at(1730)
-  expect time_of_day(each("05:30", "5:30am"), previous: at(900)) == at(530)
-  expect time_of_day("9", previous: at(900)) == at(900)
-  expect time_of_day("1:30", previous: at(1800)) == at(130)
+  expect time_of_day("5:30", start: at(900)) == at(1730)
+  expect time_of_day(each("05:30", "5:30am"), start: at(900)) == at(530)
+  expect time_of_day("9", start: at(900)) == at(900)
+  expect time_of_day("1:30", start: at(1800)) == at(130)
 }
 
 test "an amount can be typed in several ways" {
@@ -26,8 +26,8 @@ test "an amount can be typed in several ways" {
     is none
 }
 
-test "whatever the page writes reads back" (time: Time, previous: Time, size: Amount) {
-  expect time_of_day(minutes.clock(time), previous: previous) == time
+test "whatever the page writes reads back" (time: Time, start: Time, size: Amount) {
+  expect time_of_day(minutes.clock(time), start: start) == time
   expect amount(minutes.signed(size)) == size
 }
 
