@@ -10,6 +10,27 @@ browser but Chromium.
     stet test           # runs the tests, a few of which need Chromium
     stet release        # writes the site to site/dist
 
+## Open questions
+
+The brief doesn't settle these, and each can cost someone time. Each says what the page does today.
+
+1. **Should a stop that's typed ahead count at once?** At 09:00, a stop of 18:00 gives "Done for
+   today", goes into the balance and hides the time to go home. It could be a forecast until 18:00.
+2. **Should "Stop now" drop a break that's typed ahead?** The buttons are disabled until that time,
+   even beside "You can go home now", so you have to clear the break first.
+3. **Is a break rule judged before or after its deduction?** 9h 10m with no break loses 45m, though
+   losing 30m would already bring it under nine hours. Only a phased contract stops there.
+4. **Should a run of leave fill the other half of a half holiday?** It passes over that day, whose
+   working half is still owed. A run of sick days likewise leaves a booked flex day costing its hours.
+5. **Should half a sick day only top the day up?** Six hours of work and a sick afternoon gain 2h.
+6. **Which limit applies on the way into part time?** A month has that of its own last day, so a lower
+   limit from 1 April first applies on 30 April, and not on 31 March.
+7. **Should a contract change in the past be confirmed?** One that's dated 1927 by mistake is taken,
+   and works every month out again.
+8. **Should doubtful typing be refused?** A length of `7.30` is 7h 18m, though the time `7.30` is 07:30.
+   A balance of `320` is 320h, and a start of `1` is 01:00.
+9. **Should a clock change count?** A shift across one is an hour out.
+
 ## Using it
 
 Set your hours, minimum breaks and carryover limit on the first screen, or try the example there.
@@ -43,8 +64,9 @@ The balance:
   deficit is never written off.
 - The minutes worked are just those that your times put at work, and the rest between the start and
   the stop are breaks.
-- The balance so far has every past day and nothing that's only forecast. Every past day that lacks
-  its times or its stop is marked as needing them.
+- The balance so far has every past day and no later one. It has today once that's wholly off or has
+  a stop, even one that's typed ahead. Every past day that lacks its times or its stop is marked as
+  needing them.
 
 Changing the log:
 
@@ -52,15 +74,17 @@ Changing the log:
   does moving one, for the days before both its dates. No contract form touches your times.
 - Saving a day leaves every other day's times, absence and note alone, except that a repeat fills
   exactly the free workdays in its range. Stamping a time or booking an offer changes only that day,
-  and a stamp never changes which earlier minutes were work.
+  and a stamp never changes which earlier minutes were work. A day's first stamp starts it at that
+  minute. An offer is booked only on a workday that's still free.
+- A form replaces a day, a contract or the starting point only if that's still what it was opened on.
 - A day's or a contract's form that's refused changes nothing. If its fields can be read, it's refused
-  only for a date that's missing, taken or out of range.
-- "Erase everything" does nothing until you confirm it.
+  only for that, or for a date that's missing, taken or out of range.
+- "Erase everything" does nothing until you confirm it, and nor does replacing your log with a backup.
 
 The advice:
 
 - The time to go home is the first minute, from now until midnight, at which leaving earns the work
-  that today asks for, even with later times typed ahead. If you follow it with the buttons, ending
+  that today asks for, even with a break typed ahead. If you follow it with the buttons, ending
   any break that you're on now, the day comes to what it supposed.
 - The warning against staying on names the first minute that would leave you short again.
 - You're warned of the first loss in the first three months of the forecast, if there is one.
@@ -83,12 +107,13 @@ That's checked as the page runs, and whenever a saved log or a backup is read.
 ### Only tested
 
 The proofs are about calls that return, and stop where values come in and go out. They rest on Stet's
-calendar, and the one about erasing on its experimental model of a page. So these are only tested:
+calendar, and the two about confirming on its experimental model of a page. So these are only tested:
 
 - Reading what you type and the device's clock, and picking a weekday's hours from a contract.
 - That the page gives the rules the right log, month and time, and all that it draws. Page tests read
   the figures, the timeline and the chart back. It shows only the best five offers.
-- Storage, several tabs, undo, backups, the starting point's form and the timesheet.
+- Storage, several tabs, undo, backups and the timesheet. That includes what each form was opened on,
+  that erasing leaves no copy behind, and that today's unsaved typing is kept.
 - That the times to reach zero or to forfeit nothing are given when there are such times.
 - That the parts add up end to end. On generated logs, the statements are compared with a plain walk
   through the calendar, and worked out again after going home or taking a day off as advised.
@@ -103,21 +128,23 @@ Your employer may see these differently.
   Breaks of any length add up.
 - **A break counts only if you come back from it.** Going home from one ends the day where it began,
   and the time to go home allows for that.
-- Times that you type ahead are taken as your plan, but don't keep you once the hours are done. The
-  buttons can't stamp before such a time, so to leave earlier, clear it first.
+- Breaks that you type ahead are taken as your plan, but don't keep you once the hours are done.
 - **A past workday with no times is owed in full,** and one that was never stopped counts up to its
   last time. The page points these out until they're filled in.
 - The forecast runs a year ahead. It supposes that you work your contract hours, apart from what
   you've entered. Today joins the balance once it has a stop, or is wholly off.
-- A month's limit is that of the contract in force on its last day. There's no limit on a deficit.
+- There's no limit on a deficit.
 - A loss is pointed out up to two months after this one, or after the first if the log hasn't begun.
   The Friday that saves most is offered first, and of those the latest. If a whole day would overdraw
   you, its afternoon is offered, and if no Friday will do, another workday.
 - Half a day is half of that day's hours, and the morning gets an odd minute. A day that's wholly off
   takes no times. Public holidays are marked by hand, and leave isn't counted against an allowance.
 - A repeated absence passes over days with no contract hours, and days with times or another absence.
-- Times are read off the wall clock, so a clock change during a shift isn't allowed for. To stop at
-  01:30 the next morning, type `25:30`. A length such as `7.5` is decimal hours.
+- A bare time such as `5` or `5:30` is in the afternoon if it would otherwise come before the start.
+  One in full, such as `05:30` or `10:45`, is taken as it stands. To stop at 01:30 the next morning,
+  type `25:30`. A length such as `7.5` is decimal hours, and `3 20` is `3:20`.
+- Today's times that can't be saved yet are kept until midnight, unless its saved times change, and
+  the browser asks before you leave them. Other forms keep nothing until you press their button.
 - If another tab has changed a day, a contract or the starting point since you opened its form, your
   save is refused, and the page says so.
 
