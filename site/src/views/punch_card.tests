@@ -121,6 +121,7 @@ fn Detour.make(self, tab: BrowserTab) {
 }
 
 test "whatever is typed outlasts any detour, and leaving asks just when it would be lost" {
+  set_time_limit(120s)
   tab = open_with(full_time_from(march(1), opening: 700))
   (label, text) = each(("Started", "8"), ("Started", "8:"), ("Lunch to", "13"), ("Stopped", "17"))
   tab.type(label, text)
