@@ -18,18 +18,8 @@ The brief doesn't settle these, and each can cost someone time. Each says what t
    today", goes into the balance and hides the time to go home. It could be a forecast until 18:00.
 2. **Should "Stop now" drop a break that's typed ahead?** The buttons are disabled until that time,
    even beside "You can go home now", so you have to clear the break first.
-3. **Is a break rule judged before or after its deduction?** 9h 10m with no break loses 45m, though
-   losing 30m would already bring it under nine hours. Only a phased contract stops there.
-4. **Should a run of leave fill the other half of a half holiday?** It passes over that day, whose
+3. **Should a run of leave fill the other half of a half holiday?** It passes over that day, whose
    working half is still owed. A run of sick days likewise leaves a booked flex day costing its hours.
-5. **Should half a sick day only top the day up?** Six hours of work and a sick afternoon gain 2h.
-6. **Which limit applies on the way into part time?** A month has that of its own last day, so a lower
-   limit from 1 April first applies on 30 April, and not on 31 March.
-7. **Should a contract change in the past be confirmed?** One that's dated 1927 by mistake is taken,
-   and works every month out again.
-8. **Should doubtful typing be refused?** A length of `7.30` is 7h 18m, though the time `7.30` is 07:30.
-   A balance of `320` is 320h, and a start of `1` is 01:00.
-9. **Should a clock change count?** A shift across one is an hour out.
 
 ## Using it
 
@@ -122,10 +112,10 @@ calendar, and the two about confirming on its experimental model of a page. So t
 
 Your employer may see these differently.
 
-- **A break rule applies as soon as you've worked more than its hours.** So 6h 10m with no break earns
-  5h 40m, which is less than stopping at 6h. The page warns when staying on would leave today short.
-  A contract can instead phase the deduction in, so that working longer never earns less.
-  Breaks of any length add up.
+- **A break rule applies as soon as you've worked more than its hours,** before any deduction. So with
+  no break, 9h 10m loses 45m, and 6h 10m earns 5h 40m, which is less than stopping at 6h. The page
+  warns when staying on would leave today short. If you choose, a contract phases the deduction in
+  instead, so that working longer never earns less. Breaks of any length add up.
 - **A break counts only if you come back from it.** Going home from one ends the day where it began,
   and the time to go home allows for that.
 - Breaks that you type ahead are taken as your plan, but don't keep you once the hours are done.
@@ -133,16 +123,26 @@ Your employer may see these differently.
   last time. The page points these out until they're filled in.
 - The forecast runs a year ahead. It supposes that you work your contract hours, apart from what
   you've entered. Today joins the balance once it has a stop, or is wholly off.
-- There's no limit on a deficit.
+- A month has the limit of its last day, so a lower limit from 1 April first applies on 30 April.
+  There's no limit on a deficit.
+- A contract change can't be added before the log's first day, or moved there, and the refusal names
+  that day. One that's already saved with such a date still applies, and can be removed or have its
+  terms corrected. Other changes in the past need no confirming.
 - A loss is pointed out up to two months after this one, or after the first if the log hasn't begun.
   The Friday that saves most is offered first, and of those the latest. If a whole day would overdraw
   you, its afternoon is offered, and if no Friday will do, another workday.
 - Half a day is half of that day's hours, and the morning gets an odd minute. A day that's wholly off
   takes no times. Public holidays are marked by hand, and leave isn't counted against an allowance.
+- Half a sick day covers its half, whatever you work. So on an 8h day, six hours of work and a sick
+  afternoon gain 2h.
 - A repeated absence passes over days with no contract hours, and days with times or another absence.
 - A bare time such as `5` or `5:30` is in the afternoon if it would otherwise come before the start.
   One in full, such as `05:30` or `10:45`, is taken as it stands. To stop at 01:30 the next morning,
-  type `25:30`. A length such as `7.5` is decimal hours, and `3 20` is `3:20`.
+  type `25:30`. A start of `1` is 01:00, and one of `7.30` is 07:30.
+- A length such as `7.5`, `7.75` or `8.00` is decimal hours, `3 20` is `3:20`, and a balance of `320` is
+  hours. **Every field refuses a length such as `7.30`,** with no unit and exactly two digits, 01 to 59,
+  after its point or comma. The message shows both ways to say it, here `7:30` and `7.30h`.
+- Clock changes are ignored, so a shift across one is an hour out.
 - Today's times that can't be saved yet are kept until midnight, unless its saved times change, and
   the browser asks before you leave them. Other forms keep nothing until you press their button.
 - If another tab has changed a day, a contract or the starting point since you opened its form, your
