@@ -1,13 +1,23 @@
 // Helpers for the page tests. A tab's clock starts on Monday 1 March 2027, at 09:00.
 import json
-import test_tabs { BrowserTab, css, open_tab }
+import test_tabs { BrowserTab, css, open_blank_tab, open_tab, wait }
 import time { Date }
 import ./rules/entry { Entry }
-import ./rules/fixtures { february, finished, full_time_from, worked }
+import ./rules/fixtures { at, february, finished, full_time_from, march, worked }
 import ./rules/logbook { Logbook }
+import ./rules/minutes { Time, per_day }
 
 pub fn open_with(log: Logbook) -> BrowserTab {
   tab = open_tab("/")
+  store_log(tab, log)
+  tab
+}
+
+// It has to come before any other wait.
+pub fn open_at(today: Date, now: Time, log: Logbook) -> BrowserTab {
+  tab = open_blank_tab()
+  wait(1m * (time.days_between(march(1), today) * per_day + now - at(900)))
+  tab.visit("/")
   store_log(tab, log)
   tab
 }

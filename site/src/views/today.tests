@@ -1,9 +1,11 @@
-import test_tabs { BrowserTab, wait }
-import ../pages { balance, open_with, shown }
+import test_tabs { BrowserTab, role, wait }
+import ../pages { balance, open_at, open_with, shown }
 import ../rules/breaks { BreakPolicy }
 import ../rules/contract { Contract }
 import ../rules/entry { Entry }
-import ../rules/fixtures { april, full_time, full_time_from, march, part_time, running }
+import ../rules/fixtures {
+  april, at, finished, full_time, full_time_from, march, part_time, running,
+}
 
 with test_tabs
 
@@ -113,4 +115,30 @@ test "today goes by the break rules that are now in force" {
   var log = full_time_from(march(1))
   log.change_contract(march(1), Contract { ..full_time, breaks: BreakPolicy {} })
   expect shown(open_with(log), ".headline") == "Start now, go home at 17:00"
+}
+
+fn timesheet_rows(tab: BrowserTab) -> Int? {
+  for button in ["Settings", "Timesheet (CSV)", "Overview"] { tab.click(button) }
+  tab.downloads().last().map(file => file.text().lines().size - 1)
+}
+
+test "a stop that's typed ahead is a plan until its minute comes" {
+  var log = full_time_from(march(2), opening: 600)
+  log.set_shift(march(2), finished([800, 1200, 1230, 1730]))
+  tab = open_at(march(2), at(900), log)
+  plan = "You plan to stop at 17:30, when today would come to +1h."
+  expect verdict(tab) == "You can go home at 16:30 | 1h of 8h is done. | {plan}"
+  expect shown(tab, ".alternatives li") == ""
+  expect tab.is_visible(role(:img, "Still to work, 12:30 to 16:30"))
+  expect shown(tab, "#balance h2") == "Balance before today" and balance(tab) == "+10h"
+  expect shown(tab, "#advice h2") == "1h will be lost after 31 March"
+  expect shown(tab, "#advice p").ends_with("and saves 1h from being lost.")
+  expect timesheet_rows(tab) == 0
+  wait(8h + 29m)
+  expect verdict(tab) == "You can go home now | 8h 59m of 8h is done. | {plan}"
+  expect balance(tab) == "+10h"
+  wait(1m)
+  expect verdict(tab) == "Done for today: +1h | 9h worked, against 8h owed."
+  expect shown(tab, "#balance h2") == "Balance" and balance(tab) == "+11h"
+  expect timesheet_rows(tab) == 1
 }
