@@ -7,7 +7,7 @@ import ./rules/ledger
 test "on any day, the example has no gaps, and has hours at risk" (days_on: u8, now: Time) {
   today = march(1).plus_days(days_on) else panic("that's a date")
   log = logbook_as_of(today, now)
-  statements = ledger.statements(log, today)
+  statements = ledger.statements(log, today, now)
   expect not statements.any(statement => statement.days.any(day => day.status.needs_times))
   expect day_off.next_risk(log, statements[4..], today) is not none
 }

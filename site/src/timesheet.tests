@@ -1,9 +1,11 @@
 import time { Date }
 import ./rules/entry { Entry }
-import ./rules/fixtures { february, full_time_from, march, worked }
+import ./rules/fixtures { at, february, full_time_from, march, worked }
 
 fn rows(log: Logbook, today: Date) -> List<Text> {
-  to_csv(log, ledger.statements(log, today)).lines()[1..].map(row => row.replace("\"", ""))
+  to_csv(log, ledger.statements(log, today, at(1500)))
+    .lines()[1..]
+    .map(row => row.replace("\"", ""))
 }
 
 test "a deficit is written as a number, and a note isn't written as a formula" {

@@ -2,7 +2,7 @@
 import time { Date }
 import ./entry { Entry }
 import ./logbook { Logbook }
-import ./minutes { DayLength }
+import ./minutes { DayLength, Time }
 import ./shift { Tally }
 
 // A day that's `missing` its times, or that was left `unfinished`, counts for just what was typed.
@@ -28,9 +28,10 @@ pub data Day {
 pub fn Day.credited(self) -> Int { @tally.credited() + @paid_leave + @expected }
 pub fn Day.change(self) -> Int { @credited() - @owed }
 
-pub fn Day.of(log: Logbook, date: Date, today: Date) -> Day {
+pub fn Day.of(log: Logbook, date: Date, today: Date, now: Time) -> Day {
   spec written = log.entry_on(date)
   spec is_stopped = written.shift is some(times) and times.is_over
+  spec has_stop_come = written.shift is some(times) and times.is_over and times.last_stamp() <= now
   spec is_wholly_off = written.morning != :work and written.afternoon != :work
   spec work_due = written.minutes_of(:work, log.owed_on(date))
   claim result.date == date and result.owed == log.owed_on(date)
@@ -76,11 +77,16 @@ pub fn Day.of(log: Logbook, date: Date, today: Date) -> Day {
   claim if result.status.is_counted { result.expected == 0 }
   claim if date < today { result.status.is_counted }
 
-  // Today joins the balance once it's over. Until then, a day is trusted to get the work that's
-  // due.
+  // Today joins the balance once its stop has come. A day with no stop is trusted to get the work
+  // that's due.
   claim if date >= today {
-    result.status.is_counted == (date == today and (is_stopped or is_wholly_off))
+    result.status.is_counted == (date == today and (has_stop_come or is_wholly_off))
       and result.expected == if is_stopped { 0 } else { work_due }
+  }
+
+  // The balance never has a minute that she has yet to work today.
+  claim if date == today and result.status.is_counted and written.shift is some(times) {
+    every minute: Int { minute < now or not times.is_at_work(minute) }
   }
 
   // No past day costs her hours for want of a time without being pointed out.
@@ -111,9 +117,15 @@ fn status_of(entry: Entry, work_due: Size, date: Date, today: Date) -> Status {
 }
 
 // So a change that leaves a day's entry and contract alone leaves its figures alone too.
-pub proof fn a_day_stands_alone(one: Logbook, other: Logbook, date: Date, today: Date) {
+pub proof fn a_day_stands_alone(one: Logbook, other: Logbook, date: Date, today: Date, now: Time) {
   require one.entry_on(date) == other.entry_on(date)
   require one.contract_on(date) == other.contract_on(date)
 
-  claim Day.of(one, date, today) == Day.of(other, date, today)
+  claim Day.of(one, date, today, now) == Day.of(other, date, today, now)
+}
+
+// The minute decides only whether today is counted yet. So the forecast is the same all day.
+pub proof fn a_plan_is_forecast(log: Logbook, date: Date, today: Date, now: Time, then: Time) {
+  spec (one, other) = (Day.of(log, date, today, now), Day.of(log, date, today, then))
+  claim one == Day { ..other, status: one.status } and (date == today or one == other)
 }

@@ -1,10 +1,10 @@
-import ./fixtures { finished, full_time_from, march, running, worked }
+import ./fixtures { at, finished, full_time_from, march, running, worked }
 
 // Returns the status and the change of a day in March, as they stand on Wednesday the 10th.
 fn outcome(day_of_month: Int, entry: Entry) -> (Status, Int) {
   var log = full_time_from(march(1))
   log.write(march(day_of_month), entry)
-  day = Day.of(log, march(day_of_month), march(10))
+  day = Day.of(log, march(day_of_month), march(10), at(1500))
   (day.status, day.change())
 }
 

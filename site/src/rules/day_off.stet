@@ -4,11 +4,15 @@ import ./day { Day }
 import ./entry { Entry }
 import ./ledger { Statement }
 import ./logbook { Logbook }
+import ./minutes { Time }
 
 const friday = 5
 
 // A loss is worth a warning this month, or in either of the next two.
 const months_of_warning = 3
+
+// The forecast is the same all day, as day.stet proves, so the offers needn't follow the clock.
+const any_minute = 0
 
 // `cost` comes off the balance, and `saved` is the part of it that would have been forfeited.
 pub data Offer { key date: Date, is_half_day: Bool, cost: Int, saved: Int }
@@ -227,7 +231,7 @@ fn forecast_with(
   claim every i, statement in result {
     statement.month == forecast[i].month
       and statement.opening == (if i == 0 { forecast[0].opening } else { result[i - 1].closing })
-      and statement.is_true_to(booked(log, date, is_half_day), today)
+      and statement.is_true_to(booked(log, date, is_half_day), today, any_minute)
   }
 
   first = forecast.first() else return []
@@ -236,6 +240,7 @@ fn forecast_with(
     forecast.map(each => each.month),
     first.opening,
     today,
+    any_minute,
   )
 }
 
@@ -248,10 +253,16 @@ fn is_affordable(before: Statement, after: Statement) -> Bool {
 }
 
 // What an offer says that it costs is what booking it takes off the balance.
-pub proof fn booking_costs_the_hours(log: Logbook, date: Date, is_half_day: Bool, today: Date) {
+pub proof fn booking_costs_the_hours(
+  log: Logbook,
+  date: Date,
+  is_half_day: Bool,
+  today: Date,
+  now: Time,
+) {
   require date >= today and log.is_free_workday(date)
 
-  claim Day.of(log, date, today).change()
-      - Day.of(booked(log, date, is_half_day), date, today).change()
+  claim Day.of(log, date, today, now).change()
+      - Day.of(booked(log, date, is_half_day), date, today, now).change()
     == hours_off(date, is_half_day, log)
 }

@@ -1,16 +1,16 @@
 import ./contract { Contract }
 import ./entry { Entry }
-import ./fixtures { april, full_time, full_time_from, march, part_time, running }
+import ./fixtures { april, at, full_time, full_time_from, march, part_time, running }
 
 fn offers(log: Logbook, today: Date) -> List<Offer> {
-  next_risk(log, ledger.statements(log, today), today)?.offers else []
+  next_risk(log, ledger.statements(log, today, at(1500)), today)?.offers else []
 }
 
 fn dates(log: Logbook, today: Date) -> List<Date> { offers(log, today).map(offer => offer.date) }
 
 test "nothing is at risk at the limit itself" {
   log = full_time_from(march(1), opening: 600)
-  expect next_risk(log, ledger.statements(log, march(1)), march(1)) is none
+  expect next_risk(log, ledger.statements(log, march(1), at(1500)), march(1)) is none
 }
 
 test "the free Fridays before the loss are offered, the latest first" {
@@ -85,13 +85,13 @@ test "booking an offer does to the real statements what it said" (
   log.change_contract(nth_day(part_time_offset), part_time)
   for offset in 0..days_on { log.write(nth_day(offset), Entry.whole_day(:leave)) }
   log.write(nth_day(planned_offset), Entry { morning: :leave, afternoon: :time_off })
-  before = ledger.statements(log, today)
+  before = ledger.statements(log, today, at(1500))
   risk = next_risk(log, ledger.forecast(before, today), today) else return
 
   for offer in risk.offers {
     var changed = copy log
     book(edit changed, offer.date, offer.is_half_day)
-    after = ledger.statements(changed, today)
+    after = ledger.statements(changed, today, at(1500))
     expect before.sum(each => each.credited) - after.sum(each => each.credited) == offer.cost
     expect before.sum(each => each.forfeited) - after.sum(each => each.forfeited) == offer.saved
 
@@ -106,7 +106,8 @@ test "a loss is pointed out two months ahead, but not three" {
   (month, is_warned) = each((5, true), (6, false))
   var log = full_time_from(march(1), opening: 550)
   log.change_contract(Date { year: 2027, month, day: 1 }, part_time)
-  expect (next_risk(log, ledger.statements(log, march(1)), march(1)) is not none) == is_warned
+  expect (next_risk(log, ledger.statements(log, march(1), at(1500)), march(1)) is not none)
+    == is_warned
 }
 
 test "nothing is offered before the log begins" {

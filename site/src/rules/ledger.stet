@@ -3,6 +3,7 @@ import time { Date, YearMonth }
 import ./contract { Limit }
 import ./day { Day }
 import ./logbook { Logbook }
+import ./minutes { Time }
 
 const months_of_forecast = 12
 
@@ -26,20 +27,20 @@ pub type Statement {
 
 // The limit is that of the contract on the month's last day, and every day of the month since the
 // start is counted, just once.
-pub spec fn Statement.is_true_to(self, log: Logbook, today: Date) -> Bool {
+pub spec fn Statement.is_true_to(self, log: Logbook, today: Date, now: Time) -> Bool {
   dates = max(@month.first_day(), log.start).through(@month.last_day())
   @limit == log.contract_on(@month.last_day()).carryover_limit
     and @days.size == dates.size
-    and every i, date in dates { @days[i] == Day.of(log, date, today) }
+    and every i, date in dates { @days[i] == Day.of(log, date, today, now) }
 }
 
-fn Statement.of(log: Logbook, month: YearMonth, opening: Int, today: Date) -> Statement {
+fn Statement.of(log: Logbook, month: YearMonth, opening: Int, today: Date, now: Time) -> Statement {
   claim result.month == month and result.opening == opening
-  claim result.is_true_to(log, today)
+  claim result.is_true_to(log, today, now)
 
   days = max(month.first_day(), log.start)
     .through(month.last_day())
-    .map(date => Day.of(log, date, today))
+    .map(date => Day.of(log, date, today, now))
   (credited, owed) = (days.sum(day => day.credited()), days.sum(day => day.owed))
   reached = opening + credited - owed
   limit = log.contract_on(month.last_day()).carryover_limit
@@ -48,25 +49,31 @@ fn Statement.of(log: Logbook, month: YearMonth, opening: Int, today: Date) -> St
 }
 
 // Returns a statement for each of `months`, the first of which opens with `opening`.
-pub fn carry(log: Logbook, months: [YearMonth], opening: Int, today: Date) -> List<Statement> {
+pub fn carry(
+  log: Logbook,
+  months: [YearMonth],
+  opening: Int,
+  today: Date,
+  now: Time,
+) -> List<Statement> {
   claim result.size == months.size
   claim every i, statement in result {
     statement.month == months[i]
       and statement.opening == if i == 0 { opening } else { result[i - 1].closing }
   }
 
-  claim every statement in result { statement.is_true_to(log, today) }
+  claim every statement in result { statement.is_true_to(log, today, now) }
 
   var carried = List<Statement>()
   for month in months {
-    carried.push(Statement.of(log, month, carried.last()?.closing else opening, today))
+    carried.push(Statement.of(log, month, carried.last()?.closing else opening, today, now))
   }
 
   carried
 }
 
 // Returns every statement from the start of the log to the end of the forecast.
-pub fn statements(log: Logbook, today: Date) -> List<Statement> {
+pub fn statements(log: Logbook, today: Date, now: Time) -> List<Statement> {
   // The first month is the one that she started in, and opens with the balance that she gave.
   claim result.size > 0
   claim result[0].month == log.start.year_month() and result[0].opening == log.opening
@@ -78,7 +85,7 @@ pub fn statements(log: Logbook, today: Date) -> List<Statement> {
   }
 
   claim max(today, log.start).year_month().months_until(result[result.size - 1].month) == 12
-  claim every statement in result { statement.is_true_to(log, today) }
+  claim every statement in result { statement.is_true_to(log, today, now) }
 
   // However many years go by, no minute appears or vanishes without a statement showing it.
   claim every i, statement in result {
@@ -88,7 +95,7 @@ pub fn statements(log: Logbook, today: Date) -> List<Statement> {
 
   last = max(today, log.start).year_month().plus_months(months_of_forecast)
     else panic("the clock is nowhere near the year 9999")
-  carry(log, months_through(log.start.year_month(), last), log.opening, today)
+  carry(log, months_through(log.start.year_month(), last), log.opening, today, now)
 }
 
 // YearMonth.through gives the same list, but has no claims for a proof to use.
@@ -110,8 +117,8 @@ pub fn forecast(all: [Statement], today: Date) -> List<Statement> {
   all[first.month.months_until(today.year_month()).clamp(0, all.size)..]
 }
 
-pub proof fn the_forecast_begins_this_month(log: Logbook, today: Date) {
-  claim if statements(log, today) returns all {
+pub proof fn the_forecast_begins_this_month(log: Logbook, today: Date, now: Time) {
+  claim if statements(log, today, now) returns all {
     ahead = forecast(all, today)
     ahead.size == 13
       and ahead[0].month == max(today, log.start).year_month()
@@ -148,4 +155,19 @@ pub fn Statement.balance_so_far(self) -> Int {
   claim result == @opening + @days.filter(day => day.status.is_counted).sum(day => day.change())
 
   @opening + @days.sum(day => if day.status.is_counted { day.change() } else { 0 })
+}
+
+// Until today's stop has come, the balance so far is that of the days before today.
+pub proof fn a_plan_is_not_in_the_balance(
+  statement: Statement,
+  log: Logbook,
+  today: Date,
+  now: Time,
+) {
+  require statement.is_true_to(log, today, now)
+  require log.entry_on(today).shift is some(times)
+    and (not times.is_over or now < times.last_stamp())
+
+  claim statement.balance_so_far()
+    == statement.opening + statement.days.filter(day => day.date < today).sum(day => day.change())
 }

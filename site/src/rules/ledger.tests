@@ -1,5 +1,5 @@
 import ./entry { Entry, Kind }
-import ./fixtures { april, february, full_time_from, march, part_time, worked }
+import ./fixtures { april, at, february, full_time_from, march, part_time, worked }
 import ./shift { Shift }
 
 fn figures(statement: Statement) -> List<Int> {
@@ -11,7 +11,7 @@ test "surplus beyond the limit is forfeited, and the rest opens the next month" 
   log.write(february(24), worked([600, 2000]))  // This is before the start.
   log.write(february(25), worked([800, 1200, 1230, 1730]))
   log.write(february(26), Entry.whole_day(:leave))
-  all = statements(log, march(1))
+  all = statements(log, march(1), at(1500))
   expect figures(all[0]) == [570, 1020, 960, 30, 600]
   expect figures(all[1]) == [600, 23 * 480, 23 * 480, 0, 600]
   expect all[0].readings().map(reading => reading.balance) == [630, 630, 630, 630]
@@ -19,31 +19,33 @@ test "surplus beyond the limit is forfeited, and the rest opens the next month" 
 }
 
 test "a deficit is carried over in full" {
-  expect figures(statements(full_time_from(february(24)), march(1))[0]) == [0, 0, 1440, 0, -1440]
+  expect figures(statements(full_time_from(february(24)), march(1), at(1500))[0])
+    == [0, 0, 1440, 0, -1440]
 }
 
 test "the limit is that of the contract in force on the month's last day" {
   var log = full_time_from(march(1), opening: 500)
   log.change_contract(april(30), part_time)
-  expect statements(log, march(1))[..3].map(statement => statement.forfeited) == [0, 200, 0]
+  expect statements(log, march(1), at(1500))[..3].map(statement => statement.forfeited)
+    == [0, 200, 0]
 }
 
 test "the balance so far leaves out time off that's only planned" {
   var log = full_time_from(march(1), opening: 500)
   log.write(march(1), worked([800, 1200, 1230, 1700]))
   log.write(march(5), Entry.whole_day(:time_off))
-  statement = statements(log, march(2))[0]
+  statement = statements(log, march(2), at(1500))[0]
   expect (statement.balance_so_far(), statement.closing) == (530, 50)
 }
 
 test "the months run on through a new year and a leap day" {
   log = full_time_from(Date { year: 2027, month: 12, day: 31 }, opening: -45)
   today = Date { year: 2028, month: 2, day: 29 }
-  all = statements(log, today)
+  all = statements(log, today, at(1500))
   expect all[..4].map(statement => "{statement.month}: {statement.days.size}")
     == ["2027-12: 1", "2028-01: 31", "2028-02: 29", "2028-03: 31"]
   expect all[0].opening == -45 and forecast(all, today) == all[2..]
-  expect forecast(statements(log, march(1)), march(1))[0].opening == -45
+  expect forecast(statements(log, march(1), at(1500)), march(1))[0].opening == -45
 }
 
 type Stretch = Int where 0 <= it <= 700
@@ -91,5 +93,6 @@ test "the statements agree with walking through the calendar" (
     }
   }
 
-  expect statements(log, nth_day(300))[..10].map(statement => statement.closing) == closings
+  expect statements(log, nth_day(300), at(1500))[..10].map(statement => statement.closing)
+    == closings
 }

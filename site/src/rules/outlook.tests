@@ -2,12 +2,12 @@ import ./day { Day }
 import ./entry { Entry, Kind }
 import ./fixtures { at, full_time_from, march, running }
 
-fn this_month(log: Logbook) -> Statement {
-  ledger.carry(log, [march(1).year_month()], log.opening, march(1))[0]
+fn this_month(log: Logbook, now: Time) -> Statement {
+  ledger.carry(log, [march(1).year_month()], log.opening, march(1), now)[0]
 }
 
 fn outlook_of(log: Logbook, now: Time) -> Outlook {
-  Outlook.of(log, this_month(log), march(1), now)
+  Outlook.of(log, this_month(log, now), march(1), now)
 }
 
 test "a time isn't said to clear the balance if it would overshoot" {
@@ -55,17 +55,17 @@ test "going home at each of the times does to the statement what the page says" 
 
   home = outlook.home else panic("an early start leaves time for any of these days")
   planned = if afternoon == :time_off { -240 } else { 0 }
-  expect Day.of(gone_home(log, stamps, home), march(1), march(1)).change() >= planned
+  expect Day.of(gone_home(log, stamps, home), march(1), march(1), home).change() >= planned
   if home > now {
-    expect Day.of(gone_home(log, stamps, home - 1), march(1), march(1)).change() < planned
+    expect Day.of(gone_home(log, stamps, home - 1), march(1), march(1), home).change() < planned
   }
 
   if outlook.balanced is some(stop) {
-    expect this_month(gone_home(log, stamps, stop)).balance_so_far() == 0
+    expect this_month(gone_home(log, stamps, stop), stop).balance_so_far() == 0
   }
 
   if outlook.nothing_lost is some(stop) {
-    month = this_month(gone_home(log, stamps, stop))
+    month = this_month(gone_home(log, stamps, stop), stop)
     expect (month.forfeited, month.closing) == (0, 600)
   }
 }

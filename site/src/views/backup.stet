@@ -10,10 +10,14 @@ import ../rules/ledger
 import ../rules/logbook { Logbook }
 import ../state
 import ../timesheet
+import ../wall_clock
 
 pub view BackupPanel(log: Logbook, today: Date) {
   fn download_timesheet() {
-    download(timesheet.to_csv(log, ledger.statements(log, today)), "timesheet-{today}.csv")
+    download(
+      timesheet.to_csv(log, ledger.statements(log, today, wall_clock.now)),
+      "timesheet-{today}.csv",
+    )
   }
 
   <section class="panel">

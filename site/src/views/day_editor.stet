@@ -6,6 +6,7 @@ import ../forms/day_form { DayDraft }
 import ../rules/day { Day }
 import ../rules/entry { Kind }
 import ../rules/logbook { Logbook }
+import ../rules/minutes { Time }
 import ../state
 import ../wall_clock
 import ./parts { ProblemNote, Signed }
@@ -86,7 +87,7 @@ view KindChoice(name: HtmlName, legend: Str, edit kind: Kind) {
 // Says what saving would do, by saving into a copy of the log.
 view Preview(log: Logbook, draft: DayDraft) {
   <p class="preview">
-    if try_saving(log, draft, wall_clock.today) is some((day, repeats)) {
+    if try_saving(log, draft, wall_clock.today, wall_clock.now) is some((day, repeats)) {
       <b><Signed amount={day.change()}/></b>
       <span>
         {words.arithmetic(day)}
@@ -100,11 +101,11 @@ view Preview(log: Logbook, draft: DayDraft) {
   </p>
 }
 
-fn try_saving(log: Logbook, draft: DayDraft, today: Date) -> (Day, Int)? {
+fn try_saving(log: Logbook, draft: DayDraft, today: Date, now: Time) -> (Day, Int)? {
   var trial = copy log
   {
     draft.save(edit trial)
-    some((Day.of(trial, draft.date, today), draft.repeats(log).size))
+    some((Day.of(trial, draft.date, today, now), draft.repeats(log).size))
   } catch _ {
     none
   }

@@ -16,7 +16,7 @@ import ./words
 // `statement` is this month's.
 pub view TodayPanel(log: Logbook, statement: Statement, today: Date) {
   live entry = log.entry_on(today)
-  live day = Day.of(log, today, today)
+  live day = Day.of(log, today, today, wall_clock.now)
   live outlook = Outlook.of(log, statement, today, wall_clock.now)
   live takes_times = log.takes_times(today)
 

@@ -37,7 +37,7 @@ view Sample() {
   live log = example.logbook_as_of(wall_clock.today, 0)
 
   <div class="sample">
-    <BalanceChart statements={ledger.statements(@log, wall_clock.today)[..6]}/>
+    <BalanceChart statements={ledger.statements(@log, wall_clock.today, 0)[..6]}/>
     <div class="row">
       <button on.click={state.open_example()}>"Try this example"</button>
       <RestoreButton/>

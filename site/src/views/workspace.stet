@@ -35,7 +35,7 @@ pub view Workspace(log: Logbook) {
   var listener = shortcuts.Listener()
   var screen = Screen.overview
   live today = wall_clock.today
-  live statements = ledger.statements(log, @today)
+  live statements = ledger.statements(log, @today, wall_clock.now)
 
   <div
     class="workspace"
