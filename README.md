@@ -14,11 +14,9 @@ browser but Chromium.
 
 The brief doesn't settle these, and each can cost someone time. Each says what the page does today.
 
-1. **Should a stop that's typed ahead count at once?** At 09:00, a stop of 18:00 gives "Done for
-   today", goes into the balance and hides the time to go home. It could be a forecast until 18:00.
-2. **Should "Stop now" drop a break that's typed ahead?** The buttons are disabled until that time,
+1. **Should "Stop now" drop a break that's typed ahead?** The buttons are disabled until that time,
    even beside "You can go home now", so you have to clear the break first.
-3. **Should a run of leave fill the other half of a half holiday?** It passes over that day, whose
+2. **Should a run of leave fill the other half of a half holiday?** It passes over that day, whose
    working half is still owed. A run of sick days likewise leaves a booked flex day costing its hours.
 
 ## Using it
@@ -54,9 +52,9 @@ The balance:
   deficit is never written off.
 - The minutes worked are just those that your times put at work, and the rest between the start and
   the stop are breaks.
-- The balance so far has every past day and no later one. It has today once that's wholly off or has
-  a stop, even one that's typed ahead. Every past day that lacks its times or its stop is marked as
-  needing them.
+- The balance so far has every past day and no later one. It has today just if that's wholly off or
+  its stop has come, so **today's work is never in it before its stop.** Every past day that lacks its
+  times or its stop is marked as needing them.
 
 Changing the log:
 
@@ -118,11 +116,15 @@ Your employer may see these differently.
   instead, so that working longer never earns less. Breaks of any length add up.
 - **A break counts only if you come back from it.** Going home from one ends the day where it began,
   and the time to go home allows for that.
+- **Today's stop is a plan until its minute comes.** The balance so far and the timesheet leave today
+  out. Today's panel advises as it would with no stop, and adds the plan and what it would come to. The
+  forecast, the warning of a loss and the offers use the plan. From that minute the day is done, by
+  itself. A day that stops at `25:30` is a past day from midnight, and so counts from then.
 - Breaks that you type ahead are taken as your plan, but don't keep you once the hours are done.
 - **A past workday with no times is owed in full,** and one that was never stopped counts up to its
   last time. The page points these out until they're filled in.
 - The forecast runs a year ahead. It supposes that you work your contract hours, apart from what
-  you've entered. Today joins the balance once it has a stop, or is wholly off.
+  you've entered.
 - A month has the limit of its last day, so a lower limit from 1 April first applies on 30 April.
   There's no limit on a deficit.
 - A contract change can't be added before the log's first day, or moved there, and the refusal names

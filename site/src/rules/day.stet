@@ -96,7 +96,7 @@ pub fn Day.of(log: Logbook, date: Date, today: Date, now: Time) -> Day {
   (entry, contract) = (log.entry_on(date), log.contract_on(date))
   owed = contract.owed_on(date)
   shares = entry.shares(owed)
-  status = status_of(entry, shares.work, date, today)
+  status = status_of(entry, shares.work, date, today, now)
   is_known = status.is_counted or (entry.shift?.is_over else false)
   tally = if is_known and entry.shift is some(shift) {
     shift.tally(contract.breaks, shift.last_stamp())
@@ -108,8 +108,9 @@ pub fn Day.of(log: Logbook, date: Date, today: Date, now: Time) -> Day {
   Day { date, status, owed, tally, paid_leave: shares.paid_leave, expected }
 }
 
-fn status_of(entry: Entry, work_due: Size, date: Date, today: Date) -> Status {
+fn status_of(entry: Entry, work_due: Size, date: Date, today: Date, now: Time) -> Status {
   if date > today { return :ahead }
+  if date == today and entry.shift?.planned_stop(now) is not none { return :ongoing }
   if not entry.has_work() or (entry.shift?.is_over else false) { return :settled }
   if date == today { return :ongoing }
   if entry.shift is not none { return :unfinished }

@@ -1,6 +1,6 @@
 import ./fixtures { at, finished, full_time_from, march, running, worked }
 
-// Returns the status and the change of a day in March, as they stand on Wednesday the 10th.
+// Returns the status and the change of a day in March, as of Wednesday the 10th at 15:00.
 fn outcome(day_of_month: Int, entry: Entry) -> (Status, Int) {
   var log = full_time_from(march(1))
   log.write(march(day_of_month), entry)
@@ -34,4 +34,10 @@ test "today and later days are expected to come out even, unless they say otherw
   expect outcome(11, Entry {}) == (:ahead, 0)
   expect outcome(11, worked([800, 1400])) == (:ahead, -120)
   expect outcome(12, Entry { afternoon: :time_off }) == (:ahead, -240)
+}
+
+test "only today's stop waits for its minute" {
+  expect outcome(10, worked([900, 1500])) == (:settled, -120)
+  expect outcome(10, worked([901, 1501])) == (:ongoing, -120)
+  expect outcome(9, worked([1930, 2530])) == (:settled, -120)
 }

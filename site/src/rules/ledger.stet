@@ -38,6 +38,12 @@ fn Statement.of(log: Logbook, month: YearMonth, opening: Int, today: Date, now: 
   claim result.month == month and result.opening == opening
   claim result.is_true_to(log, today, now)
 
+  // Until today's stop has come, the balance so far has just the days before today.
+  claim if log.entry_on(today).shift is some(times)
+      and (not times.is_over or now < times.last_stamp()) {
+    every day in result.days { day.status.is_counted == (day.date < today) }
+  }
+
   days = max(month.first_day(), log.start)
     .through(month.last_day())
     .map(date => Day.of(log, date, today, now))
@@ -155,19 +161,4 @@ pub fn Statement.balance_so_far(self) -> Int {
   claim result == @opening + @days.filter(day => day.status.is_counted).sum(day => day.change())
 
   @opening + @days.sum(day => if day.status.is_counted { day.change() } else { 0 })
-}
-
-// Until today's stop has come, the balance so far is that of the days before today.
-pub proof fn a_plan_is_not_in_the_balance(
-  statement: Statement,
-  log: Logbook,
-  today: Date,
-  now: Time,
-) {
-  require statement.is_true_to(log, today, now)
-  require log.entry_on(today).shift is some(times)
-    and (not times.is_over or now < times.last_stamp())
-
-  claim statement.balance_so_far()
-    == statement.opening + statement.days.filter(day => day.date < today).sum(day => day.change())
 }

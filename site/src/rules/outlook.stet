@@ -21,10 +21,11 @@ pub data Outlook {
 }
 
 // `statement` is this month's. If she hasn't started, this supposes that she starts now.
+// A planned stop is left out, so that it changes none of the advice.
 pub fn Outlook.of(log: Logbook, statement: Statement, today: Date, now: Time) -> Outlook {
   spec written = log.entry_on(today)
   spec owed = log.owed_on(today)
-  spec times = written.shift else Shift.started_at(now)
+  spec times = written.shift?.without_planned_stop(now) else Shift.started_at(now)
   spec rules = log.contract_on(today).breaks
 
   // The advice is for today's own times, hours and break rules.
@@ -43,16 +44,18 @@ pub fn Outlook.of(log: Logbook, statement: Statement, today: Date, now: Time) ->
   }
 
   claim if result.nothing_lost is some(stop) {
-    stop > now and result.due - tally_at(stop, times, rules, now).credited() == statement.forfeited
+    stop > now
+      and result.due - tally_at(stop, times, rules, now).credited()
+        == loss_without_plan(log, statement, today, now)
   }
 
   entry = log.entry_on(today)
   policy = log.contract_on(today).breaks
   shares = entry.shares(log.owed_on(today))
-  shift = entry.shift else Shift.started_at(now)
+  shift = entry.shift?.without_planned_stop(now) else Shift.started_at(now)
   home = home_time(shares.work, shift, policy, now)
   to_balance = shares.work + shares.time_off - statement.balance_so_far()
-  to_limit = shares.work - statement.forfeited
+  to_limit = shares.work - loss_without_plan(log, statement, today, now)
 
   Outlook {
     due: shares.work,
@@ -67,6 +70,17 @@ pub fn Outlook.of(log: Logbook, statement: Statement, today: Date, now: Time) ->
     balanced: alternative(to_balance, shift, policy, now, home),
     nothing_lost: alternative(to_limit, shift, policy, now, home),
   }
+}
+
+// The forecast counts a planned stop, so this works the month out again without it.
+fn loss_without_plan(log: Logbook, statement: Statement, today: Date, now: Time) -> Int {
+  claim if log.entry_on(today).shift?.planned_stop(now) is none { result == statement.forfeited }
+
+  shift = log.entry_on(today).shift
+  if shift?.planned_stop(now) is none { return statement.forfeited }
+  var unplanned = copy log
+  unplanned.set_shift(today, shift?.without_planned_stop(now))
+  ledger.carry(unplanned, [statement.month], statement.opening, today, now)[0].forfeited
 }
 
 // Coming back from a late break can win back many minutes at once, and so jump over `target`.

@@ -69,3 +69,24 @@ test "going home at each of the times does to the statement what the page says" 
     expect (month.forfeited, month.closing) == (0, 600)
   }
 }
+
+test "a planned stop changes none of the advice" (
+  opening: Opening,
+  afternoon: Kind,
+  before_lunch: Stretch,
+  lunch: u8,
+  after_lunch: Stretch,
+  ahead: Stretch,
+) {
+  stamps: List<Time> = [at(700), at(700) + before_lunch, at(700) + before_lunch + lunch]
+  stop = stamps[2] + after_lunch
+  now = (stop - 1 - ahead).clamp(0, at(2359))
+  var log = full_time_from(march(1), opening: opening)
+  log.write(march(1), Entry { afternoon, shift: Shift { stamps, is_over: false } })
+  expect outlook_of(gone_home(log, stamps, stop), now) == outlook_of(log, now)
+}
+
+test "the time that forfeits nothing doesn't move with a planned stop" {
+  log = gone_home(full_time_from(march(1), opening: 640), [at(800)], at(each(1200, 1730, 2530)))
+  expect outlook_of(log, at(900)).nothing_lost == at(1550)
+}

@@ -23,6 +23,22 @@ pub fn Shift.phase(self) -> Phase {
 pub fn Shift.start(self) -> Time { @stamps[0] }
 pub fn Shift.last_stamp(self) -> Time { @stamps[@stamps.size - 1] }
 
+// A stop that's typed ahead is only a plan until its minute comes.
+pub fn Shift.planned_stop(self, now: Time) -> Time? {
+  if @is_over and @last_stamp() > now { @last_stamp() } else { none }
+}
+
+pub fn Shift.without_planned_stop(self, now: Time) -> Shift {
+  claim if @is_over and @last_stamp() > now {
+    not result.is_over and result.stamps + [@last_stamp()] == @stamps
+  } else {
+    result == self
+  }
+
+  if @planned_stop(now) is none { return self }
+  Shift { stamps: @stamps[..@stamps.size - 1], is_over: false }
+}
+
 // She's at work from each stamp that starts work until the next stamp, if there is one.
 pub spec fn Shift.is_at_work(self, minute: Int) -> Bool {
   any i, stamp in @stamps {

@@ -34,8 +34,9 @@ test "typed times are tidied and saved, but not while they're half filled" {
   expect shown(tab, ".unsaved") == ""
   tab.reload()
   expect times(tab) == ["07:30", "12:00", "13:00", "17:00"]
-  expect balance(tab) == "+30m"
   expect tab.is_disabled("Start again")
+  wait(8h)
+  expect balance(tab) == "+30m"
 }
 
 test "the clock's ticks leave a half-typed time alone" {

@@ -40,10 +40,17 @@ pub view TodayPanel(log: Logbook, statement: Statement, today: Date) {
         <BeforeWork outlook={@outlook}/>
       } else {
         <AtWork outlook={@outlook} now={wall_clock.now}/>
+        if @entry.shift?.planned_stop(wall_clock.now) is some(stop) {
+          <p class="plan">
+            "You plan to stop at {clock(stop)}, when today would come to "
+            <Signed amount={@day.change()}/> "."
+          </p>
+        }
       }
     </div>
     if @takes_times {
-      shift = @entry.shift else Shift.started_at(wall_clock.now)
+      shift =
+        @entry.shift?.without_planned_stop(wall_clock.now) else Shift.started_at(wall_clock.now)
       <Timeline shift={shift} now={wall_clock.now} home={@outlook.home}/>
       <PunchCard key={today}/>
     } else {
