@@ -1,6 +1,7 @@
 import test_tabs { BrowserTab, css, open_blank_tab, open_tab, wait }
-import ../pages { balance, open_with, shown, tile }
-import ../rules/fixtures { full_time_from, march }
+import ../pages { balance, open_at, open_with, shown, tile }
+import ../rules/entry { Entry }
+import ../rules/fixtures { at, full_time_from, march, running, worked }
 
 with test_tabs
 
@@ -170,4 +171,51 @@ test "a day with any number of breaks can be laid out first, and then typed stra
   tab.reload()
   expect List.filled_by(meant.size, i => tab.value(css(".times label:nth-of-type({i + 1}) input")))
     == meant
+}
+
+fn open_day(entry: Entry, digits: Int, opening: i16 = 0) -> BrowserTab {
+  var log = full_time_from(march(2), opening: opening)
+  log.write(march(2), entry)
+  open_at(march(2), at(digits), log)
+}
+
+fn buttons(tab: BrowserTab) -> Text { shown(tab, "#today header button:enabled") }
+
+test "stopping before a planned stop drops it, and one Undo brings it back" {
+  tab = open_day(worked([800, 1200, 1230, 1730]), 1700, opening: 600)
+  tab.click("Stop now")
+  expect shown(tab, ".toast").starts_with("Dropped 17:30, which you had typed ahead.")
+  expect shown(tab, ".headline") == "Done for today: +30m" and balance(tab) == "+10h 30m"
+  tab.click("Undo")
+  expect times(tab) == ["08:00", "12:00", "12:30", "17:30"] and balance(tab) == "+10h"
+  expect shown(tab, ".plan").contains("17:30") and tab.is_disabled("Undo")
+}
+
+test "she can stop at the end of a half day, though lunch is typed ahead" {
+  tab = open_day(Entry { afternoon: :leave, shift: running([700, 1200, 1230]) }, 1100)
+  expect shown(tab, ".headline") == "You can go home now"
+  tab.click("Stop now")
+  expect shown(tab, ".toast").starts_with("Dropped 12:00 and 12:30, which")
+  expect times(tab) == ["07:00", "", "", "11:00"]
+  expect shown(tab, ".headline") == "Done for today: 0h"
+}
+
+test "a lunch whose end is typed ahead can end early, or end the day" {
+  tab = open_day(Entry { shift: running([800, 1200, 1230]) }, 1220)
+  expect buttons(tab) == "Back to work | Call it a day"
+  tab.click("Back to work")
+  expect times(tab) == ["08:00", "12:00", "12:20", ""]
+  expect shown(tab, ".headline") == "You can go home at 16:30"
+  expect shown(tab, ".verdict p").contains("allows for 10m of required break")
+  for button in ["Undo", "Call it a day"] { tab.click(button) }
+  expect times(tab) == ["08:00", "", "", "12:00"]
+  expect shown(tab, ".headline") == "Done for today: −4h"
+}
+
+test "starting before a start that's typed ahead leaves just the new start" {
+  tab = open_day(Entry { shift: running([800, 1200, 1230]) }, 750)
+  expect buttons(tab) == "Start now"
+  tab.click("Start now")
+  expect shown(tab, ".toast").starts_with("Dropped 08:00, 12:00 and 12:30, which")
+  expect times(tab) == ["07:50", "", "", ""]
 }
