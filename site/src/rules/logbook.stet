@@ -136,7 +136,12 @@ pub fn Logbook.punch(edit self, date: Date, next: Phase, now: Time) {
   claim @entry_on(date) == Entry { ..before, shift: @entry_on(date).shift }
   claim @differs_only_on(date, old self)
 
-  // A punch never loses the times that the day has.
+  // Whatever is typed ahead, a punch never changes which earlier minutes were work.
+  claim every minute in 0..now {
+    (@entry_on(date).shift?.is_at_work(minute) else false)
+      == (before.shift?.is_at_work(minute) else false)
+  }
+
   claim if before.shift is some(times) {
     @entry_on(date).shift == (times.punched(next, now) else times)
   }

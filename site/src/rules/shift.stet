@@ -111,8 +111,11 @@ fn Shift.end_for(self, stop: Time) -> Time {
 // day where the break began, and coming back after going home makes the time away a break.
 // Returns none if the shift already has a later time.
 pub fn Shift.punched(self, next: Phase, now: Time) -> Shift? {
-  claim (result is none) == (now < @last_stamp())
-  claim if result is some(shift) { shift.phase() == next and shift.start() == @start() }
+  claim (result is none) == (now < @start() and next != :working)
+  claim if result is some(shift) {
+    shift.phase() == next and shift.start() == min(@start(), now) and shift.last_stamp() <= now
+  }
+
   claim if next == :over and result is some(shift) { shift.last_stamp() == @end_for(now) }
 
   // A punch says what she does from now on, and never changes what she has done.

@@ -219,3 +219,38 @@ test "starting before a start that's typed ahead leaves just the new start" {
   expect shown(tab, ".toast").starts_with("Dropped 08:00, 12:00 and 12:30, which")
   expect times(tab) == ["07:50", "", "", ""]
 }
+
+const at_work = "Take a break | Stop now"
+const on_break = "Back to work | Call it a day"
+
+table buttons_after(label: Str) -> Str {
+  "Take a break"                => on_break
+  "Stop now" or "Call it a day" => "Start again"
+  else                          => at_work
+}
+
+test "around each typed time, the buttons suit the minute, work, and name what they drop" {
+  set_time_limit(120s)
+  typed = [800, 1200, 1230, 1730][..each(1..=4)]
+  tab = open_day(if typed.size == 4 { worked(typed) } else { Entry { shift: running(typed) } }, 700)
+  before = times(tab)
+  var now = 700
+  for later in [759, 800, 1159, 1200, 1229, 1230, 1729, 1730, 1731] {
+    wait(1m * (at(later) - at(now)))
+    now = later
+    passed = typed.count(time => time <= now)
+    expected = ["Start now", at_work, on_break, at_work, "Start again"][passed]
+    expect buttons(tab) == expected
+    for label in expected.split_text(" | ") {
+      tab.press_in(label, "enter")
+      expect buttons(tab) == buttons_after(label)
+      for i, time in typed {
+        expect shown(tab, ".toast").contains(before[i]) == (time > now)
+        if time != now { expect times(tab).has(before[i]) == (time < now) }
+      }
+
+      tab.click("Undo")
+      expect times(tab) == before and tab.is_disabled("Undo")
+    }
+  }
+}
