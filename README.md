@@ -14,9 +14,7 @@ browser but Chromium.
 
 The brief doesn't settle these, and each can cost someone time. Each says what the page does today.
 
-1. **Should "Stop now" drop a break that's typed ahead?** The buttons are disabled until that time,
-   even beside "You can go home now", so you have to clear the break first.
-2. **Should a run of leave fill the other half of a half holiday?** It passes over that day, whose
+1. **Should a run of leave fill the other half of a half holiday?** It passes over that day, whose
    working half is still owed. A run of sick days likewise leaves a booked flex day costing its hours.
 
 ## Using it
@@ -61,9 +59,11 @@ Changing the log:
 - Adding or removing a contract change leaves every earlier day's terms and figures as they were. So
   does moving one, for the days before both its dates. No contract form touches your times.
 - Saving a day leaves every other day's times, absence and note alone, except that a repeat fills
-  exactly the free workdays in its range. Stamping a time or booking an offer changes only that day,
-  and a stamp never changes which earlier minutes were work. A day's first stamp starts it at that
-  minute. An offer is booked only on a workday that's still free.
+  exactly the free workdays in its range.
+- Stamping a time or booking an offer changes only that day. An offer is booked only on a workday that's
+  still free.
+- **A stamp never changes which earlier minutes were work,** whatever is typed ahead. A day's first
+  stamp starts it at that minute. Once you've started, every stamp takes effect and leaves no later time.
 - A form replaces a day, a contract or the starting point only if that's still what it was opened on.
 - A day's or a contract's form that's refused changes nothing. If its fields can be read, it's refused
   only for that, or for a date that's missing, taken or out of range.
@@ -72,8 +72,8 @@ Changing the log:
 The advice:
 
 - The time to go home is the first minute, from now until midnight, at which leaving earns the work
-  that today asks for, even with a break typed ahead. If you follow it with the buttons, ending
-  any break that you're on now, the day comes to what it supposed.
+  that today asks for, even with a break typed ahead. If you follow it with the buttons, keeping to
+  your typed breaks and coming straight back from one with no end, the day comes to what it supposed.
 - The warning against staying on names the first minute that would leave you short again.
 - You're warned of the first loss in the first three months of the forecast, if there is one.
 - A day off that's offered is a free workday, today or later, and no later than the loss. It costs
@@ -121,6 +121,9 @@ Your employer may see these differently.
   forecast, the warning of a loss and the offers use the plan. From that minute the day is done, by
   itself. A day that stops at `25:30` is a past day from midnight, and so counts from then.
 - Breaks that you type ahead are taken as your plan, but don't keep you once the hours are done.
+- **The buttons always work,** and are those for what your times say that you're doing this minute.
+  Pressing one drops all of today's times that are later than now, and then stamps. The page says which
+  it dropped, and one Undo puts everything back.
 - **A past workday with no times is owed in full,** and one that was never stopped counts up to its
   last time. The page points these out until they're filled in.
 - The forecast runs a year ahead. It supposes that you work your contract hours, apart from what

@@ -27,12 +27,14 @@ pub live is_unreadable = @saved.is_unreadable
 pub live can_undo = @history.can_undo()
 pub live can_redo = @history.can_redo()
 
-// Makes a change that can be undone.
-pub fn change<E>(make_change: pure fn(edit Logbook) fails E) fails E {
+// Makes a change that can be undone, and returns its result, or none if there's no log.
+pub fn change<R: Owned, E>(make_change: pure fn(edit Logbook) -> R fails E) -> ignorable R?
+    fails E {
   catch_up()
-  before = @log else return
-  apply(make_change)
+  before = @log else return none
+  outcome = apply(make_change)
   if @log != before { @history.record(before) }
+  outcome
 }
 
 pub fn undo_change() {
@@ -50,11 +52,11 @@ pub fn redo_change() {
 // A tab that the browser put to sleep hasn't heard of what other tabs saved meanwhile.
 fn catch_up() { @saved.read_again() }
 
-fn apply<E>(make_change: pure fn(edit Logbook) fails E) fails E {
+fn apply<R: Owned, E>(make_change: pure fn(edit Logbook) -> R fails E) -> ignorable R? fails E {
   if edit @example_log is some(book) {
     make_change(edit book)
   } else {
-    @saved.change(it => if edit it.log is some(book) { make_change(edit book) })
+    @saved.change(it => if edit it.log is some(book) { some(make_change(edit book)) } else { none })
   }
 }
 

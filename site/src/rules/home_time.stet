@@ -74,16 +74,19 @@ fn resumed(shift: Shift, now: Time) -> Shift {
       == (shift.is_at_work(minute) or (minute >= now and minute >= shift.last_stamp()))
   }
 
-  shift.punched(:working, max(now, shift.last_stamp())) else panic("no stamp is later than that")
+  shift.punched(:working, max(now, shift.last_stamp())) else panic("she can always start work")
 }
 
 // If she follows the advice with the buttons, her card comes to just what the advice supposed.
+// She keeps to the breaks that are typed, and comes straight back from one that has no end.
 pub proof fn the_card_agrees(stop: Time, shift: Shift, policy: BreakPolicy, now: Time) {
   claim if shift.punched(:over, now) is some(card) {
     card.tally(policy, card.last_stamp()) == tally_at(now, shift, policy, now)
   }
 
-  claim if stop > now and shift.punched(:working, now)?.punched(:over, stop) is some(card) {
+  claim if stop > now
+      and shift.punched(:working, max(now, shift.last_stamp()))?.punched(:over, stop)
+        is some(card) {
     card.tally(policy, card.last_stamp()) == tally_at(stop, shift, policy, now)
   }
 }

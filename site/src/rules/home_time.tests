@@ -48,9 +48,9 @@ test "stopping at the time that's given earns the target" (
     is_over: false,
   }
 
-  now = shift.last_stamp() + wait
+  now = each(shift.start(), shift.last_stamp()) + wait
   home = home_time(target, shift, usual_breaks, now) else return
-  stopped =
-    shift.punched(:working, now)?.punched(:over, home) else panic("the punches are in order")
+  stopped = shift.punched(:working, max(now, shift.last_stamp()))?.punched(:over, home)
+    else panic("the punches are in order")
   expect stopped.tally(usual_breaks, home).credited() >= target
 }

@@ -130,8 +130,8 @@ pub fn Logbook.set_shift(edit self, date: Date, shift: Shift?) {
   if entry.has_work() { @write(date, Entry { ..entry, shift }) }
 }
 
-// A punch that can't follow the day's times is ignored.
-pub fn Logbook.punch(edit self, date: Date, next: Phase, now: Time) {
+// Returns the times that it dropped. A break or a stop is ignored if she has yet to start.
+pub fn Logbook.punch(edit self, date: Date, next: Phase, now: Time) -> ignorable List<Time> {
   spec before = (old self).entry_on(date)
   claim @entry_on(date) == Entry { ..before, shift: @entry_on(date).shift }
   claim @differs_only_on(date, old self)
@@ -156,8 +156,17 @@ pub fn Logbook.punch(edit self, date: Date, next: Phase, now: Time) {
       }
   }
 
-  match @entry_on(date).shift {
-    none => if next == :working { @set_shift(date, Shift.started_at(now)) }
-    some(shift) => @set_shift(date, shift.punched(next, now) else return)
+  claim if before.shift is some(times) and (times.start() <= now or next == :working) {
+    result == times.stamps.filter(stamp => stamp > now)
+  } else {
+    result.is_empty()
   }
+
+  shift = @entry_on(date).shift else {
+    if next == :working { @set_shift(date, Shift.started_at(now)) }
+    return []
+  }
+
+  @set_shift(date, shift.punched(next, now) else return [])
+  shift.stamps.filter(stamp => stamp > now)
 }

@@ -40,7 +40,7 @@ test "a punch that can't follow the day's times changes nothing" {
   log.set_shift(march(1), running([800, 1200, 1230]))
   log.write(march(2), Entry.whole_day(:leave))
   before = copy log
-  log.punch(march(1), :over, 660)
+  expect log.punch(march(1), :over, 479).is_empty()
   log.punch(march(2), :working, 660)
   log.punch(march(3), :over, 660)
   expect log == before

@@ -39,6 +39,25 @@ pub fn Shift.without_planned_stop(self, now: Time) -> Shift {
   Shift { stamps: @stamps[..@stamps.size - 1], is_over: false }
 }
 
+// Returns the shift without its times that are later than `now`, or none if she has yet to start.
+pub fn Shift.as_of(self, now: Time) -> Shift? {
+  claim (result is none) == (now < @start())
+  claim if result is some(past) {
+    past.stamps.size <= @stamps.size and every i, stamp in @stamps {
+      past.stamps.get(i) == if stamp <= now { some(stamp) } else { none }
+    }
+  }
+
+  // Its phase is what her times say that she's doing in that minute.
+  claim if result is some(past) {
+    (past.phase() == :working) == @is_at_work(now)
+      and (past.phase() == :over) == (@is_over and @last_stamp() <= now)
+  }
+
+  latest = try @stamps.find_last_where(stamp => stamp <= now)
+  Shift { stamps: @stamps[..latest + 1], is_over: @is_over and latest == @stamps.size - 1 }
+}
+
 // She's at work from each stamp that starts work until the next stamp, if there is one.
 pub spec fn Shift.is_at_work(self, minute: Int) -> Bool {
   any i, stamp in @stamps {
@@ -109,7 +128,7 @@ fn Shift.end_for(self, stop: Time) -> Time {
 
 // Returns the shift after a punch at `now` that puts it in `next`. Going home from a break ends the
 // day where the break began, and coming back after going home makes the time away a break.
-// Returns none if the shift already has a later time.
+// Any later times are dropped first. Before the start, the only punch is one that starts work.
 pub fn Shift.punched(self, next: Phase, now: Time) -> Shift? {
   claim (result is none) == (now < @start() and next != :working)
   claim if result is some(shift) {
@@ -125,11 +144,11 @@ pub fn Shift.punched(self, next: Phase, now: Time) -> Shift? {
     }
   }
 
-  if now < @last_stamp() { return none }
-  var stamps = copy @stamps
-  if (@phase() == :working) != (next == :working) {
+  past = @as_of(now) else return if next == :working { Shift.started_at(now) } else { none }
+  var stamps = copy past.stamps
+  if (past.phase() == :working) != (next == :working) {
     // A break that ends in the minute that it began was a slip of the finger.
-    if next == :working and now == @last_stamp() { _ = stamps.pop() } else { stamps.push(now) }
+    if next == :working and now == past.last_stamp() { _ = stamps.pop() } else { stamps.push(now) }
   }
 
   Shift { stamps, is_over: next == :over }

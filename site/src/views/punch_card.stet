@@ -9,6 +9,7 @@ import ../rules/shift { Phase, Shift }
 import ../state
 import ../wall_clock
 import ./shift_fields { ShiftFields }
+import ./words
 
 // What she has typed is kept outside the view, so that it outlasts a look at another screen.
 var draft = ShiftDraft {}
@@ -79,16 +80,11 @@ table punch_label(current: Phase?, next: Phase) -> Str? {
 }
 
 pub view PunchButtons(saved: Shift?) {
-  // A stamp can't go before a time that she has typed ahead.
-  live is_ahead = (saved?.last_stamp() else 0) > wall_clock.now
+  live current = saved?.as_of(wall_clock.now)?.phase()
 
   for next in Phase.all {
-    label = punch_label(saved?.phase(), next) else continue
-    <button
-      class.primary={next == :working and saved?.phase() != :over}
-      disabled={@is_ahead}
-      on.click={punch(next)}
-    >
+    label = punch_label(@current, next) else continue
+    <button class.primary={next == :working and @current != :over} on.click={punch(next)}>
       match next {
         :working => <Icon name={icons.play}/>
         :on_break => <Icon name={icons.coffee}/>
@@ -102,5 +98,10 @@ pub view PunchButtons(saved: Shift?) {
 fn punch(next: Phase) {
   wall_clock.refresh()
   (today, now) = (wall_clock.today, wall_clock.now)
-  state.change(log => log.punch(today, next, now))
+  dropped = state.change(log => log.punch(today, next, now)) else return
+  if dropped.is_empty() { return }
+  toasts.show(
+    "Dropped {words.list_of_times(dropped)}, which you had typed ahead. Undo puts everything back.",
+    duration: 15s,
+  )
 }

@@ -9,6 +9,11 @@ fn times(tab: BrowserTab) -> List<Text> {
   ["Started", "Lunch from", "Lunch to", "Stopped"].map(label => tab.value(label))
 }
 
+fn every_field(tab: BrowserTab) -> List<Text> {
+  count = tab.count(css(".times input"))
+  List.filled_by(count, i => tab.value(css(".times label:nth-of-type({i + 1}) input")))
+}
+
 test "the buttons stamp a whole day" {
   tab = open_with(full_time_from(march(1)))
   tab.click("Start now")
@@ -35,7 +40,7 @@ test "typed times are tidied and saved, but not while they're half filled" {
   expect shown(tab, ".unsaved") == ""
   tab.reload()
   expect times(tab) == ["07:30", "12:00", "13:00", "17:00"]
-  expect tab.is_disabled("Start again")
+  expect buttons(tab) == "Take a break | Stop now"
   wait(8h)
   expect balance(tab) == "+30m"
 }
@@ -169,8 +174,7 @@ test "a day with any number of breaks can be laid out first, and then typed stra
   }
 
   tab.reload()
-  expect List.filled_by(meant.size, i => tab.value(css(".times label:nth-of-type({i + 1}) input")))
-    == meant
+  expect every_field(tab) == meant
 }
 
 fn open_day(entry: Entry, digits: Int, opening: i16 = 0) -> BrowserTab {
@@ -231,11 +235,11 @@ table buttons_after(label: Str) -> Str {
 
 test "around each typed time, the buttons suit the minute, work, and name what they drop" {
   set_time_limit(120s)
-  typed = [800, 1200, 1230, 1730][..each(1..=4)]
-  tab = open_day(if typed.size == 4 { worked(typed) } else { Entry { shift: running(typed) } }, 700)
-  before = times(tab)
-  var now = 700
-  for later in [759, 800, 1159, 1200, 1229, 1230, 1729, 1730, 1731] {
+  typed = [800, 810, 820, 830][..each(1..=4)]
+  tab = open_day(if typed.size == 4 { worked(typed) } else { Entry { shift: running(typed) } }, 758)
+  before = every_field(tab)
+  var now = 758
+  for later in [759, 800, 809, 810, 819, 820, 829, 830, 831] {
     wait(1m * (at(later) - at(now)))
     now = later
     passed = typed.count(time => time <= now)
@@ -246,11 +250,11 @@ test "around each typed time, the buttons suit the minute, work, and name what t
       expect buttons(tab) == buttons_after(label)
       for i, time in typed {
         expect shown(tab, ".toast").contains(before[i]) == (time > now)
-        if time != now { expect times(tab).has(before[i]) == (time < now) }
+        if time != now { expect every_field(tab).has(before[i]) == (time < now) }
       }
 
       tab.click("Undo")
-      expect times(tab) == before and tab.is_disabled("Undo")
+      expect every_field(tab) == before and tab.is_disabled("Undo")
     }
   }
 }

@@ -1,7 +1,7 @@
 // How the page describes a day.
 import ../rules/day { Day }
 import ../rules/entry { Entry }
-import ../rules/minutes { clock, length }
+import ../rules/minutes { Time, clock, length }
 import ../rules/shift { Shift }
 
 // It's empty for an ordinary working day.
@@ -31,4 +31,11 @@ pub fn arithmetic(day: Day) -> Text {
 pub fn start_to_stop(shift: Shift) -> Text {
   stop = if shift.is_over { clock(shift.last_stamp()) } else { "" }
   "{clock(shift.start())}–{stop}"
+}
+
+// Writes them as in "08:00, 12:00 and 12:30".
+pub fn list_of_times(times: [Time]) -> Text {
+  var faces = times.map(time => clock(time))
+  last = faces.pop() else return ""
+  if faces.is_empty() { last } else { "{faces.join(", ")} and {last}" }
 }
