@@ -1,7 +1,7 @@
 import test_tabs { css }
-import ../pages { balance, busy_week, open_with, shown, tile }
+import ../pages { balance, busy_week, open_at, open_with, shown, tile }
 import ../rules/entry { Entry }
-import ../rules/fixtures { february, full_time_from, march, running }
+import ../rules/fixtures { at, february, full_time_from, march, running }
 
 with test_tabs
 
@@ -96,4 +96,25 @@ test "a later start doesn't move a stop that she hasn't touched" {
   tab.click("Save")
   expect shown(tab, tile(february(27))) == "Saturday 27 +45m 10:00–10:45"
   expect shown(tab, "dialog .alert").starts_with("The stop is before the start.")
+}
+
+test "a week of leave fills the working half of a half holiday, and of a half day off" {
+  var log = full_time_from(march(8))
+  log.book(march(10), :work, :holiday)
+  log.book(march(12), :work, :time_off)
+  tab = open_at(march(15), at(900), log)
+  tab.click(css(tile(march(8))))
+  tab.click("Paid leave")
+  tab.type("Repeat until (optional)", "2027-03-12")
+  preview = shown(tab, ".preview")
+  tab.click("Save")
+  expect balance(tab) == "−4h" and shown(tab, ".gaps") == ""
+  expect preview.contains("also fills 4 later workdays")
+  expect tab.texts(css(".day:has(.absence)")) == [
+    "Monday 8 Paid leave",
+    "Tuesday 9 Paid leave",
+    "Wednesday 10 ½ paid leave, ½ public holiday",
+    "Thursday 11 Paid leave",
+    "Friday 12 −4h ½ paid leave, ½ flex time off",
+  ]
 }
