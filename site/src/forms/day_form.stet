@@ -47,6 +47,10 @@ pub fn DayDraft.has_work(self) -> Bool {
   @halves().has_work()
 }
 
+spec fn DayDraft.covers(self, later: Date) -> Bool {
+  not @has_work() and @date < later <= (@repeat_until else @date)
+}
+
 // Returns the later days that saving would give the same absence.
 pub fn DayDraft.repeats(self, log: Logbook) -> List<Date> fails Problem {
   if @has_work() { return [] }
@@ -87,11 +91,18 @@ pub fn DayDraft.save(self, edit log: Logbook) fails Problem {
     other == @date or after == before or before == Entry { note: after.note }
   }
 
+  // A repeat leaves no work due on any of its days that has no times.
+  claim every other: Date {
+    after = log.entry_on(other)
+    if succeeds and @covers(other) and after.shift is none {
+      after.minutes_of(:work, log.owed_on(other)) == 0
+    }
+  }
+
   // A repeat fills every free workday that it covers, and nothing else changes.
   claim every other: Date {
     (before, after) = ((old log).entry_on(other), log.entry_on(other))
-    is_covered = not @has_work() and @date < other <= (@repeat_until else @date)
-    if succeeds and is_covered and (old log).is_free_workday(other) {
+    if succeeds and @covers(other) and (old log).is_free_workday(other) {
       after == Entry { ..@halves(), note: before.note }
     } else {
       other == @date or after == before
