@@ -10,13 +10,6 @@ browser but Chromium.
     stet test           # runs the tests, a few of which need Chromium
     stet release        # writes the site to site/dist
 
-## Open questions
-
-The brief doesn't settle these, and each can cost someone time. Each says what the page does today.
-
-1. **Should a run of leave fill the other half of a half holiday?** It passes over that day, whose
-   working half is still owed. A run of sick days likewise leaves a booked flex day costing its hours.
-
 ## Using it
 
 Set your hours, minimum breaks and carryover limit on the first screen, or try the example there.
@@ -58,8 +51,9 @@ Changing the log:
 
 - Adding or removing a contract change leaves every earlier day's terms and figures as they were. So
   does moving one, for the days before both its dates. No contract form touches your times.
-- Saving a day leaves every other day's times, absence and note alone, except that a repeat fills
-  exactly the free workdays in its range.
+- Saving a day changes no other, except that a repeat fills each half that's still work, on the later
+  days in its range that have contract hours and no times. **On its later days, a repeat never replaces
+  times, a note or another absence, and leaves no work due on a day without times.**
 - Stamping a time or booking an offer changes only that day. An offer is booked only on a workday that's
   still free.
 - **A stamp never changes which earlier minutes were work,** whatever is typed ahead. A day's first
@@ -140,7 +134,8 @@ Your employer may see these differently.
   takes no times. Public holidays are marked by hand, and leave isn't counted against an allowance.
 - Half a sick day covers its half, whatever you work. So on an 8h day, six hours of work and a sick
   afternoon gain 2h.
-- A repeated absence passes over days with no contract hours, and days with times or another absence.
+- A repeated absence gives a morning the run's morning, and an afternoon its afternoon. Halves that are
+  already marked stay. The editor's count includes the days of which it fills only half.
 - A bare time such as `5` or `5:30` is in the afternoon if it would otherwise come before the start.
   One in full, such as `05:30` or `10:45`, is taken as it stands. To stop at 01:30 the next morning,
   type `25:30`. A start of `1` is 01:00, and one of `7.30` is 07:30.

@@ -51,7 +51,7 @@ spec fn DayDraft.covers(self, later: Date) -> Bool {
   not @has_work() and @date < later <= (@repeat_until else @date)
 }
 
-// Returns the later days that saving would give the same absence.
+// Returns the later days that saving would fill, in whole or in part.
 pub fn DayDraft.repeats(self, log: Logbook) -> List<Date> fails Problem {
   if @has_work() { return [] }
   last = @repeat_until else return []
@@ -59,7 +59,7 @@ pub fn DayDraft.repeats(self, log: Logbook) -> List<Date> fails Problem {
     fail Problem { message: "Repeat until a day within the year after this one." }
   }
 
-  log.free_workdays_after(@date, last)
+  log.unfilled_workdays_after(@date, last)
 }
 
 pub fn DayDraft.save(self, edit log: Logbook) fails Problem {
@@ -88,7 +88,12 @@ pub fn DayDraft.save(self, edit log: Logbook) fails Problem {
   // No other day loses its times, its absence or its note.
   claim every other: Date {
     (before, after) = ((old log).entry_on(other), log.entry_on(other))
-    other == @date or after == before or before == Entry { note: after.note }
+    if other != @date {
+      after.shift == before.shift
+        and after.note == before.note
+        and (before.morning == :work or after.morning == before.morning)
+        and (before.afternoon == :work or after.afternoon == before.afternoon)
+    }
   }
 
   // A repeat leaves no work due on any of its days that has no times.
@@ -99,11 +104,12 @@ pub fn DayDraft.save(self, edit log: Logbook) fails Problem {
     }
   }
 
-  // A repeat fills every free workday that it covers, and nothing else changes.
+  // On its workdays with no times, a repeat fills each half that was work. Nothing else changes.
   claim every other: Date {
     (before, after) = ((old log).entry_on(other), log.entry_on(other))
-    if succeeds and @covers(other) and (old log).is_free_workday(other) {
-      after == Entry { ..@halves(), note: before.note }
+    if succeeds and @covers(other) and log.owed_on(other) > 0 and before.shift is none {
+      (before.morning != :work or after.morning == log.entry_on(@date).morning)
+        and (before.afternoon != :work or after.afternoon == log.entry_on(@date).afternoon)
     } else {
       other == @date or after == before
     }
@@ -122,9 +128,9 @@ pub fn DayDraft.save(self, edit log: Logbook) fails Problem {
     invariant every other: Date {
       before = written.entry_on(other)
       log.entry_on(other)
-        == if later_days[..i].has(other) { Entry { ..halves, note: before.note } } else { before }
+        == if later_days[..i].has(other) { before.filled_with(halves) } else { before }
     }
 
-    log.book(date, halves.morning, halves.afternoon)
+    log.write(date, log.entry_on(date).filled_with(halves))
   }
 }

@@ -27,6 +27,16 @@ pub fn Entry.has_work(self) -> Bool { @has(:work) }
 // A blank day has no times and no absence, though it may have a note.
 pub fn Entry.is_blank(self) -> Bool { @morning == :work and @afternoon == :work and @shift is none }
 
+// Gives each half that's still work the same half of `absence`. A day with times stays as it is.
+pub fn Entry.filled_with(self, absence: Entry) -> Entry {
+  if @shift is not none { return self }
+  Entry {
+    morning: if @morning == :work { absence.morning } else { @morning },
+    afternoon: if @afternoon == :work { absence.afternoon } else { @afternoon },
+    note: @note,
+  }
+}
+
 // A day's contract hours, divided by how they are covered.
 pub data Shares { work: Size, paid_leave: Size, time_off: Size }
 

@@ -93,13 +93,18 @@ pub fn Logbook.write(edit self, date: Date, take entry: Entry) {
 }
 
 // Returns the days after `first`, up to `last`, that a longer absence goes on to. It passes over
-// days without contract hours, and days that are already spoken for, such as a public holiday.
-pub fn Logbook.free_workdays_after(self, first: Date, last: Date) -> List<Date> {
+// days that have no contract hours, have times or are already wholly off.
+pub fn Logbook.unfilled_workdays_after(self, first: Date, last: Date) -> List<Date> {
   claim every date: Date {
-    result.has(date) == (first < date <= last and @is_free_workday(date))
+    result.has(date) == (first < date <= last and @is_unfilled_workday(date))
   }
 
-  first.through(last).filter(date => date > first and @is_free_workday(date))
+  first.through(last).filter(date => date > first and @is_unfilled_workday(date))
+}
+
+fn Logbook.is_unfilled_workday(self, date: Date) -> Bool {
+  entry = @entry_on(date)
+  @owed_on(date) > 0 and entry.shift is none and entry.has_work()
 }
 
 pub fn Logbook.is_free_workday(self, date: Date) -> Bool {

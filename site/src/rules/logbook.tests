@@ -13,7 +13,7 @@ test "a longer absence passes over weekends and days that are spoken for" {
   log.write(march(5), Entry.whole_day(:holiday))
   log.write(march(8), worked([800, 1600]))
   log.write(march(9), Entry { note: "Dentist" })
-  expect log.free_workdays_after(march(3), march(10)) == [march(4), march(9), march(10)]
+  expect log.unfilled_workdays_after(march(3), march(10)) == [march(4), march(9), march(10)]
 }
 
 test "an entry that says nothing isn't kept" {

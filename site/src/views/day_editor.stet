@@ -92,7 +92,7 @@ view Preview(log: Logbook, draft: DayDraft) {
       <span>
         {words.arithmetic(day)}
         if repeats > 0 {
-          " This also fills {repeats.with_noun("later workday that’s", "later workdays that are")} still empty."
+          " This also fills {repeats.with_noun("later workday", "later workdays")}, apart from any half that’s already marked."
         }
       </span>
     } else {
