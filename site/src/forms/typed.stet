@@ -37,10 +37,25 @@ fn clock_face(text: Str) -> Time? {
 }
 
 // Reads "7:30", "7.5", "7,5", "7h 30m" or "45m", with or without a sign. A bare number is hours.
-pub fn amount(text: Str) -> Amount? {
+// Returns none for what isn't a length, and fails for one that could be read in two ways.
+pub fn amount(text: Str) -> Amount? fails Problem {
   typed = without_spaces(text).replace("−", "-").replace(",", ".").lower_ascii()
-  if typed.strip_prefix("-") is some(size) { return Amount.of(-(try length(size))) }
-  Amount.of(try length(typed.strip_prefix("+") else typed))
+  unsigned = typed.strip_prefix("-") else typed.strip_prefix("+") else typed
+  if is_ambiguous(unsigned) {
+    fail Problem {
+      message: "“{text.trim()}” could mean two things. "
+        + "Type {typed.replace(".", ":")} for hours and minutes, or {typed}h for decimal hours.",
+    }
+  }
+
+  size = try length(unsigned)
+  Amount.of(if typed.starts_with("-") { -size } else { size })
+}
+
+// "7.30" may be 7h 30m or 7h 18m, but "8.00" is the same either way.
+fn is_ambiguous(text: Str) -> Bool {
+  (hours, some(rest)) = text.cut('.') else return false
+  rest != "00" and hours_and_minutes(hours, rest) is not none
 }
 
 fn length(text: Str) -> Int? {

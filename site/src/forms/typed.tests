@@ -19,9 +19,10 @@ test "a bare time that would come too early is in the afternoon" {
 }
 
 test "an amount can be typed in several ways" {
-  expect amount(each("7:30", "7.5", "7,50", "7h 30m", "7h30", "7.5h", "450 min", "+7:30")) == 450
+  expect amount(each("7:30", "7.5", "7,5", "7,50h", "7h 30m", "7h30", "7.5h", "450 min", "+7:30"))
+    == 450
   expect amount(each("-0:45", "−45m", "-0.75")) == -45
-  expect amount("12.37") == 742
+  expect amount("12.37h") == 742
   expect amount(each("", "h", "7:3", "7:75", "--1", "1.2.3", "9000", "99999999999999999999"))
     is none
 }
@@ -33,7 +34,7 @@ test "whatever the page writes reads back" (time: Time, start: Time, size: Amoun
 
 test "no text makes a reader panic" (text: Text) {
   _ = time_of_day(text)
-  _ = amount(text)
+  _ = amount(text) catch _ { none }
 }
 
 type Hour = Int where 0 <= it < 24
@@ -57,4 +58,22 @@ test "two numbers are hours and minutes or are refused, whatever is around them"
 
   spaced = "{hour} {minute.zero_pad(2)}"
   expect amount(spaced) == meant and time_of_day(spaced) == meant
+}
+
+test "two digits after a point are refused just if they could be minutes, and both ways out work" {
+  (sign, factor) = each(("", 1), ("+", 1), ("-", -1), ("− ", -1))
+  (hours, point) = (each(0, 7, 320), each(".", ",", " . "))
+  for part in 0..100 {
+    text = "{sign}{hours}{point}{part.zero_pad(2)}"
+    decimal = factor * (hours * 60 + (part * 60 + 50) / 100)
+    expect amount("{text}h") == decimal and amount("{text}0") == decimal
+    size = amount(text) catch e {
+      ways = e.message.words().list().filter(word => word.has(':') or word.ends_with("h"))
+      expect 1 <= part <= 59 and ways.size == 2
+      expect amount(ways[0]) == factor * (hours * 60 + part) and amount(ways[1]) == decimal
+      continue
+    }
+
+    expect (part == 0 or part >= 60) and size == decimal
+  }
 }

@@ -150,3 +150,16 @@ test "whatever a tab believes, a backup is never dropped in silence, or replaces
   tab.reload()
   expect balance(tab) == "+10h"
 }
+
+test "a length that could mean two things changes no setting" {
+  tab = open_with(busy_week())
+  tab.click("Settings")
+  tab.type("Balance before that day", "-3.20")
+  tab.click("Save starting point")
+  expect shown(tab, ".alert").contains("Type -3:20 for hours and minutes, or -3.20h")
+  tab.click(each("Edit", "Add a change"))
+  tab.type("Monday", "7.30")
+  tab.click("Save")
+  expect shown(tab, "dialog .alert").contains("Type 7:30 for hours and minutes, or 7.30h")
+  expect tab.stored(:unsent, "flexible-hours") == "\{\"log\":{json.encode(busy_week())}}"
+}

@@ -43,3 +43,42 @@ test "the setup outlasts a look at the example, but not the log that it began" {
   for button in ["Start my log", "Settings", "Erase everything", "Erase"] { tab.click(button) }
   expect [tab.value("Friday"), tab.value("Balance before that day")] == ["8h", ""]
 }
+
+test "every field refuses a length that could mean two things, and shows both ways to say it" {
+  (label, text, on_clock, decimal) = each(
+    ("Monday", "7.30", "7:30", "7.30h"),
+    ("Monday", "7,25", "7:25", "7.25h"),
+    ("Hours worked, rule 1", "5.30", "5:30", "5.30h"),
+    ("Minimum break, rule 2", "0.45", "0:45", "0.45h"),
+    ("Carryover limit", "10.50", "10:50", "10.50h"),
+    ("Balance before that day", "-3.20", "-3:20", "-3.20h"),
+  )
+  tab = open_tab("/")
+  tab.type(label, text)
+  tab.click("Start my log")
+  expect shown(tab, ".alert")
+    == "“{text}” could mean two things. "
+      + "Type {on_clock} for hours and minutes, or {decimal} for decimal hours."
+  expect tab.stored(:unsent, "flexible-hours") is none
+}
+
+test "other decimal hours are taken, and so is a time of day with a point" {
+  tab = open_tab("/")
+  for (day, text) in [
+    ("Monday", "7.25h"), ("Tuesday", "7.5"), ("Wednesday", "7.75"), ("Thursday", "8.00"),
+  ] {
+    tab.type(day, text)
+  }
+
+  tab.type("Balance before that day", "320")
+  tab.click("Start my log")
+  expect balance(tab) == "+320h"
+  for (text, start) in [("7.30", "07:30"), ("1", "01:00")] {
+    tab.type("Started", text)
+    tab.press("enter")
+    expect tab.value("Started") == start
+  }
+
+  tab.click("Settings")
+  expect shown(tab, "article dd") == "7h 15m | 7h 30m | 7h 45m | 8h | 8h | 38h 30m"
+}
