@@ -121,12 +121,18 @@ pub fn ContractDraft.save(self, edit log: Logbook, target: Target, from: Date?) 
   claim if succeeds and target == :first { old log.first_contract == @opened }
   claim if succeeds and target is :change(day) { (old log).contract_changes.get(day) == @opened }
 
-  // Otherwise, terms that can be read are refused only for want of a free date.
+  // Otherwise, terms that can be read are refused only for want of a free date within the log.
   claim if @is_current(old log, target) and @to_contract() returns _ {
     succeeds
       == (target == :first
         or (from is some(day)
-          and (target == :change(day) or not (old log).contract_changes.has(day))))
+          and (target == :change(day)
+            or (day >= log.start and not (old log).contract_changes.has(day)))))
+  }
+
+  // No change gets a date before the log's first day, unless it already had it.
+  claim every day, _ in log.contract_changes {
+    day >= log.start or (old log).contract_changes.has(day)
   }
 
   // Her times, her absences and her starting point are never touched.
@@ -164,6 +170,12 @@ pub fn ContractDraft.save(self, edit log: Logbook, target: Target, from: Date?) 
   }
 
   date = from else fail Problem { message: "Choose the day on which the change takes effect." }
+  if date < log.start and target != :change(date) {
+    fail Problem {
+      message: "Your log begins on {dates.with_year(log.start)}. Choose that day or a later one.",
+    }
+  }
+
   if log.contract_changes.has(date) and target != :change(date) {
     fail Problem { message: "Another change takes effect on that day. Edit that one instead." }
   }

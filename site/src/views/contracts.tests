@@ -1,6 +1,6 @@
 import test_tabs { in_row }
-import ../pages { balance, busy_week, open_with, shown }
-import ../rules/fixtures { april, part_time }
+import ../pages { balance, busy_week, open_at, open_with, shown, tile }
+import ../rules/fixtures { april, at, full_time_from, march, part_time }
 
 with test_tabs
 
@@ -51,4 +51,43 @@ test "correcting the first contract gives back what it had forfeited" {
   tab.click("Save")
   tab.click("Overview")
   expect balance(tab) == "+10h 35m"
+}
+
+test "a change can't be added before the log's first day, or moved there" {
+  var log = full_time_from(march(2))
+  log.change_contract(april(1), part_time)
+  tab = open_at(march(2), at(900), log)
+  tab.click("Settings")
+  tab.click(each("Add a change", in_row("From 1 April 2027", "Edit")))
+  for date in ["1927-04-01", "2027-03-01"] {
+    tab.type("In force from", date)
+    tab.click("Save")
+    expect shown(tab, "dialog .alert").starts_with("Your log begins on 2 March 2027.")
+    expect shown(tab, "article h3") == "From 1 April 2027 | First contract"
+  }
+
+  tab.type("In force from", "2027-03-02")
+  tab.click("Save")
+  expect shown(tab, "article.current h3") == "From 2 March 2027"
+}
+
+test "a change that a later start leaves behind still applies, and can be corrected or removed" {
+  var log = full_time_from(march(2))
+  log.change_contract(march(2), part_time)
+  tab = open_at(march(2), at(900), log)
+  tab.click("Settings")
+  tab.type("Count from", "2027-03-08")
+  for button in ["Save starting point", in_row("From 2 March 2027", "Edit")] { tab.click(button) }
+  tab.type("Monday", "5")
+  tab.type("In force from", "2027-03-07")
+  tab.click("Save")
+  expect shown(tab, "dialog .alert").starts_with("Your log begins on 8 March 2027.")
+  tab.type("In force from", "2027-03-02")
+  for button in ["Save", "Overview"] { tab.click(button) }
+  expect shown(tab, tile(march(8))) == "Monday 8 5h due"
+  for button in ["Settings", in_row("From 2 March 2027", "Edit"), "Remove change", "Overview"] {
+    tab.click(button)
+  }
+
+  expect shown(tab, tile(march(8))) == "Monday 8 8h due"
 }
