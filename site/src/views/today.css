@@ -1,5 +1,10 @@
 /* There is room for the longest verdict, so that saving a field moves nothing under a click. */
-section.panel { min-height: 28rem; align-content: space-between; }
+section.panel { min-height: 29rem; align-content: space-between; }
+
+@media (max-width: 70rem) {
+  section.panel { min-height: 34rem; }
+}
+
 [tabindex] { outline: none; }
 
 .verdict { display: grid; gap: 0.4rem; color: var(--muted-foreground); }

@@ -142,3 +142,14 @@ test "a stop that's typed ahead is a plan until its minute comes" {
   expect shown(tab, "#balance h2") == "Balance" and balance(tab) == "+11h"
   expect timesheet_rows(tab) == 1
 }
+
+test "saving a planned stop moves nothing under her next click" {
+  var log = full_time_from(march(1), opening: 640)
+  log.set_shift(march(1), running([800]))
+  tab = open_with(log)
+  tab.resize(each(1280, 960, 360), 800)
+  before = tab.bounding_box("Add a break").y
+  tab.type("Stopped", "17:30")
+  tab.press("enter")
+  expect shown(tab, ".plan") != "" and (tab.bounding_box("Add a break").y - before).abs() < 1.0
+}
