@@ -50,7 +50,8 @@ The balance:
 Changing the log:
 
 - Adding or removing a contract change leaves every earlier day's terms and figures as they were. So
-  does moving one, for the days before both its dates. No contract form touches your times.
+  does moving one, for the days before both its dates. No contract form touches your times, or
+  gives a change a new date before the log's first day.
 - Saving a day changes no other, except that a repeat fills each half that's still work, on the later
   days in its range that have contract hours and no times. **On its later days, a repeat never replaces
   times, a note or another absence, and leaves no work due on a day without times.**
@@ -81,7 +82,7 @@ The code tests these answers before it gives them, and it's proved that none ski
 - A day off has been booked in a copy of the log, where it saved what it says and made no day of the
   forecast negative, or more so.
 - A time that "brings your balance to zero" does so to the minute. One that "leaves nothing to
-  forfeit" shortens today by exactly what this month would forfeit.
+  forfeit" shortens today by exactly what this month would forfeit with no planned stop.
 
 The types also require that a day's times are in order, and that a day that's wholly off has none.
 That's checked as the page runs, and whenever a saved log or a backup is read.
@@ -91,18 +92,20 @@ That's checked as the page runs, and whenever a saved log or a backup is read.
 The proofs are about calls that return, and stop where values come in and go out. They rest on Stet's
 calendar, and the two about confirming on its experimental model of a page. So these are only tested:
 
-- Reading what you type and the device's clock, and picking a weekday's hours from a contract.
+- Reading what you type, which includes refusing `7.30`.
+- Reading the device's clock, and picking a weekday's hours from a contract.
 - That the page gives the rules the right log, month and time, and all that it draws. Page tests read
   the figures, the timeline and the chart back. It shows only the best five offers.
 - Storage, several tabs, undo, backups and the timesheet. That includes what each form was opened on,
   that erasing leaves no copy behind, and that today's unsaved typing is kept.
-- That the times to reach zero or to forfeit nothing are given when there are such times.
+- That the times to reach zero or to forfeit nothing are given when there are such times, and working
+  out what the month would forfeit with no planned stop.
 - That the parts add up end to end. On generated logs, the statements are compared with a plain walk
   through the calendar, and worked out again after going home or taking a day off as advised.
 
 ## Where the brief was silent
 
-Your employer may see these differently.
+These are the page's rules. Your employer may see them differently.
 
 - **A break rule applies as soon as you've worked more than its hours,** before any deduction. So with
   no break, 9h 10m loses 45m, and 6h 10m earns 5h 40m, which is less than stopping at 6h. The page
@@ -115,6 +118,7 @@ Your employer may see these differently.
   forecast, the warning of a loss and the offers use the plan. From that minute the day is done, by
   itself. A day that stops at `25:30` is a past day from midnight, and so counts from then.
 - Breaks that you type ahead are taken as your plan, but don't keep you once the hours are done.
+- The times to reach zero or to forfeit nothing appear only if they're exact.
 - **The buttons always work,** and are those for what your times say that you're doing this minute.
   Pressing one drops all of today's times that are later than now, and then stamps. The page says which
   it dropped, and one Undo puts everything back.

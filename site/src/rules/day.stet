@@ -6,7 +6,7 @@ import ./minutes { DayLength, Time }
 import ./shift { Tally }
 
 // A day that's `missing` its times, or that was left `unfinished`, counts for just what was typed.
-// Today while it's `ongoing`, and the days that are `ahead`, count only toward the forecast.
+// Today is `ongoing` until its stop comes. That and the days `ahead` count only in the forecast.
 pub table Status | is_counted: Bool | needs_times: Bool {
   settled        | true             | false
   missing        | true             | true
@@ -126,7 +126,13 @@ pub proof fn a_day_stands_alone(one: Logbook, other: Logbook, date: Date, today:
 }
 
 // The minute decides only whether today is counted yet. So the forecast is the same all day.
-pub proof fn a_plan_is_forecast(log: Logbook, date: Date, today: Date, now: Time, then: Time) {
+pub proof fn the_forecast_ignores_the_minute(
+  log: Logbook,
+  date: Date,
+  today: Date,
+  now: Time,
+  then: Time,
+) {
   spec (one, other) = (Day.of(log, date, today, now), Day.of(log, date, today, then))
   claim one == Day { ..other, status: one.status } and (date == today or one == other)
 }
