@@ -22,6 +22,25 @@ Set your hours, minimum breaks and carryover limit on the first screen, or try t
 
 Undo and Redo are at the top right. They last until a reload, or until another tab saves.
 
+## Days off at your pace
+
+- An **ordinary day** has contract hours and no absence in either half.
+- Your **usual extra** is the average gain, after deductions, of the latest 20 ordinary days before
+  today that have a stop, rounded down. It's 0h if that's negative, or with fewer than five such days.
+  In Settings you can type your own, from 0h to 4h. Blank means the measured one.
+- Your **notice** is 0 to 21 calendar days, and 1 until you set it. Nothing is offered before today
+  plus your notice, though you can mark any day by hand.
+- The warning, the offers and the plan use a forecast **at your pace.** Each ordinary day with no stop
+  gains your usual extra, from today until the forecast's first month ends. While today has a start
+  and no stop, it's credited what stopping now would earn, if that's more. All else on the page uses
+  the plain forecast, which supposes contract hours.
+- An **offer** saves the fall in the warned month's loss, at your pace. Whether it would overdraw you
+  is judged by the plain forecast. The afternoon is offered if the whole day would overdraw you, or
+  would save no more. With no offer, the advice says why.
+- The **plan** takes the first offer, then the first that there would be with that booked, and so on,
+  until that month loses nothing or no offer is left. One button books it, and one Undo takes it back.
+  If it's no longer the plan that your log gives, nothing is booked, and the page says so.
+
 ## The rules that it keeps
 
 These are proved for every input, about the functions in site/src/rules and site/src/forms that the
@@ -130,10 +149,15 @@ These are the page's rules. Your employer may see them differently.
   There's no limit on a deficit.
 - A contract change can't be added before the log's first day, or moved there, and the refusal names
   that day. One that's already saved with such a date still applies, and can be removed or have its
-  terms corrected. Other changes in the past need no confirming.
+  terms corrected. Other changes in the past need no confirming. "Add a change" suggests the first of
+  next month, or the log's first day if that's later.
 - A loss is pointed out up to two months after this one, or after the first if the log hasn't begun.
-  The Friday that saves most is offered first, and of those the latest. If a whole day would overdraw
-  you, its afternoon is offered, and if no Friday will do, another workday.
+  The Friday that saves most is offered first, and of those the latest. If no Friday will do, another
+  workday is offered.
+- Days before the log's first day don't count toward your usual extra. A measured one may be over 4h.
+- A plan is out of date if its month, its days or any of its three figures would now differ. A single
+  offer is booked as long as its day is still free, respects your notice and wouldn't overdraw you.
+  Both are judged by the saved log and the clock as you press the button.
 - Half a day is half of that day's hours, and the morning gets an odd minute. A day that's wholly off
   takes no times. Public holidays are marked by hand, and leave isn't counted against an allowance.
 - Half a sick day covers its half, whatever you work. So on an 8h day, six hours of work and a sick
@@ -149,8 +173,8 @@ These are the page's rules. Your employer may see them differently.
 - Clock changes are ignored, so a shift across one is an hour out.
 - Today's times that can't be saved yet are kept until midnight, unless its saved times change, and
   the browser asks before you leave them. Other forms keep nothing until you press their button.
-- If another tab has changed a day, a contract or the starting point since you opened its form, your
-  save is refused, and the page says so.
+- If another tab has changed a day, a contract, the starting point, or your extra or notice since you
+  opened its form, your save is refused, and the page says so.
 
 ## The code
 
