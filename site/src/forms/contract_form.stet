@@ -82,11 +82,13 @@ fn day_length(text: Str) -> DayLength? { DayLength.of(try typed.amount(text)) }
 pub type Target = first | change(Date) | new
 
 // Contracts mostly change at the start of a month. The first one has no date.
-pub fn Target.suggested_date(self, today: Date) -> Date? {
+pub fn Target.suggested_date(self, today: Date, start: Date) -> Date? {
+  claim if self == :new and result is some(date) { date >= start }
+
   match self {
     :first => none
     :change(from) => from
-    :new => today.with_day(1).plus_months(1)
+    :new => max(start, try today.with_day(1).plus_months(1))
   }
 }
 

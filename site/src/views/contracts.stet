@@ -78,7 +78,7 @@ fn describe(policy: BreakPolicy) -> Text {
 }
 
 view ContractEditor(log: Logbook, target: Target, today: Date, on.close) {
-  var from = target.suggested_date(today)
+  var from = target.suggested_date(today, log.start)
   var draft =
     ContractDraft.of(if @from is some(date) { log.contract_on(date) } else { log.first_contract })
   var problem: Text? = none

@@ -91,3 +91,12 @@ test "a change that a later start leaves behind still applies, and can be correc
 
   expect shown(tab, tile(march(8))) == "Monday 8 8h due"
 }
+
+test "a new change is suggested for next month, or for the log's first day if that's later" {
+  (start, suggested) = each((march(15), "2027-04-01"), (april(12), "2027-04-12"))
+  tab = open_with(full_time_from(start))
+  for button in ["Settings", "Add a change"] { tab.click(button) }
+  expect tab.value("In force from") == suggested
+  tab.click("Save")
+  expect shown(tab, "article h3").ends_with("April 2027 | First contract")
+}
