@@ -47,7 +47,8 @@ small { color: var(--muted-foreground); }
 .absence { white-space: normal; color: var(--foreground); }
 
 @media (max-width: 44rem) {
-  .month { grid-template-columns: repeat(5, minmax(0, 5fr)) repeat(2, minmax(0, 3fr)); gap: 2px; }
+  /* The days reach into the panel's padding, so that each is wide enough for a finger. */
+  .month { grid-template-columns: repeat(7, minmax(0, 1fr)); gap: 2px; margin-inline: -0.5rem; }
   .month > small { padding: 0; text-align: center; }
   .day { min-height: 3.8rem; padding: 0.3rem 0; text-align: center; }
   .date, .change { width: 100%; }

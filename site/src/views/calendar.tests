@@ -1,6 +1,6 @@
 import test_tabs { css }
 import ../pages { busy_week, open_with, shown, tile }
-import ../rules/fixtures { april }
+import ../rules/fixtures { april, march }
 
 with test_tabs
 
@@ -30,4 +30,10 @@ test "this month and later ones are forecasts" {
   expect shown(tab, tile(april(1))) == "Thursday 1 8h due"
   tab.click("This month")
   expect shown(tab, ".day[aria-current]") == "Monday 1"
+}
+
+test "on a small phone, every day of the week is wide enough to tap" {
+  tab = open_with(busy_week())
+  tab.resize(360, 740)
+  for day in 1..=7 { expect tab.bounding_box(css(tile(march(day)))).width >= 44.0 }
 }
