@@ -95,10 +95,13 @@ view AtWork(outlook: Outlook, now: Time) {
   if outlook.home is some(home) and home > now { <title>"Home at {clock(home)}"</title> }
   <ul class="alternatives">
     if outlook.balanced is some(stop) {
-      <li><b>{clock(stop)}</b> " brings your balance to zero"</li>
+      <li>"Stop at " <b>{clock(stop)}</b> " to bring your balance to zero"</li>
     }
     if outlook.nothing_lost is some(stop) {
-      <li><b>{clock(stop)}</b> " leaves nothing to forfeit this month"</li>
+      <li>
+        "Stop at " <b>{clock(stop)}</b>
+        " to forfeit nothing this month, if you work contract hours afterwards"
+      </li>
     }
   </ul>
 }

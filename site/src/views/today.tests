@@ -35,10 +35,11 @@ test "the time to go home follows the day" {
 test "other times clear a deficit, spend a surplus or save it from being forfeited" {
   (opening, expected) = each(
     (0, ""),
-    (-90, "18:15 brings your balance to zero"),  // Beyond nine hours, the break is longer.
-    (90, "15:00 brings your balance to zero"),
+    // Beyond nine hours, the break is longer.
+    (-90, "Stop at 18:15 to bring your balance to zero"),
+    (90, "Stop at 15:00 to bring your balance to zero"),
     (500, ""),
-    (640, "15:50 leaves nothing to forfeit this month"),
+    (640, "Stop at 15:50 to forfeit nothing this month, if you work contract hours afterwards"),
   )
   var log = full_time_from(march(1), opening: opening)
   log.set_shift(march(1), running([800]))
@@ -51,7 +52,7 @@ test "a half day on part time asks for half of the new hours" {
   log.write(march(1), Entry { afternoon: :time_off, shift: running([800]) })
   tab = open_with(log)
   expect verdict(tab) == "You can go home at 11:00 | 1h of 3h is done."
-  expect shown(tab, ".alternatives li") == "12:00 brings your balance to zero"
+  expect shown(tab, ".alternatives li") == "Stop at 12:00 to bring your balance to zero"
 }
 
 test "a lunch that's typed ahead doesn't keep her past the end of a half day" {
@@ -59,7 +60,7 @@ test "a lunch that's typed ahead doesn't keep her past the end of a half day" {
   log.write(march(1), Entry { afternoon: :leave, shift: running([700, 1200, 1230]) })
   tab = open_with(log)
   expect verdict(tab) == "You can go home at 11:00 | 2h of 4h is done."
-  expect shown(tab, ".alternatives li") == "10:15 brings your balance to zero"
+  expect shown(tab, ".alternatives li") == "Stop at 10:15 to bring your balance to zero"
   wait(2h)
   expect verdict(tab) == "You can go home now | 4h of 4h is done."
   expect shown(tab, ".alternatives li") == ""
