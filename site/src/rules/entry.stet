@@ -23,6 +23,7 @@ pub fn Entry.whole_day(kind: Kind) -> Entry { Entry { morning: kind, afternoon: 
 
 pub fn Entry.has(self, kind: Kind) -> Bool { @morning == kind or @afternoon == kind }
 pub fn Entry.has_work(self) -> Bool { @has(:work) }
+pub fn Entry.has_stop(self) -> Bool { @shift?.is_over else false }
 
 // A blank day has no times and no absence, though it may have a note.
 pub fn Entry.is_blank(self) -> Bool { @morning == :work and @afternoon == :work and @shift is none }

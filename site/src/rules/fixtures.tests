@@ -32,6 +32,7 @@ pub fn at(digits: Int) -> Time { digits / 100 * 60 + digits % 100 }
 pub fn finished(digits: [Int]) -> Shift { Shift { stamps: digits.map(at), is_over: true } }
 pub fn running(digits: [Int]) -> Shift { Shift { stamps: digits.map(at), is_over: false } }
 pub fn worked(digits: [Int]) -> Entry { Entry { shift: finished(digits) } }
+pub fn stopping_at(digits: Int) -> Entry { worked([800, 1200, 1230, digits]) }
 
 // In 2027, March begins on a Monday and April on a Thursday.
 pub fn february(day: Int) -> Date { Date { year: 2027, month: 2, day } }
@@ -40,4 +41,11 @@ pub fn april(day: Int) -> Date { Date { year: 2027, month: 4, day } }
 
 pub fn full_time_from(start: Date, opening: Amount = 0) -> Logbook {
   Logbook { start, opening, first_contract: full_time }
+}
+
+// It opens on Monday 1 March at +5h, and that week gains 2h 19m.
+pub fn long_week() -> Logbook {
+  var log = full_time_from(march(1), opening: 300)
+  for i, stop in [1700, 1700, 1600, 1730, 1734] { log.write(march(i + 1), stopping_at(stop)) }
+  log
 }

@@ -107,6 +107,11 @@ fn Logbook.is_unfilled_workday(self, date: Date) -> Bool {
   @owed_on(date) > 0 and entry.shift is none and entry.has_work()
 }
 
+pub fn Logbook.is_ordinary_day(self, date: Date) -> Bool {
+  entry = @entry_on(date)
+  @owed_on(date) > 0 and entry.morning == :work and entry.afternoon == :work
+}
+
 pub fn Logbook.is_free_workday(self, date: Date) -> Bool {
   claim result == (@owed_on(date) > 0 and @entry_on(date) == Entry { note: @entry_on(date).note })
 
