@@ -145,7 +145,7 @@ test "a double click does one thing" {
   expect tab.value("Stopped") == "" and shown(tab, ".absence") == "Flex time off"
 }
 
-type Part = today | friday | first_contract | contract_change | starting_point
+type Part = today | friday | first_contract | contract_change | starting_point | preferences
 
 // Each way in which the page replaces a part of the log. The punch card saves as the focus moves.
 table Form       | part: Part       | button: Str {
@@ -157,6 +157,7 @@ table Form       | part: Part       | button: Str {
   change         | :contract_change | "Save"
   removed_change | :contract_change | "Remove change"
   starting_point | :starting_point  | "Save starting point"
+  preferences    | :preferences     | "Save extra and notice"
 }
 
 fn Form.fill_in(self, tab: BrowserTab) {
@@ -176,6 +177,10 @@ fn Form.fill_in(self, tab: BrowserTab) {
       tab.click("Settings")
       tab.type("Count from", "2027-02-27")
     }
+    :preferences => {
+      tab.click("Settings")
+      tab.type("Usual extra a day", "30m")
+    }
   }
 }
 
@@ -189,6 +194,7 @@ table Elsewhere    | part: Part {
   corrected_change | :contract_change
   moved_change     | :contract_change
   opening          | :starting_point
+  notice           | :preferences
 }
 
 fn Elsewhere.apply(self, edit book: Logbook) {
@@ -204,6 +210,7 @@ fn Elsewhere.apply(self, edit book: Logbook) {
       book.change_contract(april(15), part_time)
     }
     :opening => book.opening = 790
+    :notice => book.preferences.notice = 7
   }
 }
 

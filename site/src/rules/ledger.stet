@@ -2,7 +2,7 @@
 import time { Date, YearMonth }
 import ./contract { Limit }
 import ./day { Day }
-import ./logbook { Logbook }
+import ./logbook { Logbook, Preferences }
 import ./minutes { Time }
 
 const months_of_forecast = 12
@@ -102,6 +102,19 @@ pub fn statements(log: Logbook, today: Date, now: Time) -> List<Statement> {
   last = max(today, log.start).year_month().plus_months(months_of_forecast)
     else panic("the clock is nowhere near the year 9999")
   carry(log, months_through(log.start.year_month(), last), log.opening, today, now)
+}
+
+// The balance is read from a statement, so her extra and her notice can't change that either.
+pub proof fn preferences_change_no_statement(
+  log: Logbook,
+  preferences: Preferences,
+  today: Date,
+  now: Time,
+) {
+  claim if statements(log, today, now) returns before
+      and statements(Logbook { ..log, preferences }, today, now) returns after {
+    before == after
+  }
 }
 
 // YearMonth.through gives the same list, but has no claims for a proof to use.

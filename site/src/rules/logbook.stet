@@ -3,11 +3,18 @@ import json { Json }
 import time { Date }
 import ./contract { Contract }
 import ./entry { Entry, Kind }
-import ./minutes { Amount, DayLength, Time }
+import ./minutes { Amount, DayLength, Time, per_hour }
 import ./shift { Phase, Shift }
 
 // Every day since the start is added up, so a mistyped year mustn't put the start centuries away.
 pub type StartDate = Date where 2000 <= it.year <= 2099
+
+pub type Extra = Int where 0 <= it <= 4 * per_hour
+pub type Notice = Int where 0 <= it <= 21
+
+// These steer the advice on days off, and nothing else. With no `extra`, the measured one is used.
+// `notice` is in calendar days.
+pub data Preferences is Json { extra: Extra? = none, notice: Notice = 1 }
 
 // Days before `start` are kept, but not counted. `first_contract` holds until the first of the
 // `contract_changes`, which are keyed by the day on which they take effect.
@@ -17,6 +24,7 @@ pub data Logbook is Json {
   first_contract: Contract,
   contract_changes: Map<Date, Contract> = Map(),
   entries: Map<Date, Entry> = Map(),
+  preferences: Preferences = Preferences {},
 }
 
 // Returns the date of the latest contract change that has taken effect by `date`.

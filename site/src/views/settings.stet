@@ -1,9 +1,11 @@
 // The screen for her contracts and for the log as a whole.
 import time { Date }
 import widgets/toasts
+import ../forms/pace_form { PaceDraft }
 import ../forms/start_form { StartDraft }
 import ../rules/logbook { Logbook }
 import ../rules/minutes
+import ../rules/pace
 import ../state
 import ./backup { BackupPanel }
 import ./contract_fields { StartFields }
@@ -14,10 +16,55 @@ pub view Settings(log: Logbook, today: Date) {
   <div class="with-sidebar">
     <ContractsPanel log={log} today={today}/>
     <div class="side-panels">
+      <PacePanel key={log.preferences} log={log} today={today}/>
       <StartPanel key="{log.start} {log.opening}" log={log}/>
       <BackupPanel log={log} today={today}/>
     </div>
   </div>
+}
+
+view PacePanel(log: Logbook, today: Date) {
+  var draft = PaceDraft.of(log.preferences)
+  var problem: Text? = none
+
+  fn save() {
+    preferences = @draft.to_preferences() catch e {
+      @problem = e.message
+      return
+    }
+
+    opened = @draft.opened
+    state.change(book => pace_form.set_preferences(edit book, opened, preferences)) catch e {
+      toasts.show(e.message, kind: :error)
+      return
+    }
+
+    toasts.show("Your extra and notice are saved.", kind: :success)
+  }
+
+  <form class="panel" on.submit={save()} on.input={@problem = none}>
+    <h2>"Planning days off"</h2>
+    <div class="setting">
+      <label>
+        "Usual extra a day"
+        <input placeholder="As measured" aria-describedby="measured" value={edit @draft.extra}/>
+      </label>
+      <span id="measured">"Measured: {minutes.length(pace.measured_extra(log, today))}"</span>
+    </div>
+    <small class="muted">
+      "Leave it empty to use the average of your last {pace.most_days_measured} ordinary days, "
+      "once there are {pace.fewest_days_measured}."
+    </small>
+    <div class="setting">
+      <label>
+        "Notice"
+        <input inputmode="numeric" aria-describedby="notice-unit" value={edit @draft.notice}/>
+      </label>
+      <span id="notice-unit">"calendar days"</span>
+    </div>
+    <ProblemNote message={@problem}/>
+    <div class="row"><button>"Save extra and notice"</button></div>
+  </form>
 }
 
 view StartPanel(log: Logbook) {

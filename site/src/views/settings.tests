@@ -1,7 +1,7 @@
 import json
 import test_tabs { BrowserTab, TabStorageArea, css, open_tab }
-import ../pages { balance, busy_week, open_with, shown, store_log }
-import ../rules/fixtures { full_time_from, march }
+import ../pages { balance, busy_week, open_at, open_with, shown, store_log }
+import ../rules/fixtures { at, full_time_from, long_week, march }
 
 with test_tabs
 
@@ -162,4 +162,62 @@ test "a length that could mean two things changes no setting" {
   tab.click("Save")
   expect shown(tab, "dialog .alert").contains("Type 7:30 for hours and minutes, or 7.30h")
   expect tab.stored(:unsent, "flexible-hours") == "\{\"log\":{json.encode(busy_week())}}"
+}
+
+fn preferences(tab: BrowserTab) -> (Text, Text) {
+  (tab.value("Usual extra a day"), tab.value("Notice"))
+}
+
+test "her extra and her notice are saved and undoable, and change no statement" {
+  tab = open_at(march(8), at(900), long_week())
+  tab.click("History")
+  statements = shown(tab, "#statements tbody tr")
+  expect statements.contains("March 2027 forecast +5h 186h 19m 184h 0h +7h 19m")
+  tab.click("Settings")
+  tab.type("Usual extra a day", "1:30")
+  tab.type("Notice", "7")
+  for button in ["Save extra and notice", "Undo"] { tab.click(button) }
+  expect preferences(tab) == ("", "1")
+  tab.click("Redo")
+  tab.reload()
+  expect balance(tab) == "+7h 19m"
+  tab.click("History")
+  expect shown(tab, "#statements tbody tr") == statements
+  tab.click("Settings")
+  expect preferences(tab) == ("1h 30m", "7") and shown(tab, "#measured") == "Measured: 27m"
+}
+
+test "an extra or a notice that's refused saves neither" {
+  (field, text, reason) = each(
+    ("Notice", "22", "from 0 to 21"),
+    ("Notice", "-1", "from 0 to 21"),
+    ("Notice", "1.5", "a whole number"),
+    ("Usual extra a day", "4:01", "from 0h to 4h"),
+    ("Usual extra a day", "0.30", "Type 0:30 for hours and minutes"),
+  )
+  tab = open_with(busy_week())
+  tab.click("Settings")
+  for each_field in ["Usual extra a day", "Notice"] { tab.type(each_field, "2") }
+  tab.type(field, text)
+  tab.click("Save extra and notice")
+  expect shown(tab, ".alert").contains(reason) and tab.is_disabled("Undo")
+}
+
+test "a new log, an old log and an old backup have a blank extra and a day's notice" {
+  old_log =
+    `{"start":"2027-03-01","opening":90,"first_contract":{"hours":[480,480,480,480,480,0,0],`
+      + `"breaks":{"rules":[],"is_phased":false},"carryover_limit":600},`
+      + `"contract_changes":{},"entries":{}}`
+  tab = open_tab("/")
+  match each("new", "saved", "backup") {
+    "new" => tab.click("Start my log")
+    "saved" => tab.store(:unsent, "flexible-hours", "\{\"log\":{old_log}}")
+    else => {
+      tab.add_file("backup.json", "application/json", old_log.bytes)
+      tab.type(css("input[type=file]"), "backup.json")
+    }
+  }
+
+  tab.click("Settings")
+  expect preferences(tab) == ("", "1")
 }
