@@ -2,9 +2,37 @@
 import time { Date }
 import ./day { Day }
 import ./logbook { Logbook }
+import ./minutes { Time }
 
 pub const most_days_measured = 20
 pub const fewest_days_measured = 5
+
+pub fn usual_extra(log: Logbook, today: Date) -> Int {
+  if log.preferences.extra is some(typed) { typed } else { measured_extra(log, today) }
+}
+
+// Returns how much more a day is credited at her pace than its statement shows.
+pub fn gain_on(date: Date, log: Logbook, extra: Int, today: Date, now: Time) -> Int {
+  spec written = log.entry_on(date)
+  spec day = Day.of(log, date, today, now)
+  spec supposed = day.credited() + if log.is_ordinary_day(date) { extra } else { 0 }
+  claim if date < today or written.has_stop() {
+    result == 0
+  } else if date == today and written.shift is some(times) {
+    earned = times.tally_on_leaving(log.contract_on(date).breaks, now).credited()
+    day.credited() + result == max(supposed, earned + day.paid_leave)
+  } else {
+    day.credited() + result == supposed
+  }
+
+  entry = log.entry_on(date)
+  if date < today or entry.has_stop() { return 0 }
+  usual = if log.is_ordinary_day(date) { extra } else { 0 }
+  if date > today { return usual }
+  shift = entry.shift else return usual
+  done = shift.tally_on_leaving(log.contract_on(date).breaks, now).credited()
+  max(usual, done - entry.shares(log.owed_on(date)).work)
+}
 
 // Returns the average gain of her latest ordinary days that have a stop.
 pub fn measured_extra(log: Logbook, today: Date) -> Int {
