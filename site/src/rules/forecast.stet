@@ -28,8 +28,19 @@ pub fn Forecast.of(log: Logbook, today: Date) -> Forecast {
   Forecast { log, today, extra: pace.usual_extra(log, today), months }
 }
 
-// Returns what her pace adds to a day of the first month. It adds nothing to later months.
-fn Forecast.gain_on(self, date: Date, now: Time) -> Int {
+// Books the time off in the forecast's own log. No earlier month has to be worked out again.
+pub fn Forecast.with_time_off(take self, date: Date, is_half_day: Bool) -> Forecast {
+  require date >= @today
+
+  var log = take @log
+  log.book_time_off(date, is_half_day)
+  months = ledger.carry(log, @months.map(each => each.month), @months[0].opening, @today, any_minute)
+  Forecast { log, today: @today, extra: @extra, months }
+}
+
+// Returns what her pace adds to a day. It adds nothing after the first month.
+pub fn Forecast.gain_on(self, date: Date, now: Time) -> Int {
+  if date > @months[0].month.last_day() { return 0 }
   pace.gain_on(date, @log, @extra, @today, now)
 }
 

@@ -138,6 +138,10 @@ pub fn Logbook.book(edit self, date: Date, morning: Kind, afternoon: Kind) {
   @write(date, Entry { morning, afternoon, note: @entry_on(date).note })
 }
 
+pub fn Logbook.book_time_off(edit self, date: Date, is_half_day: Bool) {
+  @book(date, if is_half_day { :work } else { :time_off }, :time_off)
+}
+
 // A day that's wholly off has no times, so it stays as it is.
 pub fn Logbook.set_shift(edit self, date: Date, shift: Shift?) {
   spec before = (old self).entry_on(date)
