@@ -1,7 +1,7 @@
 import test_tabs { open_tab }
 import ./pages { balance, shown }
-import ./rules/day_off
 import ./rules/fixtures { march }
+import ./rules/forecast { Forecast }
 import ./rules/ledger
 
 test "on any day, the example has no gaps, and has hours at risk" (days_on: u8, now: Time) {
@@ -9,13 +9,13 @@ test "on any day, the example has no gaps, and has hours at risk" (days_on: u8, 
   log = logbook_as_of(today, now)
   statements = ledger.statements(log, today, now)
   expect not statements.any(statement => statement.days.any(day => day.status.needs_times))
-  expect day_off.next_risk(log, statements[4..], today) is not none
+  expect Forecast.of(log, today).next_loss(now) is not none
 }
 
 test "the example can be changed, but nothing of it reaches her own log" with test_tabs {
   tab = open_tab("/")
   tab.click("Try this example")
-  tab.click("Book it")
+  for _ in 0..2 { tab.click("Book it") }
   expect shown(tab, "#advice .lead") == "No hours are at risk"
   expect tab.stored(:unsent, "flexible-hours") is none
   tab.click("Leave the example")

@@ -22,7 +22,7 @@ test "an undo can't erase another tab's work" {
   (first, second) = (open_with(full_time_from(march(1), opening: 700)), open_tab("/"))
   first.click("Start now")
   second.click("Book it")
-  expect first.is_disabled("Undo") and shown(first, ".absence") == "Flex time off"
+  expect first.is_disabled("Undo") and shown(first, ".absence") == "½ flex time off"
 }
 
 test "a second tab can't start a log over the one that the first has begun" {

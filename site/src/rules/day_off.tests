@@ -1,16 +1,18 @@
 import ./contract { Contract }
 import ./entry { Entry }
 import ./fixtures { april, at, full_time, full_time_from, march, part_time, running }
+import ./ledger
 
-fn offers(log: Logbook, today: Date) -> List<Offer> {
-  next_risk(log, ledger.statements(log, today, at(1500)), today)?.offers else []
+fn offered(log: Logbook, today: Date) -> List<Offer> {
+  forecast = Forecast.of(log, today)
+  offers(forecast, forecast.next_loss(at(1500)) else return [], at(1500))
 }
 
-fn dates(log: Logbook, today: Date) -> List<Date> { offers(log, today).map(offer => offer.date) }
+fn dates(log: Logbook, today: Date) -> List<Date> { offered(log, today).map(offer => offer.date) }
 
 test "nothing is at risk at the limit itself" {
   log = full_time_from(march(1), opening: 600)
-  expect next_risk(log, ledger.statements(log, march(1), at(1500)), march(1)) is none
+  expect Forecast.of(log, march(1)).next_loss(at(1500)) is none
 }
 
 test "the free Fridays before the loss are offered, the latest first" {
@@ -18,35 +20,37 @@ test "the free Fridays before the loss are offered, the latest first" {
   log.write(march(5), Entry { shift: running([800]) })
   log.write(march(26), Entry.whole_day(:holiday))
   expect dates(log, march(5)) == [march(19), march(12)]
-  expect offers(log, march(5))[0]
-    == Offer { date: march(19), is_half_day: false, cost: 480, saved: 100 }
+  expect offered(log, march(5))[0]
+    == Offer { date: march(19), is_half_day: true, cost: 240, saved: 100 }
 }
 
 test "an afternoon is offered when a whole day would overdraw a later day off" {
   var log = full_time_from(march(1), opening: 780)
   log.write(april(6), Entry.whole_day(:time_off))
-  expect offers(log, march(1))[0]
+  expect offered(log, march(1))[0]
     == Offer { date: march(26), is_half_day: true, cost: 240, saved: 180 }
 }
 
 test "nothing is offered when even an afternoon would leave a deficit" {
   var log = full_time_from(march(1), opening: 239)
   log.first_contract = Contract { ..full_time, carryover_limit: 0 }
-  expect offers(log, march(1)).is_empty()
+  expect offered(log, march(1)).is_empty()
   log.opening = 240
-  expect offers(log, march(1)).size == 4
+  expect offered(log, march(1)).size == 4
 }
 
 test "someone who has Fridays off is offered another day" {
   var log = full_time_from(march(25), opening: 400)
   log.first_contract = part_time
+  expect dates(log, march(25)) == [march(31), march(30), march(29)]
+  log.preferences.notice = 0
   expect dates(log, march(25)) == [march(31), march(30), march(29), march(25)]
 }
 
 test "a lower limit under a coming contract is seen in time" {
   var log = full_time_from(march(22), opening: 550)
   log.change_contract(april(1), part_time)
-  expect offers(log, march(22))
+  expect offered(log, march(22))
     == [Offer { date: march(26), is_half_day: false, cost: 480, saved: 250 }]
 }
 
@@ -86,18 +90,19 @@ test "booking an offer does to the real statements what it said" (
   for offset in 0..days_on { log.write(nth_day(offset), Entry.whole_day(:leave)) }
   log.write(nth_day(planned_offset), Entry { morning: :leave, afternoon: :time_off })
   before = ledger.statements(log, today, at(1500))
-  risk = next_risk(log, ledger.forecast(before, today), today) else return
+  loss = Forecast.of(log, today).next_loss(at(1500)) else return
 
-  for offer in risk.offers {
+  for offer in offered(log, today) {
     var changed = copy log
     book(edit changed, offer.date, offer.is_half_day)
     after = ledger.statements(changed, today, at(1500))
     expect before.sum(each => each.credited) - after.sum(each => each.credited) == offer.cost
-    expect before.sum(each => each.forfeited) - after.sum(each => each.forfeited) == offer.saved
 
-    // It lessens the very loss that she was warned of, and saves no more than it costs.
-    warned = after.first_where(each => each.month == risk.statement.month)
-    expect warned?.forfeited == max(0, risk.statement.forfeited - offer.cost)
+    // It lessens the very loss that she was warned of. With no extra, it saves no more than it
+    // costs.
+    warned = after.first_where(each => each.month == loss.month)
+    expect warned?.forfeited == max(0, loss.amount - offer.cost)
+    expect warned?.forfeited == loss.amount - offer.saved
     expect offer.saved <= offer.cost
   }
 }
@@ -106,8 +111,7 @@ test "a loss is pointed out two months ahead, but not three" {
   (month, is_warned) = each((5, true), (6, false))
   var log = full_time_from(march(1), opening: 550)
   log.change_contract(Date { year: 2027, month, day: 1 }, part_time)
-  expect (next_risk(log, ledger.statements(log, march(1), at(1500)), march(1)) is not none)
-    == is_warned
+  expect (Forecast.of(log, march(1)).next_loss(at(1500)) is not none) == is_warned
 }
 
 test "nothing is offered before the log begins" {

@@ -32,9 +32,9 @@ pub fn Forecast.of(log: Logbook, today: Date) -> Forecast {
 pub fn Forecast.with_time_off(take self, date: Date, is_half_day: Bool) -> Forecast {
   require date >= @today
 
-  var log = take @log
-  log.book_time_off(date, is_half_day)
-  months = ledger.carry(log, @months.map(each => each.month), @months[0].opening, @today, any_minute)
+  log = @log.with_time_off(date, is_half_day)
+  months =
+    ledger.carry(log, @months.map(each => each.month), @months[0].opening, @today, any_minute)
   Forecast { log, today: @today, extra: @extra, months }
 }
 

@@ -138,8 +138,9 @@ pub fn Logbook.book(edit self, date: Date, morning: Kind, afternoon: Kind) {
   @write(date, Entry { morning, afternoon, note: @entry_on(date).note })
 }
 
-pub fn Logbook.book_time_off(edit self, date: Date, is_half_day: Bool) {
+pub fn Logbook.with_time_off(take self, date: Date, is_half_day: Bool) -> Logbook {
   @book(date, if is_half_day { :work } else { :time_off }, :time_off)
+  self
 }
 
 // A day that's wholly off has no times, so it stays as it is.

@@ -1,6 +1,7 @@
 // What a day or an afternoon off would do to the forecast. The advice weighs many days each minute,
 // so these answers come without booking anything, and each claims to be what booking would show.
 import time { Date }
+import ./day { Day }
 import ./forecast { Forecast, Loss }
 import ./ledger { Statement }
 import ./logbook { Logbook }
@@ -15,6 +16,21 @@ pub fn is_open(date: Date, log: Logbook, today: Date) -> Bool {
 
 pub fn cost(date: Date, is_half_day: Bool, log: Logbook) -> DayLength {
   if is_half_day { log.owed_on(date) / 2 } else { log.owed_on(date) }
+}
+
+// What an offer says that it costs is what booking it takes off the balance.
+pub proof fn booking_costs_the_hours(
+  log: Logbook,
+  date: Date,
+  is_half_day: Bool,
+  today: Date,
+  now: Time,
+) {
+  require date >= today and log.is_free_workday(date)
+
+  claim Day.of(log, date, today, now).change()
+      - Day.of(log.with_time_off(date, is_half_day), date, today, now).change()
+    == cost(date, is_half_day, log)
 }
 
 // Returns how far the loss would fall. A day with time off in it gains no extra.

@@ -2,48 +2,56 @@
 import time { Date }
 import widgets/toasts
 import ../dates
-import ../rules/day_off { Offer, Risk }
-import ../rules/ledger { Statement }
+import ../rules/day_off { Offer }
+import ../rules/forecast { Forecast, Loss }
 import ../rules/logbook { Logbook }
 import ../rules/minutes { length, signed }
 import ../state
+import ../wall_clock
 
 const most_other_offers = 4
 
-// `forecast` has the statements from this month on.
-pub view AdvicePanel(log: Logbook, forecast: [Statement], today: Date) {
-  live risk = day_off.next_risk(log, forecast, today)
+pub view AdvicePanel(log: Logbook, today: Date) {
+  live forecast = Forecast.of(log, today)
+  live loss = @forecast.next_loss(wall_clock.now)
+  live first = @forecast.months[0]
 
-  <section class="panel" id="advice" class.at-risk={@risk is not none} tabindex="-1">
-    if @risk is some(risk) {
-      <Warning risk={risk}/>
+  <section class="panel" id="advice" class.at-risk={@loss is not none} tabindex="-1">
+    if @loss is some(loss) {
+      <Warning forecast={@forecast} loss={loss}/>
     } else {
       <h2 class="eyebrow">"Carryover"</h2>
       <p class="lead">"No hours are at risk"</p>
       <p>
-        "If you keep to your contract hours and your plans, {dates.month_name(forecast[0].month)} "
-        "closes at {signed(forecast[0].closing)}."
+        "If you keep to your contract hours and your plans, {dates.month_name(@first.month)} "
+        "closes at {signed(@first.closing)}."
       </p>
     }
     if log.next_time_off(today) is some(date) {
       <p class="booked">"Your next flex time off is on " <b>{dates.with_weekday(date)}</b> "."</p>
     }
+    <small class="pace">
+      "This advice supposes your usual extra of {length(@forecast.extra)} a day, until "
+      "{dates.day_and_month(@first.month.last_day())}."
+    </small>
   </section>
 }
 
-view Warning(risk: Risk) {
+view Warning(forecast: Forecast, loss: Loss) {
+  live offers = day_off.offers(forecast, loss, wall_clock.now)
+
   <h2 class="eyebrow">
-    "{length(risk.statement.forfeited)} will be lost after {dates.day_and_month(risk.statement.month.last_day())}"
+    "{length(loss.amount)} will be lost after {dates.day_and_month(loss.month.last_day())}"
   </h2>
-  if risk.offers.first() is some(best) {
+  if @offers.first() is some(best) {
     <p class="lead">"Take {describe(best)} off"</p>
     <p>
       "That uses {length(best.cost)} of your balance, and saves {length(best.saved)} from being lost."
     </p>
     <div class="row">
       <button class="primary" on.click={book(best, event)}>"Book it"</button>
-      if risk.offers.size > 1 { <span>"or"</span> }
-      for i, offer in risk.offers if 1 <= i <= most_other_offers {
+      if @offers.size > 1 { <span>"or"</span> }
+      for i, offer in @offers if 1 <= i <= most_other_offers {
         <button class="small" on.click={book(offer, event)}>
           {dates.short(offer.date)}
           if offer.is_half_day { " (½)" }
@@ -52,7 +60,12 @@ view Warning(risk: Risk) {
     </div>
   } else {
     <p class="lead">"Work shorter days if you can"</p>
-    <p>"No free day is left that would save it without putting you under your hours."</p>
+    if day_off.open_days(forecast, loss).is_empty() {
+      notice = forecast.log.preferences.notice.with_noun("day", "days")
+      <p>"No free workday is left after your notice of {notice}."</p>
+    } else {
+      <p>"Your balance can’t pay for a day or an afternoon off yet."</p>
+    }
   }
 }
 

@@ -18,7 +18,7 @@ pub view Overview(log: Logbook, statements: [Statement], today: Date) {
     <TodayPanel log={log} statement={@forecast[0]} today={today}/>
     <div class="side-panels">
       <BalancePanel statement={@forecast[0]}/>
-      <AdvicePanel log={log} forecast={@forecast} today={today}/>
+      <AdvicePanel log={log} today={today}/>
     </div>
     <CalendarPanel log={log} statements={statements} today={today} on.open={@editing = value}/>
   </div>
