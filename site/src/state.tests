@@ -81,6 +81,20 @@ test "an offer that's out of date can't turn paid leave into time off" {
   expect shown(tab, ".toast").starts_with("Another tab has changed that day.")
 }
 
+test "an offer that's out of date can't overdraw her, or cut her notice short" {
+  (opening, notice, reason) = each(
+    (239, 1, "Your balance can no longer pay for that."),
+    (700, 12, "That day is now too soon."),
+  )
+  tab = open_with(full_time_from(march(1), opening: 700))
+  var newer = full_time_from(march(1), opening: opening)
+  newer.preferences.notice = notice
+  store_log(tab, newer, is_heard: false)
+  tab.click("12 Mar (½)")
+  expect stored_log(tab) == newer
+    and shown(tab, ".toast").starts_with("{reason} Nothing was booked.")
+}
+
 fn save_unheard_holiday(tab: BrowserTab) {
   var newer = full_time_from(march(1))
   newer.book(march(3), :holiday, :holiday)

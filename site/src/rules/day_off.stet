@@ -4,17 +4,19 @@ import ./entry { Entry }
 import ./forecast { Forecast, Loss }
 import ./logbook { Logbook }
 import ./minutes { Time }
-import ./time_off { is_affordable, is_open, saving }
+import ./time_off { is_affordable, is_never_overdrawn, is_open, saving }
 
 const friday = 5
 
 // `cost` comes off the balance, and `saved` is the fall in the loss that she's warned of.
 pub data Offer { key date: Date, is_half_day: Bool, cost: Int, saved: Int }
 
-pub data NotFree {}
+pub type Refusal = not_free | too_soon | overdraws
 
-pub fn book(edit log: Logbook, date: Date, is_half_day: Bool) fails NotFree {
-  claim succeeds == (old log).is_free_workday(date)
+// The offer is judged again, since another tab or midnight may have overtaken it.
+pub fn book(edit log: Logbook, date: Date, is_half_day: Bool, today: Date) fails Refusal {
+  spec before = Forecast.of(old log, today)
+  claim succeeds == (is_open(date, old log, today) and is_affordable(date, is_half_day, before))
   claim if fails { identical(log, old log) } else { log.differs_only_on(date, old log) }
   claim if succeeds {
     log.entry_on(date).afternoon == :time_off
@@ -25,7 +27,12 @@ pub fn book(edit log: Logbook, date: Date, is_half_day: Bool) fails NotFree {
   claim log.entry_on(date) == (old log).entry_on(date)
     or (old log).entry_on(date) == Entry { note: log.entry_on(date).note }
 
-  if not log.is_free_workday(date) { fail NotFree {} }
+  // Nor does it ever put her in deficit, or deeper in one.
+  claim if succeeds { is_never_overdrawn(before, Forecast.of(log, today)) }
+
+  if not log.is_free_workday(date) { fail Refusal.not_free }
+  if not is_open(date, log, today) { fail Refusal.too_soon }
+  if not is_affordable(date, is_half_day, Forecast.of(log, today)) { fail Refusal.overdraws }
   log = log.with_time_off(date, is_half_day)
 }
 

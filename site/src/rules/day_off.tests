@@ -94,7 +94,7 @@ test "booking an offer does to the real statements what it said" (
 
   for offer in offered(log, today) {
     var changed = copy log
-    book(edit changed, offer.date, offer.is_half_day)
+    book(edit changed, offer.date, offer.is_half_day, today)
     after = ledger.statements(changed, today, at(1500))
     expect before.sum(each => each.credited) - after.sum(each => each.credited) == offer.cost
 

@@ -2,7 +2,7 @@
 import time { Date }
 import widgets/toasts
 import ../dates
-import ../rules/day_off { Offer }
+import ../rules/day_off { Offer, Refusal }
 import ../rules/forecast { Forecast, Loss }
 import ../rules/logbook { Logbook }
 import ../rules/minutes { length, signed }
@@ -74,11 +74,19 @@ fn describe(offer: Offer) -> Text {
   if offer.is_half_day { "the afternoon of {day}" } else { day }
 }
 
+table reason_for(refusal: Refusal) -> Str {
+  :not_free  => "Another tab has changed that day."
+  :too_soon  => "That day is now too soon."
+  :overdraws => "Your balance can no longer pay for that."
+}
+
 fn book(offer: Offer, click: PointerEvent) {
   // The second half of a double click would book the next offer too.
   if click.click_count > 1 { return }
-  state.change(log => day_off.book(edit log, offer.date, offer.is_half_day)) catch _ {
-    toasts.show("Another tab has changed that day. Nothing was booked.", kind: :error)
+  wall_clock.refresh()
+  today = wall_clock.today
+  state.change(log => day_off.book(edit log, offer.date, offer.is_half_day, today)) catch refusal {
+    toasts.show("{reason_for(refusal)} Nothing was booked.", kind: :error)
     return
   }
 
