@@ -15,7 +15,7 @@ test "on any day, the example has no gaps, and has hours at risk" (days_on: u8, 
 test "the example can be changed, but nothing of it reaches her own log" with test_tabs {
   tab = open_tab("/")
   tab.click("Try this example")
-  for _ in 0..2 { tab.click("Book it") }
+  tab.click("Book them all")
   expect shown(tab, "#advice .lead") == "No hours are at risk"
   expect tab.stored(:unsent, "flexible-hours") is none
   tab.click("Leave the example")

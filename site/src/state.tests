@@ -74,9 +74,9 @@ test "a contract's editor that was left open can't bring back a change that has 
 test "an offer that's out of date can't turn paid leave into time off" {
   var book = full_time_from(march(1), opening: 700)
   tab = open_with(book)
-  book.book(march(26), :leave, :leave)
+  book.book(march(19), :leave, :leave)
   store_log(tab, book, is_heard: false)
-  tab.click("Book it")
+  tab.click("19 Mar (½)")
   expect shown(tab, ".absence") == "Paid leave"
   expect shown(tab, ".toast").starts_with("Another tab has changed that day.")
 }
@@ -142,7 +142,7 @@ test "she's told when the browser won't save" {
 
 test "an undo can't bring the example into her own log" {
   tab = open_tab("/")
-  for button in ["Try this example", "Book it", "Leave the example", "Start my log"] {
+  for button in ["Try this example", "Book them all", "Leave the example", "Start my log"] {
     tab.click(button)
   }
 
@@ -153,9 +153,9 @@ test "a double click does one thing" {
   tab = open_with(full_time_from(march(1), opening: 1800))
 
   // Asking for the layout moves the test to a real browser, where a click lands on what's there.
-  _ = tab.bounding_box("Book it")
+  _ = tab.bounding_box("26 Mar")
   tab.double_click("Start now")
-  tab.double_click("Book it")
+  tab.double_click("26 Mar")
   expect tab.value("Stopped") == "" and shown(tab, ".absence") == "Flex time off"
 }
 
@@ -166,7 +166,7 @@ table Form       | part: Part       | button: Str {
   punch_card     | :today           | "Add a break"
   day            | :today           | "Save"
   cleared_day    | :today           | "Clear day"
-  offer          | :friday          | "Book it"
+  offer          | :friday          | "19 Mar (½)"
   first_contract | :first_contract  | "Save"
   change         | :contract_change | "Save"
   removed_change | :contract_change | "Remove change"
@@ -215,8 +215,8 @@ fn Elsewhere.apply(self, edit book: Logbook) {
   match self {
     :lunch => book.set_shift(march(1), running([700, 800, 900]))
     :sickness => book.book(march(1), :sick, :sick)
-    :leave_on_friday => book.book(march(26), :leave, :work)
-    :times_on_friday => book.write(march(26), worked([800, 1700]))
+    :leave_on_friday => book.book(march(19), :leave, :work)
+    :times_on_friday => book.write(march(19), worked([800, 1700]))
     :first_limit => book.first_contract.carryover_limit = 660
     :corrected_change => book.change_contract(april(1), full_time)
     :moved_change => {

@@ -49,3 +49,10 @@ pub fn long_week() -> Logbook {
   for i, stop in [1700, 1700, 1600, 1730, 1734] { log.write(march(i + 1), stopping_at(stop)) }
   log
 }
+
+// At half an hour's extra a day, March would lose 21h 30m.
+pub fn twenty_hours_over() -> Logbook {
+  var log = full_time_from(march(1), opening: 1200)
+  log.preferences.extra = 30
+  log
+}

@@ -1,14 +1,8 @@
 import ./contract { Contract }
-import ./fixtures { april, at, full_time_from, march, part_time }
+import ./fixtures { april, at, full_time_from, march, part_time, twenty_hours_over }
 
 fn plan_for(log: Logbook, today: Date) -> Plan {
   Plan.of(Forecast.of(log, today), at(900)) else panic("hours are at risk")
-}
-
-fn twenty_hours_over() -> Logbook {
-  var log = full_time_from(march(1), opening: 1200)
-  log.preferences.extra = 30
-  log
 }
 
 test "the plan takes one first offer after another, and lists them by date" {

@@ -1,24 +1,25 @@
-// Warns of hours that are about to be forfeited, and offers a day off to use them on.
+// Warns of hours that are about to be forfeited, and plans the days off to use them on.
 import time { Date }
 import widgets/toasts
 import ../dates
 import ../rules/day_off { Offer, Refusal }
-import ../rules/forecast { Forecast, Loss }
+import ../rules/forecast { Forecast }
 import ../rules/logbook { Logbook }
 import ../rules/minutes { length, signed }
+import ../rules/plan { Plan }
 import ../state
 import ../wall_clock
 
-const most_other_offers = 4
+const most_offers = 5
 
 pub view AdvicePanel(log: Logbook, today: Date) {
   live forecast = Forecast.of(log, today)
-  live loss = @forecast.next_loss(wall_clock.now)
+  live plan = Plan.of(@forecast, wall_clock.now)
   live first = @forecast.months[0]
 
-  <section class="panel" id="advice" class.at-risk={@loss is not none} tabindex="-1">
-    if @loss is some(loss) {
-      <Warning forecast={@forecast} loss={loss}/>
+  <section class="panel" id="advice" class.at-risk={@plan is not none} tabindex="-1">
+    if @plan is some(plan) {
+      <Warning forecast={@forecast} plan={plan}/>
     } else {
       <h2 class="eyebrow">"Carryover"</h2>
       <p class="lead">"No hours are at risk"</p>
@@ -37,36 +38,69 @@ pub view AdvicePanel(log: Logbook, today: Date) {
   </section>
 }
 
-view Warning(forecast: Forecast, loss: Loss) {
-  live offers = day_off.offers(forecast, loss, wall_clock.now)
-
+view Warning(forecast: Forecast, plan: Plan) {
   <h2 class="eyebrow">
-    "{length(loss.amount)} will be lost after {dates.day_and_month(loss.month.last_day())}"
+    "{length(plan.loss.amount)} will be lost after {dates.day_and_month(plan.loss.month.last_day())}"
   </h2>
-  if @offers.first() is some(best) {
-    <p class="lead">"Take {describe(best)} off"</p>
-    <p>
-      "That uses {length(best.cost)} of your balance, and saves {length(best.saved)} from being lost."
-    </p>
-    <div class="row">
-      <button class="primary" on.click={book(best, event)}>"Book it"</button>
-      if @offers.size > 1 { <span>"or"</span> }
-      for i, offer in @offers if 1 <= i <= most_other_offers {
-        <button class="small" on.click={book(offer, event)}>
-          {dates.short(offer.date)}
-          if offer.is_half_day { " (½)" }
-        </button>
-      }
-    </div>
-  } else {
+  if plan.days.is_empty() {
     <p class="lead">"Work shorter days if you can"</p>
-    if day_off.open_days(forecast, loss).is_empty() {
+    if day_off.open_days(forecast, plan.loss).is_empty() {
       notice = forecast.log.preferences.notice.with_noun("day", "days")
       <p>"No free workday is left after your notice of {notice}."</p>
     } else {
       <p>"Your balance can’t pay for a day or an afternoon off yet."</p>
     }
+  } else {
+    <Proposal plan={plan} offers={day_off.offers(forecast, plan.loss, wall_clock.now)}/>
   }
+}
+
+view Proposal(plan: Plan, offers: [Offer]) {
+  live is_one_day = plan.days.size == 1
+
+  // A plan of one day is the first offer, which then needs no button of its own.
+  live singles = offers[if @is_one_day { 1 } else { 0 }..min(most_offers, offers.size)]
+
+  if @is_one_day {
+    <p class="lead">"Take {describe(plan.days[0])} off"</p>
+  } else {
+    <p class="lead">"Take time off on {plan.days.size} days"</p>
+    <ul>
+      for day in plan.days {
+        <li>
+          "{if day.is_half_day { "The afternoon" } else { "All" }} of {dates.with_weekday(day.date)}"
+        </li>
+      }
+    </ul>
+  }
+  <p>
+    "That uses {length(plan.used())} of your balance, and saves {length(plan.saved())} from being lost. "
+    if plan.still_lost() > 0 {
+      "{length(plan.still_lost())} would still be lost."
+    } else {
+      "{dates.month_name(plan.loss.month)} would then lose nothing."
+    }
+  </p>
+  <div class="row">
+    <button class="primary" on.click={book_plan(plan, event)}>
+      if @is_one_day { "Book it" } else { "Book them all" }
+    </button>
+    if not @singles.is_empty() {
+      <span>
+        if @is_one_day { "or" } else { "or just" }
+      </span>
+    }
+    for offer in @singles {
+      <button
+        class="small"
+        data-tip="Uses {length(offer.cost)}, and saves {length(offer.saved)}"
+        on.click={book(offer, event)}
+      >
+        {dates.short(offer.date)}
+        if offer.is_half_day { " (½)" }
+      </button>
+    }
+  </div>
 }
 
 fn describe(offer: Offer) -> Text {
@@ -91,4 +125,26 @@ fn book(offer: Offer, click: PointerEvent) {
   }
 
   toasts.show("You have {describe(offer)} off.", kind: :success)
+}
+
+fn book_plan(shown: Plan, click: PointerEvent) {
+  // The second half of a double click would book a later month's plan too.
+  if click.click_count > 1 { return }
+  wall_clock.refresh()
+  (today, now) = (wall_clock.today, wall_clock.now)
+
+  // There's no outcome either if another tab has erased the log.
+  outcome = state.change(log => shown.book(edit log, today, now)) catch _ { none }
+  if outcome is none {
+    toasts.show("That plan is out of date, so nothing was booked.", kind: :error)
+    return
+  }
+
+  booked = if shown.days is [day] {
+    "{describe(day)} off"
+  } else {
+    "time off on {shown.days.size} days"
+  }
+
+  toasts.show("You have {booked}.", kind: :success)
 }

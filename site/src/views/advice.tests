@@ -1,7 +1,9 @@
-import test_tabs { css, wait }
-import ../pages { balance, open_at, open_with, shown, tile }
+import test_tabs { BrowserTab, css, open_tab, wait }
+import ../pages { balance, open_at, open_with, shown, store_log, tile }
 import ../rules/contract { Contract }
-import ../rules/fixtures { at, full_time, full_time_from, march, running }
+import ../rules/fixtures {
+  april, at, full_time, full_time_from, long_week, march, part_time, running, twenty_hours_over,
+}
 
 with test_tabs
 
@@ -11,7 +13,7 @@ test "booking the Friday that's offered saves the hours" {
   expect tab.texts(css("#advice h2, #advice p")) == [
     "1h 40m will be lost after 31 March",
     "Take the afternoon of Friday 26 March off",
-    "That uses 4h of your balance, and saves 1h 40m from being lost.",
+    "That uses 4h of your balance, and saves 1h 40m from being lost. March would then lose nothing.",
   ]
   expect shown(tab, "#advice button") == "Book it | 19 Mar (½) | 12 Mar (½) | 5 Mar (½)"
   tab.click("Book it")
@@ -46,7 +48,8 @@ test "an afternoon is offered in place of a whole day that would save no more" {
     (841, "Take Friday 26 March off", "8h of your balance, and saves 4h 01m"),
   )
   tab = open_with(full_time_from(march(1), opening: opening))
-  expect shown(tab, "#advice p") == "{lead} | That uses {figures} from being lost."
+  expect shown(tab, "#advice p")
+    == "{lead} | That uses {figures} from being lost. March would then lose nothing."
 }
 
 test "nothing is offered before her notice has run" {
@@ -95,4 +98,110 @@ test "the warning follows a long day by itself, unless she has planned her stop"
   wait(70m)
   expect shown(tab, "#advice h2") == "1h 45m will be lost after 31 March"
   expect balance(tab) == "+10h"
+}
+
+fn advice_in(tab: BrowserTab) -> List<Text> { tab.texts(css("#advice h2, #advice p, #advice li")) }
+
+test "her measured pace shows a loss coming that the statement doesn't" {
+  tab = open_at(march(8), at(900), long_week())
+  expect advice_in(tab) == [
+    "5h 25m will be lost after 31 March",
+    "Take the afternoon of Friday 26 March off",
+    "That uses 4h of your balance, and saves 4h 27m from being lost. 58m would still be lost.",
+  ]
+  expect shown(tab, ".pace").contains("usual extra of 27m a day")
+  expect balance(tab) == "+7h 19m" and shown(tab, ".sum dd").ends_with("| 0h | +7h 19m")
+  for target in [css(tile(march(5))), "Paid leave", "Save"] { tab.click(target) }
+  expect shown(tab, "#advice .lead") == "No hours are at risk"
+  expect shown(tab, ".pace").contains("usual extra of 0h a day")
+}
+
+test "one button books the whole plan, and one Undo takes it back" {
+  tab = open_with(twenty_hours_over())
+  advice = advice_in(tab)
+  expect advice == [
+    "21h 30m will be lost after 31 March",
+    "Take time off on 3 days",
+    "The afternoon of Friday 12 March",
+    "All of Friday 19 March",
+    "All of Friday 26 March",
+    "That uses 20h of your balance, and saves 21h 30m from being lost. March would then lose nothing.",
+  ]
+  expect shown(tab, "#advice button") == "Book them all | 26 Mar | 19 Mar | 12 Mar | 5 Mar"
+  expect tab.attribute("26 Mar", "data-tip") == "Uses 8h, and saves 8h 30m"
+  tab.click("Book them all")
+  expect shown(tab, ".toast").starts_with("You have time off on 3 days.")
+  expect advice_in(tab)[1..] == [
+    "No hours are at risk",
+    "If you keep to your contract hours and your plans, March closes at 0h.",
+    "Your next flex time off is on Friday 12 March.",
+  ]
+  expect shown(tab, ".afternoon-time_off .date") == "12 | 19 | 26"
+  expect shown(tab, ".morning-time_off .date") == "19 | 26"
+  tab.click("Undo")
+  expect shown(tab, ".absence") == "" and advice_in(tab) == advice and tab.is_disabled("Undo")
+}
+
+test "a plan that another tab has overtaken books nothing, and the new one is shown" {
+  var log = twenty_hours_over()
+  tab = open_with(log)
+  log.book(march(26), :holiday, :holiday)
+  store_log(tab, log, is_heard: false)
+  tab.click("Book them all")
+  expect shown(tab, ".absence") == "Public holiday" and tab.is_disabled("Undo")
+  expect shown(tab, ".toast").starts_with("That plan is out of date, so nothing was booked.")
+  expect advice_in(tab)[..5] == [
+    "21h will be lost after 31 March",
+    "Take time off on 3 days",
+    "The afternoon of Friday 5 March",
+    "All of Friday 12 March",
+    "All of Friday 19 March",
+  ]
+}
+
+test "she isn't told that a plan is booked when another tab has erased the log" {
+  tab = open_with(twenty_hours_over())
+  tab.store(:unsent, "flexible-hours", none, is_heard: false)
+  tab.click("Book them all")
+  expect tab.is_visible("Start my log")
+  expect shown(tab, ".toast").starts_with("That plan is out of date, so nothing was booked.")
+}
+
+test "a double click doesn't book the next month's plan too" {
+  var log = full_time_from(march(1), opening: 660)
+  log.change_contract(april(1), Contract { ..full_time, carryover_limit: 300 })
+  tab = open_with(log)
+  tab.double_click("Book it")
+  expect shown(tab, ".toast").starts_with("You have the afternoon of Friday 26 March off.")
+  expect tab.count(css(".toast")) == 1
+  expect shown(tab, "#advice .lead") == "Take the afternoon of Friday 30 April off"
+}
+
+test "a plan for next month's loss follows her notice, and a backup gives the same plan" {
+  var log = full_time_from(march(29), opening: 480)
+  log.change_contract(april(1), Contract { ..part_time, carryover_limit: 120 })
+  tab = open_at(march(29), at(900), log)
+  set_preference(tab, "Usual extra a day", "30m")
+  expect advice_in(tab) == [
+    "7h 30m will be lost after 30 April",
+    "Take Wednesday 31 March off",
+    "That uses 8h of your balance, and saves 7h 30m from being lost. April would then lose nothing.",
+  ]
+  set_preference(tab, "Notice", "3")
+  expect advice_in(tab) == [
+    "7h 30m will be lost after 30 April",
+    "Take Thursday 29 April off",
+    "That uses 6h of your balance, and saves 6h from being lost. 1h 30m would still be lost.",
+  ]
+  for button in ["Settings", "Backup", "Overview"] { tab.click(button) }
+  other = open_tab("/", browser: "phone")
+  other.add_file("backup.json", "application/json", tab.downloads()[0].body)
+  other.type(css("input[type=file]"), "backup.json")
+  expect advice_in(other) == advice_in(tab)
+}
+
+fn set_preference(tab: BrowserTab, field: Str, text: Str) {
+  tab.click("Settings")
+  tab.type(field, text)
+  for button in ["Save extra and notice", "Overview"] { tab.click(button) }
 }

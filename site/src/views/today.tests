@@ -133,7 +133,8 @@ test "a stop that's typed ahead is a plan until its minute comes" {
   expect tab.is_visible(role(:img, "Still to work, 12:30 to 16:30"))
   expect shown(tab, "#balance h2") == "Balance before today" and balance(tab) == "+10h"
   expect shown(tab, "#advice h2") == "1h will be lost after 31 March"
-  expect shown(tab, "#advice p").ends_with("and saves 1h from being lost.")
+  expect shown(tab, "#advice p")
+    .ends_with("saves 1h from being lost. March would then lose nothing.")
   expect timesheet_rows(tab) == 0
   wait(8h + 29m)
   expect verdict(tab) == "You can go home now | 8h 59m of 8h is done. | {plan}"
