@@ -1,5 +1,6 @@
-/* There is room for the longest verdict, so that saving a field moves nothing under a click. */
-section.panel { min-height: 29rem; align-content: space-between; }
+/* There is room for the longest verdict, so that saving a field moves nothing under a click.
+   For the same reason, it doesn't stretch with the plan beside it. */
+section.panel { min-height: 29rem; align-self: start; align-content: space-between; }
 
 @media (max-width: 70rem) {
   section.panel { min-height: 34rem; }

@@ -146,7 +146,8 @@ test "a stop that's typed ahead is a plan until its minute comes" {
 }
 
 test "saving a planned stop moves nothing under her next click" {
-  var log = full_time_from(march(1), opening: 640)
+  // With the larger balance, the stop also adds a day to the plan in the next panel.
+  var log = full_time_from(march(1), opening: each(640, 2040))
   log.set_shift(march(1), running([800]))
   tab = open_with(log)
   tab.resize(each(1280, 960, 360), 800)
