@@ -1,7 +1,8 @@
 import test_tabs { css, open_blank_tab, open_tab, wait }
 import time { Date }
 import ./pages { balance, open_with, shown, store_log, tile }
-import ./rules/fixtures { february, full_time_from, running, worked }
+import ./rules/contract { Contract }
+import ./rules/fixtures { february, full_time, full_time_from, march, running, worked }
 
 with test_tabs
 
@@ -51,4 +52,19 @@ test "ten years of days load, add up and take a change" {
   expect balance(tab) == "+10h" and tab.value("Started") == "09:00"
   tab.click("History")
   expect tab.count(css(".months small")) == 12 and tab.count(css("#statements tbody tr")) == 25
+}
+
+test "the longest plan that there can be is shown, and booked" {
+  var log = full_time_from(march(1), opening: 500_000)
+  log.preferences.notice = 0
+  every_day = Contract { ..full_time, hours: List.filled(7, 480), carryover_limit: none }
+  log.first_contract = every_day
+  log.change_contract(
+    Date { year: 2027, month: 5, day: 1 },
+    Contract { ..every_day, carryover_limit: 0 },
+  )
+  tab = open_with(log)
+  expect shown(tab, "#advice .lead") == "Take time off on 92 days"
+  tab.click("Book them all")
+  expect tab.is_visible("No free workday is left after your notice of 0 days.")
 }
