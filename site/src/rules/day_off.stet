@@ -1,7 +1,7 @@
 // Which day to take off, so that surplus is used before it's forfeited.
 import time { Date }
 import ./entry { Entry }
-import ./forecast { Forecast, Loss }
+import ./forecast { Forecast, Loss, booking_leaves_the_past }
 import ./logbook { Logbook }
 import ./minutes { Time }
 import ./time_off { is_affordable, is_never_overdrawn, is_open, saving }
@@ -28,12 +28,17 @@ pub fn book(edit log: Logbook, date: Date, is_half_day: Bool, today: Date) fails
     or (old log).entry_on(date) == Entry { note: log.entry_on(date).note }
 
   // Nor does it ever put her in deficit, or deeper in one.
-  claim if succeeds { is_never_overdrawn(before, Forecast.of(log, today)) }
+  claim if succeeds and Forecast.of(log, today) returns after { is_never_overdrawn(before, after) }
 
   if not log.is_free_workday(date) { fail Refusal.not_free }
   if not is_open(date, log, today) { fail Refusal.too_soon }
-  if not is_affordable(date, is_half_day, Forecast.of(log, today)) { fail Refusal.overdraws }
+  forecast = Forecast.of(log, today)
+  if not is_affordable(date, is_half_day, forecast) { fail Refusal.overdraws }
   log = log.with_time_off(date, is_half_day)
+  proof if Forecast.of(log, today) returns after {
+    booking_leaves_the_past(old log, log, today)
+    time_off.booking_overdraws_as_reckoned(forecast, after, date, is_half_day)
+  }
 }
 
 // Returns the free workdays from the end of her notice until the loss.
@@ -63,6 +68,13 @@ pub fn offers(forecast: Forecast, loss: Loss, now: Time) -> List<Offer> {
         and (date.weekday() == 5 or not has_friday(result))
         and can_help(date, forecast, loss, now) {
       is_offered(date, result)
+    }
+  }
+
+  // So if a free day is left and nothing is offered, it's only that her balance can't pay.
+  claim every date: Date {
+    if result.is_empty() and loss.amount > 0 and is_in_time(date, forecast, loss) {
+      not is_affordable(date, false, forecast)
     }
   }
 
@@ -104,10 +116,10 @@ spec fn helps(date: Date, is_half_day: Bool, forecast: Forecast, loss: Loss, now
 // An offer is for the afternoon just if the whole day won't do, or would save no more.
 spec fn is_sound(offer: Offer, forecast: Forecast, loss: Loss, now: Time) -> Bool {
   Offer { date, is_half_day, cost, saved } = offer
-  is_whole_day_better = helps(date, false, forecast, loss, now)
-    and saving(date, false, forecast, loss, now) > saving(date, true, forecast, loss, now)
+  is_afternoon_enough = helps(date, true, forecast, loss, now)
+    and saving(date, true, forecast, loss, now) == saving(date, false, forecast, loss, now)
   helps(date, is_half_day, forecast, loss, now)
-    and is_half_day != is_whole_day_better
+    and is_half_day == (is_afternoon_enough or not helps(date, false, forecast, loss, now))
     and saved == saving(date, is_half_day, forecast, loss, now)
     and cost == forecast.log.owed_on(date) / if is_half_day { 2 } else { 1 }
 }
@@ -128,9 +140,13 @@ fn offer_for(date: Date, forecast: Forecast, loss: Loss, now: Time) -> Offer? {
   claim (result is not none) == can_help(date, forecast, loss, now)
   claim if result is some(offer) { offer.date == date and is_sound(offer, forecast, loss, now) }
 
-  is_half_day = saving(date, true, forecast, loss, now) == saving(date, false, forecast, loss, now)
-    or not is_affordable(date, false, forecast)
+  afternoon = weigh(date, true, forecast, loss, now)
+  if afternoon?.saved == saving(date, false, forecast, loss, now) { return afternoon }
+  weigh(date, false, forecast, loss, now) else afternoon
+}
+
+fn weigh(date: Date, is_half_day: Bool, forecast: Forecast, loss: Loss, now: Time) -> Offer? {
   saved = saving(date, is_half_day, forecast, loss, now)
-  if saved <= 0 or (is_half_day and not is_affordable(date, true, forecast)) { return none }
+  if saved <= 0 or not is_affordable(date, is_half_day, forecast) { return none }
   Offer { date, is_half_day, cost: time_off.cost(date, is_half_day, forecast.log), saved }
 }

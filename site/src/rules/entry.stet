@@ -28,6 +28,11 @@ pub fn Entry.has_stop(self) -> Bool { @shift?.is_over else false }
 // A blank day has no times and no absence, though it may have a note.
 pub fn Entry.is_blank(self) -> Bool { @morning == :work and @afternoon == :work and @shift is none }
 
+pub spec fn Entry.is_booking_of(self, before: Entry, is_half_day: Bool) -> Bool {
+  morning: Kind = if is_half_day { :work } else { :time_off }
+  self == Entry { morning, afternoon: :time_off, note: before.note }
+}
+
 // Gives each half that's still work the same half of `absence`. A day with times stays as it is.
 pub fn Entry.filled_with(self, absence: Entry) -> Entry {
   if @shift is not none { return self }

@@ -1,7 +1,7 @@
 // The monthly statements, which carry the balance from the first day into the forecast.
 import time { Date, YearMonth }
 import ./contract { Limit }
-import ./day { Day }
+import ./day { Day, a_day_stands_alone }
 import ./logbook { Logbook, Preferences }
 import ./minutes { Time }
 
@@ -31,7 +31,9 @@ pub spec fn Statement.is_true_to(self, log: Logbook, today: Date, now: Time) -> 
   dates = max(@month.first_day(), log.start).through(@month.last_day())
   @limit == log.contract_on(@month.last_day()).carryover_limit
     and @days.size == dates.size
-    and every i, date in dates { @days[i] == Day.of(log, date, today, now) }
+    and every i, date in dates {
+      Day.of(log, date, today, now) returns _ and @days[i] == Day.of(log, date, today, now)
+    }
 }
 
 fn Statement.of(log: Logbook, month: YearMonth, opening: Int, today: Date, now: Time) -> Statement {
@@ -143,6 +145,58 @@ pub proof fn the_forecast_begins_this_month(log: Logbook, today: Date, now: Time
       and ahead[0].month == max(today, log.start).year_month()
       and ahead == all[all.size - 13..]
   }
+}
+
+pub proof fn only_the_past_opens_the_forecast(
+  one: Logbook,
+  other: Logbook,
+  today: Date,
+  now: Time,
+) {
+  require one.differs_only_from(today, other)
+
+  claim if statements(one, today, now) returns first
+      and statements(other, today, now) returns second {
+    first.size == second.size
+      and every i in 0..=first.size - 13 { first[i].opening == second[i].opening }
+  }
+
+  if statements(one, today, now) returns first and statements(other, today, now) returns second {
+    prove every i, each in first { one.start.year_month().months_until(each.month) == i }
+    prove every i, each in second { one.start.year_month().months_until(each.month) == i }
+    prove first.size == second.size
+    prove every i in 0..first.size - 13 {
+      first[i].month == second[i].month and first[i].month.last_day() < today
+    }
+
+    prove every i in 0..first.size - 13 {
+      if first[i].opening == second[i].opening { first[i].closing == second[i].closing }
+    } by {
+      a_past_month_is_settled(first[i], second[i], one, other, today, now)
+    }
+  }
+}
+
+proof fn a_past_month_is_settled(
+  first: Statement,
+  second: Statement,
+  one: Logbook,
+  other: Logbook,
+  today: Date,
+  now: Time,
+) {
+  require one.differs_only_from(today, other)
+  require first.is_true_to(one, today, now) and second.is_true_to(other, today, now)
+  require first.month == second.month and first.month.last_day() < today
+
+  claim if first.opening == second.opening { first.closing == second.closing }
+
+  prove every i, day in first.days { day.date < today and day.date == second.days[i].date }
+  prove every i, day in first.days { day == second.days[i] } by {
+    a_day_stands_alone(one, other, day.date, today, now)
+  }
+
+  prove first.days == second.days
 }
 
 // The balance at the end of a day, before anything is forfeited.

@@ -94,6 +94,11 @@ pub spec fn Logbook.differs_only_on(self, date: Date, before: Logbook) -> Bool {
     and every other: Date { other == date or @entry_on(other) == before.entry_on(other) }
 }
 
+pub spec fn Logbook.differs_only_from(self, first: Date, before: Logbook) -> Bool {
+  identical(self, Logbook { ..before, entries: @entries })
+    and every date: Date { date >= first or @entry_on(date) == before.entry_on(date) }
+}
+
 pub fn Logbook.write(edit self, date: Date, take entry: Entry) {
   claim @entry_on(date) == old entry and @differs_only_on(date, old self)
 
@@ -139,8 +144,15 @@ pub fn Logbook.book(edit self, date: Date, morning: Kind, afternoon: Kind) {
 }
 
 pub fn Logbook.with_time_off(take self, date: Date, is_half_day: Bool) -> Logbook {
+  claim result.is_booking_of(old self, date, is_half_day)
+
   @book(date, if is_half_day { :work } else { :time_off }, :time_off)
   self
+}
+
+pub spec fn Logbook.is_booking_of(self, before: Logbook, date: Date, is_half_day: Bool) -> Bool {
+  @differs_only_on(date, before)
+    and @entry_on(date).is_booking_of(before.entry_on(date), is_half_day)
 }
 
 // A day that's wholly off has no times, so it stays as it is.

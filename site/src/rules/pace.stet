@@ -8,6 +8,8 @@ pub const most_days_measured = 20
 pub const fewest_days_measured = 5
 
 pub fn usual_extra(log: Logbook, today: Date) -> Int {
+  claim result >= 0
+
   if log.preferences.extra is some(typed) { typed } else { measured_extra(log, today) }
 }
 
@@ -25,6 +27,8 @@ pub fn gain_on(date: Date, log: Logbook, extra: Int, today: Date, now: Time) -> 
     day.credited() + result == supposed
   }
 
+  claim never panics
+
   entry = log.entry_on(date)
   if date < today or entry.has_stop() { return 0 }
   usual = if log.is_ordinary_day(date) { extra } else { 0 }
@@ -36,19 +40,26 @@ pub fn gain_on(date: Date, log: Logbook, extra: Int, today: Date, now: Time) -> 
 
 // Returns the average gain of her latest ordinary days that have a stop.
 pub fn measured_extra(log: Logbook, today: Date) -> Int {
-  spec dates = measured_days(log, today)
-  spec gained = dates.sum(date => gain_by_the_card(log, date))
-  claim if dates.size < 5 or gained < 0 {
+  spec measured = measured_gains(log, today)
+  claim if measured.size < 5 or measured.sum() < 0 {
     result == 0
   } else {
-    result * dates.size <= gained < (result + 1) * dates.size
+    result * measured.size <= measured.sum() < (result + 1) * measured.size
   }
 
   claim result >= 0
 
-  days = measured_days(log, today)
-  if days.size < fewest_days_measured { return 0 }
-  max(0, days.sum(date => Day.of(log, date, today, 0).change())) / days.size
+  gains = measured_gains(log, today)
+  if gains.size < fewest_days_measured { return 0 }
+  max(0, gains.sum()) / gains.size
+}
+
+fn measured_gains(log: Logbook, today: Date) -> List<Int> {
+  spec dates = measured_days(log, today)
+  claim result.size == dates.size
+    and every i, date in dates { result[i] == gain_by_the_card(log, date) }
+
+  measured_days(log, today).map(date => Day.of(log, date, today, 0).change())
 }
 
 spec fn gain_by_the_card(log: Logbook, date: Date) -> Int {
@@ -58,7 +69,9 @@ spec fn gain_by_the_card(log: Logbook, date: Date) -> Int {
 }
 
 fn measured_days(log: Logbook, today: Date) -> List<Date> {
-  claim result.size <= 20
+  spec measurable = measurable_days(log, today)
+  claim result == measurable[max(0, measurable.size - 20)..]
+  claim result.size <= 20 and every i in 1..result.size { result[i - 1] < result[i] }
   claim every date in result { log.start <= date < today and is_measurable(log, date) }
 
   // A day is left out only for twenty later ones.
@@ -72,6 +85,39 @@ fn measured_days(log: Logbook, today: Date) -> List<Date> {
   all[max(0, all.size - most_days_measured)..]
 }
 
+spec fn measurable_days(log: Logbook, today: Date) -> [Date] {
+  log.start.through(today).filter(date => date < today and is_measurable(log, date))
+}
+
 fn is_measurable(log: Logbook, date: Date) -> Bool {
   log.entry_on(date).has_stop() and log.is_ordinary_day(date)
+}
+
+// So booking time off never changes the extra that the advice supposed.
+pub proof fn only_the_past_is_measured(one: Logbook, other: Logbook, today: Date) {
+  require one.differs_only_from(today, other)
+
+  claim if usual_extra(one, today) returns first and usual_extra(other, today) returns second {
+    first == second
+  }
+
+  prove one.start == other.start and one.preferences == other.preferences
+  prove every date: Date {
+    if date < today { is_measurable(one, date) == is_measurable(other, date) }
+  }
+
+  filter_same(
+    one.start.through(today),
+    date => date < today and is_measurable(one, date),
+    date => date < today and is_measurable(other, date),
+  )
+  prove measurable_days(one, today) == measurable_days(other, today)
+  prove if measured_days(one, today) returns first and measured_days(other, today) returns second {
+    first == second
+  }
+
+  prove if measured_gains(one, today) returns first
+      and measured_gains(other, today) returns second {
+    first == second
+  }
 }

@@ -1,11 +1,13 @@
 // What a day or an afternoon off would do to the forecast. The advice weighs many days each minute,
-// so these answers come without booking anything, and each claims to be what booking would show.
-import time { Date }
+// so these answers come without booking anything, and a lemma shows that booking would agree.
+import time { Date, YearMonth }
 import ./day { Day }
 import ./forecast { Forecast, Loss }
 import ./ledger { Statement }
 import ./logbook { Logbook }
 import ./minutes { DayLength, Time }
+
+part time_off_proofs
 
 // Time off can go on a free workday of the log that respects her notice.
 pub fn is_open(date: Date, log: Logbook, today: Date) -> Bool {
@@ -35,13 +37,30 @@ pub proof fn booking_costs_the_hours(
 
 // Returns how far the loss would fall. A day with time off in it gains no extra.
 pub fn saving(date: Date, is_half_day: Bool, forecast: Forecast, loss: Loss, now: Time) -> Int {
-  claim if is_open(date, forecast.log, forecast.today)
-      and forecast.next_loss(now) == loss
-      and date <= loss.month.last_day() {
-    result == loss.amount - forecast.with_time_off(date, is_half_day).lost_at_pace(loss.month, now)
-  }
-
   min(loss.amount, cost(date, is_half_day, forecast.log) + forecast.gain_on(date, now))
+}
+
+// It's just what booking saves, and no earlier month begins to lose anything.
+pub proof fn booking_saves_as_reckoned(
+  before: Forecast,
+  after: Forecast,
+  date: Date,
+  is_half_day: Bool,
+  loss: Loss,
+  now: Time,
+) {
+  require after.is_booking_of(before, date, is_half_day) and is_open(date, before.log, before.today)
+  require before.first_loses(loss.month, loss.amount, now) and date <= loss.month.last_day()
+
+  claim after.first_loses(
+    loss.month,
+    loss.amount - saving(date, is_half_day, before, loss, now),
+    now,
+  )
+
+  nth = before.months[0].month.months_until(loss.month)
+  prove before.months[nth].month == loss.month and after.months[0].month == before.months[0].month
+  the_pace_falls(before, after, date, is_half_day, now, nth)
 }
 
 // No day of `after` is in deficit, unless it was at least as deep in one before.
@@ -56,19 +75,52 @@ spec fn is_month_safe(before: Statement, after: Statement) -> Bool {
   }
 }
 
+pub proof fn safe_steps_add_up(first: Forecast, second: Forecast, third: Forecast) {
+  require is_never_overdrawn(first, second) and is_never_overdrawn(second, third)
+
+  claim is_never_overdrawn(first, third)
+}
+
 // Her pace has no part in this, since she won't spend hours that she only expects to earn.
 pub fn is_affordable(date: Date, is_half_day: Bool, forecast: Forecast) -> Bool {
-  claim if is_open(date, forecast.log, forecast.today) {
-    result == is_never_overdrawn(forecast, forecast.with_time_off(date, is_half_day))
+  spec hours = cost(date, is_half_day, forecast.log)
+  claim result == every i in 0..13 {
+    can_bear(forecast.months[i], date, fall_in(i, forecast, date, hours))
   }
 
   // Each later balance falls by the cost, less what would have been forfeited on the way.
   var fall: Int = cost(date, is_half_day, forecast.log)
-  for statement in forecast.months {
+  for i, statement in forecast.months {
+    invariant fall == fall_in(i, forecast, date, hours)
+    invariant every j in 0..i {
+      can_bear(forecast.months[j], date, fall_in(j, forecast, date, hours))
+    }
+
     if fall == 0 or statement.month.last_day() < date { continue }
     if statement.readings().any(each => each.date >= date and each.balance < fall) { return false }
     fall = max(0, fall - statement.forfeited)
   }
 
   true
+}
+
+pub proof fn booking_overdraws_as_reckoned(
+  before: Forecast,
+  after: Forecast,
+  date: Date,
+  is_half_day: Bool,
+) {
+  require after.is_booking_of(before, date, is_half_day) and is_open(date, before.log, before.today)
+
+  claim if is_affordable(date, is_half_day, before) returns answer {
+    answer == is_never_overdrawn(before, after)
+  }
+
+  hours = cost(date, is_half_day, before.log)
+  prove every i in 0..13 {
+    can_bear(before.months[i], date, fall_in(i, before, date, hours))
+      == is_month_safe(before.months[i], after.months[i])
+  } by {
+    the_fall_is_carried(before, after, date, is_half_day, i)
+  }
 }
