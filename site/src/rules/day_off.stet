@@ -92,8 +92,25 @@ pub fn offers(forecast: Forecast, loss: Loss, now: Time) -> List<Offer> {
   var found = offers_for(fridays, forecast, loss, now)
   if found.is_empty() { found = offers_for(dates, forecast, loss, now) }
 
+  spec unsorted = found
+
+  // Every Friday that can help is there, and so is every other such day unless a Friday is.
+  prove every date in dates {
+    if (date.weekday() == 5 or not has_friday(unsorted)) and can_help(date, forecast, loss, now) {
+      is_offered(date, unsorted)
+    }
+  }
+
   // Of those that save the most, the latest gives her employer the most notice.
   found.sort_by(offer => (-offer.saved, -offer.date.day_number()))
+
+  // Sorting loses no offer.
+  prove every offer in unsorted { found.has(offer) }
+  prove every date: Date {
+    if is_offered(date, unsorted) { is_offered(date, found) }
+  }
+
+  prove if has_friday(unsorted) { has_friday(found) }
   found
 }
 

@@ -8,8 +8,7 @@ import ./pace
 // A loss is worth a warning this month, or in either of the next two.
 const months_of_warning = 3
 
-// The statements' figures are the same all day, as day.stet proves. Only her pace follows the
-// clock.
+// A statement's figures are the same all day, as day.stet proves. Only her pace follows the clock.
 const any_minute = 0
 
 // `months` has the statements from this month on, which suppose contract hours.
@@ -68,8 +67,6 @@ pub proof fn booking_leaves_the_past(before: Logbook, after: Logbook, today: Dat
 
   pace.only_the_past_is_measured(after, before, today)
   ledger.only_the_past_opens_the_forecast(after, before, today, any_minute)
-  ledger.the_forecast_begins_this_month(before, today, any_minute)
-  ledger.the_forecast_begins_this_month(after, today, any_minute)
 }
 
 pub proof fn a_log_has_one_forecast(one: Forecast, other: Forecast) {

@@ -1,7 +1,7 @@
 // The monthly statements, which carry the balance from the first day into the forecast.
 import time { Date, YearMonth }
 import ./contract { Limit }
-import ./day { Day, a_day_stands_alone }
+import ./day { Day }
 import ./logbook { Logbook, Preferences }
 import ./minutes { Time }
 
@@ -165,9 +165,6 @@ pub proof fn only_the_past_opens_the_forecast(
     prove every i, each in first { one.start.year_month().months_until(each.month) == i }
     prove every i, each in second { one.start.year_month().months_until(each.month) == i }
     prove first.size == second.size
-    prove every i in 0..first.size - 13 {
-      first[i].month == second[i].month and first[i].month.last_day() < today
-    }
 
     prove every i in 0..first.size - 13 {
       if first[i].opening == second[i].opening { first[i].closing == second[i].closing }
@@ -192,11 +189,7 @@ proof fn a_past_month_is_settled(
   claim if first.opening == second.opening { first.closing == second.closing }
 
   prove every i, day in first.days { day.date < today and day.date == second.days[i].date }
-  prove every i, day in first.days { day == second.days[i] } by {
-    a_day_stands_alone(one, other, day.date, today, now)
-  }
-
-  prove first.days == second.days
+  prove every i, day in first.days { day == second.days[i] }
 }
 
 // The balance at the end of a day, before anything is forfeited.

@@ -102,19 +102,12 @@ pub proof fn only_the_past_is_measured(one: Logbook, other: Logbook, today: Date
   }
 
   prove one.start == other.start and one.preferences == other.preferences
-  prove every date: Date {
-    if date < today { is_measurable(one, date) == is_measurable(other, date) }
-  }
 
   filter_same(
     one.start.through(today),
     date => date < today and is_measurable(one, date),
     date => date < today and is_measurable(other, date),
   )
-  prove measurable_days(one, today) == measurable_days(other, today)
-  prove if measured_days(one, today) returns first and measured_days(other, today) returns second {
-    first == second
-  }
 
   prove if measured_gains(one, today) returns first
       and measured_gains(other, today) returns second {

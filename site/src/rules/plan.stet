@@ -44,8 +44,10 @@ fn follow_offers(before: Forecast, loss: Loss, now: Time) -> (Plan, Forecast) {
   var forecast = before, left = loss, days = List<Offer>()
   while left.amount > 0 {
     invariant forecast.sets_out_as(before) and is_never_overdrawn(before, forecast)
-    invariant left.month == loss.month and left.amount == loss.amount - days.sum(day => day.saved)
+
+    // What's left is just what the month would lose, with the days so far booked.
     invariant forecast.first_loses(left.month, left.amount, now)
+    invariant left.month == loss.month and left.amount == loss.amount - days.sum(day => day.saved)
     invariant is_booked(days, before.log, forecast.log)
     invariant every day in days { is_fit(day, before, loss) }
     invariant every i, day in days {
@@ -54,15 +56,12 @@ fn follow_offers(before: Forecast, loss: Loss, now: Time) -> (Plan, Forecast) {
 
     best = offers(forecast, left, now).first() else break
     spec previous = forecast
-    prove time_off.is_open(best.date, previous.log, previous.today)
     prove every day in days { day.date != best.date }
-    prove is_fit(best, before, loss)
     forecast = forecast.with_time_off(best.date, best.is_half_day)
     proof time_off.booking_saves_as_reckoned(
       previous, forecast, best.date, best.is_half_day, left, now,
     )
     proof time_off.booking_overdraws_as_reckoned(previous, forecast, best.date, best.is_half_day)
-    proof time_off.safe_steps_add_up(before, previous, forecast)
     left.amount -= best.saved
     days.push(best)
   }

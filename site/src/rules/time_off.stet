@@ -75,12 +75,6 @@ spec fn is_month_safe(before: Statement, after: Statement) -> Bool {
   }
 }
 
-pub proof fn safe_steps_add_up(first: Forecast, second: Forecast, third: Forecast) {
-  require is_never_overdrawn(first, second) and is_never_overdrawn(second, third)
-
-  claim is_never_overdrawn(first, third)
-}
-
 // Her pace has no part in this, since she won't spend hours that she only expects to earn.
 pub fn is_affordable(date: Date, is_half_day: Bool, forecast: Forecast) -> Bool {
   spec hours = cost(date, is_half_day, forecast.log)

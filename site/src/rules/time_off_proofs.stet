@@ -65,7 +65,6 @@ proof fn a_month_pays(before: Forecast, after: Forecast, date: Date, is_half_day
     (i == at) == (day.date == date) and (i >= at) == (day.date >= date)
   }
 
-  prove (0 <= at < was.days.size) == (was.month.first_day() <= date <= was.month.last_day())
   prove every i, day in was.days {
     day.change() - becomes.days[i].change() == if day.date == date { hours } else { 0 }
   } by {
@@ -75,13 +74,10 @@ proof fn a_month_pays(before: Forecast, after: Forecast, date: Date, is_half_day
   prove every i in 0..was.days.size {
     was.balance_after(i) - becomes.balance_after(i)
       == was.opening - becomes.opening + if 0 <= at <= i { hours } else { 0 }
-  } by {
-    one_day_lowers_the_sum(was.days, becomes.days, at, hours, i + 1)
   }
 
   one_day_lowers_the_sum(was.days, becomes.days, at, hours, was.days.size)
   days_add_up(was.days)
-  days_add_up(becomes.days)
 }
 
 // How much lower the `nth` month's balances are, from `date` on.
@@ -113,11 +109,6 @@ proof fn a_month_falls(was: Statement, becomes: Statement, date: Date, hours: In
   claim can_bear(was, date, fall) == is_month_safe(was, becomes)
   claim was.closing - becomes.closing
     == if was.month.last_day() < date { 0 } else { max(0, fall - was.forfeited) }
-
-  prove every i, day in was.days {
-    was.balance_after(i) - becomes.balance_after(i)
-      == if date <= was.month.last_day() and date <= day.date { fall } else { 0 }
-  }
 }
 
 proof fn months_meet(earlier: YearMonth, later: YearMonth, date: Date) {
@@ -234,11 +225,7 @@ proof fn the_pace_falls(
   a_month_pays(before, after, date, is_half_day, nth)
   if nth == 0 {
     the_gain_falls(before, after, date, is_half_day, now)
-    prove before.months[0].month.first_day() <= date
   } else {
     the_pace_falls(before, after, date, is_half_day, now, nth - 1)
-    months_meet(before.months[nth - 1].month, before.months[nth].month, date)
-    prove before.lost_at_pace(before.months[nth - 1].month, now) == 0
-    prove after.lost_at_pace(after.months[nth - 1].month, now) == 0
   }
 }
