@@ -1,7 +1,7 @@
 # Flexible Hours Balance
 
 A personal work log that keeps your balance of hours over or under contract. It says when you can go
-home today, and which Friday to take off before hours are lost. It has no server, and your log stays
+home today, and which days to take off before hours are lost. It has no server, and your log stays
 in your browser. It's written in Stet, whose pages are experimental. It has been tried in no real
 browser but Chromium.
 
@@ -18,7 +18,8 @@ Set your hours, minimum breaks and carryover limit on the first screen, or try t
   Choose a day in the calendar to correct it, or to mark leave, a public holiday, sickness or flex
   time off, for a whole day, a half day or a run of days.
 - **History** has a chart of the balance, and a statement for each month.
-- **Settings** has dated contract changes, such as a move to part time, and backups and a timesheet.
+- **Settings** has dated contract changes, such as a move to part time, your usual extra and your
+  notice, and backups and a timesheet.
 
 Undo and Redo are at the top right. They last until a reload, or until another tab saves.
 
@@ -74,8 +75,14 @@ Changing the log:
 - Saving a day changes no other, except that a repeat fills each half that's still work, on the later
   days in its range that have contract hours and no times. **On its later days, a repeat never replaces
   times, a note or another absence, and leaves no work due on a day without times.**
-- Stamping a time or booking an offer changes only that day. An offer is booked only on a workday that's
-  still free.
+- Stamping a time or booking an offer changes only that day. An offer is booked just if it's on a
+  workday that's still free, respects your notice and can be paid for.
+- **Booking a plan or an offer never puts you in deficit, or deeper in one,** on any day of the plain
+  forecast, whatever your usual extra.
+- **Booking a plan changes only free workdays that respect your notice, all of them or none, and saves
+  exactly what it said.** It's booked just if it's still the plan that your log gives.
+- **Neither your extra nor your notice changes a statement,** or the balance that's read from it, and
+  saving them changes nothing else in the log.
 - **A stamp never changes which earlier minutes were work,** whatever is typed ahead. A day's first
   stamp starts it at that minute. Once you've started, every stamp takes effect and leaves no later time.
 - A form replaces a day, a contract or the starting point only if that's still what it was opened on.
@@ -89,19 +96,23 @@ The advice:
   that today asks for, even with a break typed ahead. If you follow it with the buttons, keeping to
   your typed breaks and coming straight back from one with no end, the day comes to what it supposed.
 - The warning against staying on names the first minute that would leave you short again.
-- You're warned of the first loss in the first three months of the forecast, if there is one.
-- A day off that's offered is a free workday, today or later, and no later than the loss. It costs
-  what it says. Every Friday that passes the check below is among the offers, and if none does, every
-  other workday that passes. They're in order of what they save, and then the latest first.
+- The measured extra, and what each day is credited at your pace, are as given above.
+- You're warned of the first loss at your pace in the first three months of the forecast, if there is
+  one. That's never later than a loss that those months' statements show.
+- Time off that's offered is on a free workday after your notice, and no later than the loss. It costs
+  and saves what it says. Every such Friday that saves something and wouldn't overdraw you is among the
+  offers, and if there's none, every other such workday. They're in order of what they save, and then
+  the latest first. It's an afternoon just if the whole day would overdraw you or save no more.
+- If such a workday is left and nothing is offered, taking it off would overdraw you.
+- The plan's days are in date order, and it never stops while its month loses something and an offer
+  is left.
 
 ### Checked on every call
 
 The code tests these answers before it gives them, and it's proved that none skips its test.
 
-- A day off has been booked in a copy of the log, where it saved what it says and made no day of the
-  forecast negative, or more so.
-- A time that "brings your balance to zero" does so to the minute. One that "leaves nothing to
-  forfeit" shortens today by exactly what this month would forfeit with no planned stop.
+- A time to stop "to bring your balance to zero" does so to the minute. One "to forfeit nothing this
+  month" shortens today by exactly what this month would forfeit with no planned stop.
 
 The types also require that a day's times are in order, and that a day that's wholly off has none.
 That's checked as the page runs, and whenever a saved log or a backup is read.
@@ -113,6 +124,8 @@ calendar, and the two about confirming on its experimental model of a page. So t
 
 - Reading what you type, which includes refusing `7.30`.
 - Reading the device's clock, and picking a weekday's hours from a contract.
+- Telling which days are ordinary, and using a typed extra in place of the measured one.
+- That it's the first offer that the plan takes at each step, and adding up what the plan uses.
 - That the page gives the rules the right log, month and time, and all that it draws. Page tests read
   the figures, the timeline and the chart back. It shows only the best five offers.
 - Storage, several tabs, undo, backups and the timesheet. That includes what each form was opened on,
@@ -121,6 +134,7 @@ calendar, and the two about confirming on its experimental model of a page. So t
   out what the month would forfeit with no planned stop.
 - That the parts add up end to end. On generated logs, the statements are compared with a plain walk
   through the calendar, and worked out again after going home or taking a day off as advised.
+  The warning, the offers and the plan are compared with a slow version that books each day to try it.
 
 ## Where the brief was silent
 
@@ -143,7 +157,7 @@ These are the page's rules. Your employer may see them differently.
   it dropped, and one Undo puts everything back.
 - **A past workday with no times is owed in full,** and one that was never stopped counts up to its
   last time. The page points these out until they're filled in.
-- The forecast runs a year ahead. It supposes that you work your contract hours, apart from what
+- The plain forecast runs a year ahead. It supposes that you work your contract hours, apart from what
   you've entered.
 - A month has the limit of its last day, so a lower limit from 1 April first applies on 30 April.
   There's no limit on a deficit.
@@ -155,7 +169,7 @@ These are the page's rules. Your employer may see them differently.
   The Friday that saves most is offered first, and of those the latest. If no Friday will do, another
   workday is offered.
 - Days before the log's first day don't count toward your usual extra. A measured one may be over 4h.
-- A plan is out of date if its month, its days or any of its three figures would now differ. A single
+- A plan is out of date if its month, its days or any of its figures would now differ. A single
   offer is booked as long as its day is still free, respects your notice and wouldn't overdraw you.
   Both are judged by the saved log and the clock as you press the button.
 - Half a day is half of that day's hours, and the morning gets an odd minute. A day that's wholly off
@@ -179,8 +193,9 @@ These are the page's rules. Your employer may see them differently.
 ## The code
 
 In site/src, rules/ has the arithmetic and its claims, forms/ turns typed text into values, and
-views/ draws them. state.stet holds the log, and saved/ at the top records its layout. proofs/
-keeps the proofs that took a long search.
+views/ draws them. The advice on days off is built up in rules/ by pace, forecast, time_off, day_off
+and plan, in that order. state.stet holds the log, and saved/ at the top records its layout.
+proofs/ keeps the proofs that took a long search.
 
 The page uses Stet's look, tabs, dialogs, toasts, tooltips, shortcuts, uploads, icons, undo and data
 table. The calendar isn't a data table, since it's a grid of buttons with nothing to sort. The chart
