@@ -12,7 +12,8 @@ browser but Chromium.
 
 ## Using it
 
-Set your hours, minimum breaks and carryover limit on the first screen, or try the example there.
+Set your hours, minimum breaks, carryover limit and any daily maximum on the first screen, or try the
+example there.
 
 - **Overview** has today. Stamp your times with the buttons, or type them as `830`, `8:30` or `5pm`.
   Choose a day in the calendar to correct it, or to mark leave, a public holiday, sickness or flex
@@ -23,18 +24,40 @@ Set your hours, minimum breaks and carryover limit on the first screen, or try t
 
 Undo and Redo are at the top right. They last until a reload, or until another tab saves.
 
+## The daily maximum
+
+- A contract may have a **daily maximum,** from 1h to 24h. Blank means none, as in a new log, an old log
+  or an old backup.
+- A day is credited its work, less any missing break, plus its paid absence, or its own contract's
+  maximum if that's less. What's cut isn't forfeited, and your times and minutes worked stay as typed.
+- The balance, the statements, your measured extra, both forecasts and the advice go by what's credited.
+  A time to stop isn't given if the maximum puts its aim out of reach.
+- A day that's cut says by how much, and so does the timesheet's last column. While you're at work,
+  today's panel says how far you're over.
+
+**A question for the owner: should a maximum below a day's contract hours be refused?** It's accepted,
+since any length from 1h to 24h is. But then "no day is credited more than the maximum" clashes with
+"a day of paid leave leaves the balance unchanged", and the page keeps the older rule. With 8h owed
+and a maximum of 6h:
+
+- **Paid absence is never cut.** A day of leave is credited 8h. A half day covers its half, and work
+  is credited only as far as the maximum leaves room.
+- A workday falls at least 2h short, in the forecast too, and has no time to go home.
+- An offer uses what it takes off that forecast, so 6h for a whole day and 2h for an afternoon.
+
 ## Days off at your pace
 
 - An **ordinary day** has contract hours and no absence in either half.
-- Your **usual extra** is the average gain, after deductions, of the latest 20 ordinary days before
+- Your **usual extra** is the average gain, as credited, of the latest 20 ordinary days before
   today that have a stop, rounded down. It's 0h if that's negative, or with fewer than five such days.
   In Settings you can type your own, from 0h to 4h. Blank means the measured one.
 - Your **notice** is 0 to 21 calendar days, and 1 until you set it. Nothing is offered before today
   plus your notice, though you can mark any day by hand.
 - The warning, the offers and the plan use a forecast **at your pace.** Each ordinary day with no stop
   gains your usual extra, from today until the forecast's first month ends. While today has a start
-  and no stop, it's credited what stopping now would earn, if that's more. All else on the page uses
-  the plain forecast, which supposes contract hours.
+  and no stop, it's credited what stopping now would earn, if that's more. Neither takes a day past its
+  maximum. All else on the page uses the plain forecast, which supposes contract hours. The warning says
+  "at your pace" when it differs from what that month's statement forfeits.
 - An **offer** saves the fall in the warned month's loss, at your pace. Whether it would overdraw you
   is judged by the plain forecast. The afternoon is offered if the whole day would overdraw you, or
   would save no more. With no offer, the advice says why.
