@@ -2,7 +2,7 @@
 import time { Date }
 import ../dates
 import ../rules/breaks { BreakPolicy, BreakRule }
-import ../rules/contract { Contract, Limit }
+import ../rules/contract { Contract, DailyMaximum, Limit }
 import ../rules/logbook { Logbook }
 import ../rules/minutes { DayLength }
 import ./typed { Problem }
@@ -16,6 +16,7 @@ pub data ContractDraft {
   break_rules: List<BreakRuleDraft>,
   is_phased: Bool,
   carryover_limit: Text,
+  daily_maximum: Text,
 } where hours.size == 7
 
 pub fn ContractDraft.of(contract: Contract) -> ContractDraft {
@@ -28,6 +29,7 @@ pub fn ContractDraft.of(contract: Contract) -> ContractDraft {
     }),
     is_phased: contract.breaks.is_phased,
     carryover_limit: contract.carryover_limit.map(limit => minutes.length(limit)) else "",
+    daily_maximum: contract.daily_maximum.map(maximum => minutes.length(maximum)) else "",
   }
 }
 
@@ -38,6 +40,7 @@ pub fn ContractDraft.to_contract(self) -> Contract fails Problem {
     hours,
     breaks: BreakPolicy { rules, is_phased: @is_phased },
     carryover_limit: @limit(),
+    daily_maximum: @maximum(),
   }
 }
 
@@ -62,6 +65,15 @@ fn ContractDraft.limit(self) -> Limit? {
   if @carryover_limit.is_blank() { return none }
   if typed.amount(@carryover_limit) is some(limit) and limit >= 0 { return limit }
   fail Problem { message: "Type the carryover limit like 10h, or leave it empty for no limit." }
+}
+
+fn ContractDraft.maximum(self) -> DailyMaximum? {
+  if @daily_maximum.is_blank() { return none }
+  if day_length(@daily_maximum) is some(length) and DailyMaximum.of(length) is some(maximum) {
+    return maximum
+  }
+
+  fail Problem { message: "Type the daily maximum like 10h, from 1h to 24h, or leave it empty." }
 }
 
 fn BreakRuleDraft.is_blank(self) -> Bool { @after.is_blank() and @minimum.is_blank() }

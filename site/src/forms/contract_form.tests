@@ -19,6 +19,18 @@ test "an empty limit is no limit, and a limit of zero carries nothing over" {
   expect ContractDraft { ..draft, carryover_limit: "-1" }.to_contract() fails Problem { .. }
 }
 
+test "a daily maximum is from 1h to 24h, or blank" {
+  draft = ContractDraft.of(full_time)
+  for (text, expected) in [
+    (" ", none), ("1h", some(60)), ("10", some(600)), ("24:00", some(1440)),
+  ] {
+    expect ContractDraft { ..draft, daily_maximum: text }.to_contract().daily_maximum == expected
+  }
+
+  refused = each("0", "59m", "24:01", "10.30", "abc", "-10")
+  expect ContractDraft { ..draft, daily_maximum: refused }.to_contract() fails Problem { .. }
+}
+
 test "moving a change rewrites only the days between its two dates" {
   var log = full_time_from(march(1))
   draft = ContractDraft.of(part_time)

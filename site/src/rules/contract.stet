@@ -2,13 +2,18 @@
 import json { Json }
 import time { Date }
 import ./breaks { BreakPolicy, BreakRule }
-import ./minutes { Amount, DayLength }
+import ./minutes { Amount, DayLength, per_hour }
 
 // `hours` runs from Monday to Sunday. With no `carryover_limit`, a surplus is never forfeited.
-pub data Contract is Json { hours: List<DayLength>, breaks: BreakPolicy, carryover_limit: Limit? }
-  where hours.size == 7
+pub data Contract is Json {
+  hours: List<DayLength>,
+  breaks: BreakPolicy,
+  carryover_limit: Limit?,
+  daily_maximum: DailyMaximum? = none,
+} where hours.size == 7
 
 pub type Limit = Amount where it >= 0
+pub type DailyMaximum = DayLength where it >= per_hour
 
 // What the setup form suggests.
 pub const typical = Contract {
@@ -22,3 +27,17 @@ pub const typical = Contract {
 pub fn Contract.owed_on(self, date: Date) -> DayLength { @hours[date.weekday() - 1] }
 
 pub fn Contract.weekly_hours(self) -> Int { @hours.sum() }
+
+// Returns how much of `work` is credited, on a day that also has `paid_leave`. The leave counts
+// toward the maximum, but only work is ever cut, since leave must never cost her hours.
+pub fn Contract.credit_for(self, work: Size, paid_leave: Size) -> Size {
+  claim paid_leave + result == @capped(paid_leave + work, paid_leave)
+
+  maximum = @daily_maximum else return work
+  min(work, max(0, maximum - paid_leave))
+}
+
+// What a day is credited, if it would come to `total` with no maximum.
+pub spec fn Contract.capped(self, total: Int, paid_leave: Int) -> Int {
+  if @daily_maximum is some(maximum) { max(paid_leave, min(total, maximum)) } else { total }
+}

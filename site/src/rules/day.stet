@@ -15,7 +15,8 @@ pub table Status | is_counted: Bool | needs_times: Bool {
   ahead          | false            | false
 }
 
-// `expected` is work that hasn't been done yet, which the forecast takes on trust.
+// `expected` is work that hasn't been done yet, which the forecast takes on trust. `cut` is the
+// work, done or expected, that's over the daily maximum.
 pub data Day {
   key date: Date,
   status: Status,
@@ -23,9 +24,10 @@ pub data Day {
   tally: Tally,
   paid_leave: Size,
   expected: Size,
+  cut: Size,
 }
 
-pub fn Day.credited(self) -> Int { @tally.credited() + @paid_leave + @expected }
+pub fn Day.credited(self) -> Int { @tally.credited() + @paid_leave + @expected - @cut }
 pub fn Day.change(self) -> Int { @credited() - @owed }
 
 pub fn Day.of(log: Logbook, date: Date, today: Date, now: Time) -> Day {
@@ -39,11 +41,26 @@ pub fn Day.of(log: Logbook, date: Date, today: Date, now: Time) -> Day {
   // Leave is paid for the halves that are marked so, and for no others.
   claim result.paid_leave == written.paid_minutes(result.owed)
 
-  // So on any day, the balance moves only by work over or under what's due, and by time off.
+  // The maximum is that of the day's own contract, and applies once a missing break is deducted.
+  spec uncut = result.tally.worked - result.tally.deducted + result.paid_leave + result.expected
+  claim result.credited() == log.contract_on(date).capped(uncut, result.paid_leave)
+
+  // No day is credited more than its maximum, unless all that it's credited is paid leave.
+  claim if log.contract_on(date).daily_maximum is some(maximum) {
+    result.credited() <= maximum or result.credited() == result.paid_leave > maximum
+  }
+
+  // She loses no minute that her employer would credit, and with no maximum, nothing is cut.
+  claim result.cut == 0
+    or (log.contract_on(date).daily_maximum is some(maximum) and result.credited() >= maximum)
+
+  // So on any day, the balance moves only by credited work over or under what's due, and by time
+  // off.
   claim result.change()
     == result.tally.worked
       - result.tally.deducted
       + result.expected
+      - result.cut
       - work_due
       - written.minutes_of(:time_off, result.owed)
 
@@ -62,7 +79,7 @@ pub fn Day.of(log: Logbook, date: Date, today: Date, now: Time) -> Day {
 
   // On a finished day, every minute between the start and the stop is accounted for.
   claim if written.shift is some(times) and times.is_over {
-    result.credited() - result.paid_leave
+    result.credited() + result.cut - result.paid_leave
       == times.last_stamp() - times.start() - result.tally.rested - result.tally.deducted
   }
 
@@ -105,7 +122,9 @@ pub fn Day.of(log: Logbook, date: Date, today: Date, now: Time) -> Day {
   }
 
   expected = if is_known { 0 } else { shares.work }
-  Day { date, status, owed, tally, paid_leave: shares.paid_leave, expected }
+  work = tally.credited() + expected
+  cut = work - contract.credit_for(work, shares.paid_leave)
+  Day { date, status, owed, tally, paid_leave: shares.paid_leave, expected, cut }
 }
 
 fn status_of(entry: Entry, work_due: Size, date: Date, today: Date, now: Time) -> Status {

@@ -1,7 +1,7 @@
 // Short ways to write the values that many tests need.
 import time { Date }
 import ./breaks { BreakPolicy, BreakRule }
-import ./contract { Contract }
+import ./contract { Contract, DailyMaximum }
 import ./entry { Entry }
 import ./logbook { Logbook }
 import ./minutes { Amount, Time }
@@ -42,6 +42,13 @@ pub fn april(day: Int) -> Date { Date { year: 2027, month: 4, day } }
 pub fn full_time_from(start: Date, opening: Amount = 0) -> Logbook {
   Logbook { start, opening, first_contract: full_time }
 }
+
+pub fn capped_from(start: Date, opening: Amount = 0, maximum: DailyMaximum = 600) -> Logbook {
+  Logbook { start, opening, first_contract: Contract { ..full_time, daily_maximum: maximum } }
+}
+
+// It has 11h 15m of work.
+pub fn long_day() -> Entry { worked([700, 1200, 1245, 1900]) }
 
 // It opens on Monday 1 March at +5h, and that week gains 2h 19m.
 pub fn long_week() -> Logbook {

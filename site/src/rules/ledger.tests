@@ -1,3 +1,4 @@
+import ./contract { Contract, DailyMaximum }
 import ./entry { Entry, Kind }
 import ./fixtures { april, at, february, full_time_from, march, part_time, worked }
 import ./shift { Shift }
@@ -57,12 +58,13 @@ fn Jotting.entry(self) -> Entry {
   Entry { shift: Shift { stamps: [0, @before_lunch, back, back + @after_lunch], is_over: true } }
 }
 
-fn Jotting.plain_credit(self, owed: Int) -> Int {
+fn Jotting.plain_credit(self, owed: Int, maximum: DailyMaximum?) -> Int {
   if @kind == :time_off { return 0 }
   if @kind != :work { return owed }
   total = @before_lunch + @after_lunch
   required = if total > 540 { 45 } else if total > 360 { 30 } else { 0 }
-  total - max(0, required - @lunch)
+  earned = total - max(0, required - @lunch)
+  if maximum is some(most) and earned > most { most } else { earned }
 }
 
 fn nth_day(offset: Int) -> Date { february(10).plus_days(offset) else panic("that's a date") }
@@ -71,9 +73,15 @@ test "the statements agree with walking through the calendar" (
   jottings: List<Jotting>,
   opening: i16,
   part_time_offset: u8,
+  first_maximum: DailyMaximum?,
+  later_maximum: DailyMaximum?,
 ) {
   var log = full_time_from(nth_day(0), opening: opening)
-  log.change_contract(nth_day(part_time_offset), part_time)
+  log.first_contract.daily_maximum = first_maximum
+  log.change_contract(nth_day(part_time_offset), Contract {
+    ..part_time,
+    daily_maximum: later_maximum,
+  })
 
   // Days of leave keep the balance near its limits, where missing days would sink it.
   for offset in 0..300 { log.write(nth_day(offset), Entry.whole_day(:leave)) }
@@ -84,7 +92,8 @@ test "the statements agree with walking through the calendar" (
     (workdays, hours, limit) = if offset < part_time_offset { (5, 480, 600) } else { (4, 360, 300) }
     owed = if nth_day(offset).weekday() <= workdays { hours } else { 0 }
     if jottings.last_where(jotting => jotting.offset == offset) is some(jotting) {
-      balance += jotting.plain_credit(owed) - owed
+      maximum = if offset < part_time_offset { first_maximum } else { later_maximum }
+      balance += jotting.plain_credit(owed, maximum) - owed
     }
 
     if nth_day(offset + 1).day == 1 {

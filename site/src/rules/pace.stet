@@ -65,7 +65,7 @@ fn measured_gains(log: Logbook, today: Date) -> List<Int> {
 spec fn gain_by_the_card(log: Logbook, date: Date) -> Int {
   times = log.entry_on(date).shift else return 0
   tally = times.tally(log.contract_on(date).breaks, times.last_stamp())
-  tally.worked - tally.deducted - log.owed_on(date)
+  log.contract_on(date).capped(tally.worked - tally.deducted, 0) - log.owed_on(date)
 }
 
 fn measured_days(log: Logbook, today: Date) -> List<Date> {

@@ -1,6 +1,7 @@
 import ./entry { Entry }
 import ./fixtures {
-  february, finished, full_time_from, long_week, march, running, stopping_at, worked,
+  capped_from, february, finished, full_time_from, long_day, long_week, march, running, stopping_at,
+  worked,
 }
 
 test "the usual extra is an average that's rounded down, and needs five days before today" {
@@ -37,4 +38,10 @@ test "a missing break is deducted before a day is measured" {
   var log = full_time_from(march(1))
   for day in 1..=5 { log.write(march(day), worked([800, 1730])) }
   expect measured_extra(log, march(8)) == 45
+}
+
+test "a day is measured by what it's credited" {
+  var log = capped_from(march(1))
+  for day in 1..=5 { log.write(march(day), long_day()) }
+  expect measured_extra(log, march(8)) == 120
 }
