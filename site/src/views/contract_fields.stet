@@ -46,6 +46,14 @@ pub view ContractFields(edit draft: ContractDraft) {
       <span>"passes into the next month"</span>
     </div>
   </fieldset>
+  <fieldset>
+    <legend>"Daily maximum"</legend>
+    <div class="sentence">
+      <span>"At most"</span>
+      <input aria-label="Daily maximum" placeholder="no limit" value={edit @draft.daily_maximum}/>
+      <span>"is credited for one day"</span>
+    </div>
+  </fieldset>
 }
 
 view BreakRuleFields(edit draft: ContractDraft) {

@@ -66,6 +66,7 @@ view ContractCard(title: Str, contract: Contract, is_current: Bool, on.open) {
       } else {
         " Everything carries over."
       }
+      if contract.daily_maximum is some(maximum) { " The daily maximum is {length(maximum)}." }
     </p>
   </article>
 }

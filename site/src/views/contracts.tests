@@ -1,6 +1,6 @@
-import test_tabs { in_row }
+import test_tabs { css, in_row, open_tab }
 import ../pages { balance, busy_week, open_at, open_with, shown, tile }
-import ../rules/fixtures { april, at, full_time_from, march, part_time }
+import ../rules/fixtures { april, at, capped_from, full_time_from, long_day, march, part_time }
 
 with test_tabs
 
@@ -99,4 +99,45 @@ test "a new change is suggested for next month, or for the log's first day if th
   expect tab.value("In force from") == suggested
   tab.click("Save")
   expect shown(tab, "article h3").ends_with("April 2027 | First contract")
+}
+
+test "a long day is credited the maximum, which can be made blank and brought back" {
+  var log = capped_from(march(1))
+  log.write(march(1), long_day())
+  tab = open_at(march(2), at(900), log)
+  expect balance(tab) == "+2h" and shown(tab, ".sum dd") == "0h | 186h | 184h | 0h | +2h"
+  tab.click("Settings")
+  expect shown(tab, "article p").ends_with("At most 10h carries over. The daily maximum is 10h.")
+  tab.click("Edit")
+  tab.type("Daily maximum", "")
+  tab.click("Save")
+  expect shown(tab, "article p").ends_with("At most 10h carries over.")
+  tab.click("Overview")
+  expect balance(tab) == "+3h 15m"
+  tab.click("Undo")
+  expect balance(tab) == "+2h"
+}
+
+test "each day has its own contract's maximum, and a backup keeps them" {
+  var log = capped_from(march(5))
+  for day in [5, 8] { log.write(march(day), long_day()) }
+  tab = open_at(march(9), at(900), log)
+  for button in ["Settings", "Add a change"] { tab.click(button) }
+  expect tab.value("Daily maximum") == "10h"
+  tab.type("In force from", "2027-03-08")
+  for text in ["0", "59m", "24:01", "10.30", "abc"] {
+    tab.type("Daily maximum", text)
+    tab.click("Save")
+    expect shown(tab, "dialog .alert").contains(if text == "10.30" { "10:30" } else { "1h to 24h" })
+    expect shown(tab, "article h3") == "First contract"
+  }
+
+  tab.type("Daily maximum", "9h")
+  for button in ["Save", "Backup", "Overview"] { tab.click(button) }
+  expect shown(tab, ".day .signed") == "+2h | +1h" and balance(tab) == "+3h"
+
+  other = open_tab("/", browser: "phone")
+  other.add_file("backup.json", "application/json", tab.downloads()[0].body)
+  other.type(css("input[type=file]"), "backup.json")
+  expect shown(other, ".day .signed") == "+2h | +1h" and balance(other) == "+3h"
 }

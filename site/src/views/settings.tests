@@ -41,7 +41,10 @@ test "a file that isn't a sound backup changes nothing" {
   tab.click("Settings")
   tab.click("Backup")
   out_of_order = tab.downloads()[0].text().replace("[600,645]", "[645,600]")
-  tab.add_file("bad.json", "application/json", each(out_of_order, "\{}", "hello").bytes)
+  var log = busy_week()
+  log.first_contract.daily_maximum = 61
+  too_low = json.encode(log).replace(`"daily_maximum":61`, `"daily_maximum":59`)
+  tab.add_file("bad.json", "application/json", each(out_of_order, too_low, "\{}", "hello").bytes)
   tab.type(css("input[type=file]"), "bad.json")
   expect shown(tab, ".toast").starts_with("That file isn’t a backup")
   expect tab.is_disabled("Undo")
@@ -203,7 +206,7 @@ test "an extra or a notice that's refused saves neither" {
   expect shown(tab, ".alert").contains(reason) and tab.is_disabled("Undo")
 }
 
-test "a new log, an old log and an old backup have a blank extra and a day's notice" {
+test "a new log, an old log and an old backup have a day's notice, and no extra or maximum" {
   old_log =
     `{"start":"2027-03-01","opening":90,"first_contract":{"hours":[480,480,480,480,480,0,0],`
       + `"breaks":{"rules":[],"is_phased":false},"carryover_limit":600},`
@@ -220,4 +223,6 @@ test "a new log, an old log and an old backup have a blank extra and a day's not
 
   tab.click("Settings")
   expect preferences(tab) == ("", "1")
+  tab.click("Edit")
+  expect tab.value("Daily maximum") == ""
 }

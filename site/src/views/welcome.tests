@@ -82,3 +82,16 @@ test "other decimal hours are taken, and so is a time of day with a point" {
   tab.click("Settings")
   expect shown(tab, "article dd") == "7h 15m | 7h 30m | 7h 45m | 8h | 8h | 38h 30m"
 }
+
+test "a daily maximum can be set on the first screen" {
+  tab = open_tab("/")
+  tab.type("Daily maximum", "59m")
+  tab.click("Start my log")
+  expect shown(tab, ".alert")
+    == "Type the daily maximum like 10h, from 1h to 24h, or leave it empty."
+  tab.type("Daily maximum", "9:30")
+  tab.click("Start my log")
+  tab.reload()
+  tab.click("Settings")
+  expect shown(tab, "article p").ends_with("The daily maximum is 9h 30m.")
+}
