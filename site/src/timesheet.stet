@@ -7,6 +7,7 @@ import ./rules/minutes { clock }
 const headings: List<Text> = [
   "Date", "Morning", "Afternoon", "Times", "Worked (min)", "Break deducted (min)",
   "Paid absence (min)", "Owed (min)", "Forfeited (min)", "Balance (min)", "Note",
+  "Over daily maximum (min)",
 ]
 
 pub fn to_csv(log: Logbook, statements: [Statement]) -> Text {
@@ -25,6 +26,7 @@ pub fn to_csv(log: Logbook, statements: [Statement]) -> Text {
       figures: List<Int> = [day.tally.worked, day.tally.deducted, day.paid_leave, day.owed, lost]
       for figure in figures + [reading.balance - lost] { sheet.write_cell("{figure}") }
       sheet.write_cell(entry.note)
+      sheet.write_cell("{day.cut}")
       sheet.end_row()
     }
   }

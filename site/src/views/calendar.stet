@@ -70,7 +70,7 @@ view MonthSum(statement: Statement, is_forecast: Bool) {
     <div><dt>"= Closing"</dt><dd><Signed amount={statement.closing}/></dd></div>
   </dl>
   if is_forecast {
-    expected = statement.days.sum(day => day.expected)
+    expected = statement.days.sum(day => if day.expected > 0 { day.expected - day.cut } else { 0 })
     <small class="forecast-note">
       "This is a forecast. It credits {length(expected)} that’s due on days that aren’t over yet."
     </small>
@@ -97,6 +97,7 @@ view DayTile(day: Day, entry: Entry, is_today: Bool, ...button) {
     if day.tally.deducted > 0 {
       <span class="detail">"{length(day.tally.deducted)} break deducted"</span>
     }
+    if day.cut > 0 { <span class="detail">"{length(day.cut)} over maximum"</span> }
     if day.status.needs_times { <span class="detail">"Needs times"</span> }
     if day.status == :ahead and day.expected > 0 {
       <span class="detail">"{length(day.expected)} due"</span>

@@ -1,6 +1,6 @@
 import test_tabs { css }
 import ../pages { busy_week, open_with, shown, tile }
-import ../rules/fixtures { april, march }
+import ../rules/fixtures { april, capped_from, march }
 
 with test_tabs
 
@@ -30,6 +30,19 @@ test "this month and later ones are forecasts" {
   expect shown(tab, tile(april(1))) == "Thursday 1 8h due"
   tab.click("This month")
   expect shown(tab, ".day[aria-current]") == "Monday 1"
+}
+
+test "the forecast credits no more than a maximum that's below the day's hours" {
+  var log = capped_from(march(29), maximum: 360)
+  log.book(march(30), :leave, :leave)
+  tab = open_with(log)
+  expect tab.texts(css(".day")) == [
+    "Monday 29 −2h 2h over maximum 8h due",
+    "Tuesday 30 Paid leave",
+    "Wednesday 31 −2h 2h over maximum 8h due",
+  ]
+  expect shown(tab, ".sum dd") == "0h | 20h | 24h | 0h | −4h"
+  expect shown(tab, ".forecast-note").contains("credits 12h that")
 }
 
 test "on a small phone, every day of the week is wide enough to tap" {

@@ -1,7 +1,9 @@
 import test_tabs { css }
 import ../pages { balance, busy_week, open_at, open_with, shown, tile }
 import ../rules/entry { Entry }
-import ../rules/fixtures { at, february, full_time_from, march, running }
+import ../rules/fixtures {
+  at, capped_from, february, finished, full_time_from, long_day, march, running, worked,
+}
 
 with test_tabs
 
@@ -117,4 +119,37 @@ test "a week of leave fills the working half of a half holiday, and of a half da
     "Thursday 11 Paid leave",
     "Friday 12 −4h ½ paid leave, ½ flex time off",
   ]
+}
+
+test "a day that's cut says by how much, in today's panel, on its tile and in its editor" {
+  (entry, sum, details) = each(
+    (
+      long_day(),
+      "11h 15m worked, less 1h 15m over the daily maximum",
+      "07:00–19:00 | 1h 15m over maximum",
+    ),
+    (worked([700, 1200, 1245, 1745]), "10h worked", "07:00–17:45"),
+    (
+      worked([700, 1200, 1245, 1746]),
+      "10h 01m worked, less 1m over the daily maximum",
+      "07:00–17:46 | 1m over maximum",
+    ),
+    (
+      worked([700, 1200, 1230, 1750]),
+      "10h 20m worked, less 15m of missing break, less 5m over the daily maximum",
+      "07:00–17:50 | 15m break deducted | 5m over maximum",
+    ),
+    (
+      Entry { morning: :sick, shift: finished([1200, 1500, 1530, 1930]) },
+      "7h worked, 4h of paid absence, less 1h over the daily maximum",
+      "½ sick leave | 12:00–19:30 | 1h over maximum",
+    ),
+  )
+  var log = capped_from(march(1))
+  log.write(march(1), entry)
+  tab = open_at(march(1), at(2000), log)
+  expect shown(tab, ".verdict p") == "Done for today: +2h | {sum}, against 8h owed."
+  expect shown(tab, "{tile(march(1))} .detail") == details
+  tab.click(css(tile(march(1))))
+  expect shown(tab, ".preview") == "+2h {sum}, against 8h owed."
 }

@@ -55,13 +55,13 @@ test "the timesheet has each counted day" {
   tab.click("Settings")
   tab.click("Timesheet (CSV)")
   expect tab.downloads()[0].text().replace("\"", "").lines()[1..] == [
-    "2027-02-22,Work,Work,08:00 12:00 12:30 17:30,540,0,0,480,0,600,",
-    "2027-02-23,Work,Work,08:00 12:00 12:20 16:10,470,10,0,480,0,580,",
-    "2027-02-24,Public holiday,Public holiday,,0,0,480,480,0,580,",
-    "2027-02-25,Work,Paid leave,08:00 12:10,250,0,240,480,0,590,Dentist",
-    "2027-02-26,Paid leave,Paid leave,,0,0,480,480,0,590,",
-    "2027-02-27,Work,Work,10:00 10:45,45,0,0,0,0,635,",
-    "2027-02-28,Work,Work,,0,0,0,0,35,600,",
+    "2027-02-22,Work,Work,08:00 12:00 12:30 17:30,540,0,0,480,0,600,,0",
+    "2027-02-23,Work,Work,08:00 12:00 12:20 16:10,470,10,0,480,0,580,,0",
+    "2027-02-24,Public holiday,Public holiday,,0,0,480,480,0,580,,0",
+    "2027-02-25,Work,Paid leave,08:00 12:10,250,0,240,480,0,590,Dentist,0",
+    "2027-02-26,Paid leave,Paid leave,,0,0,480,480,0,590,,0",
+    "2027-02-27,Work,Work,10:00 10:45,45,0,0,0,0,635,,0",
+    "2027-02-28,Work,Work,,0,0,0,0,35,600,,0",
   ]
 }
 

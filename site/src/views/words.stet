@@ -24,6 +24,7 @@ pub fn arithmetic(day: Day) -> Text {
 
   if day.expected > 0 { parts.push("{length(day.expected)} expected") }
   if day.paid_leave > 0 { parts.push("{length(day.paid_leave)} of paid absence") }
+  if day.cut > 0 { parts.push("less {length(day.cut)} over the daily maximum") }
   credits = if parts.is_empty() { "Nothing credited" } else { parts.join(", ") }
   "{credits}, against {length(day.owed)} owed."
 }
