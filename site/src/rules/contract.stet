@@ -28,13 +28,13 @@ pub fn Contract.owed_on(self, date: Date) -> DayLength { @hours[date.weekday() -
 
 pub fn Contract.weekly_hours(self) -> Int { @hours.sum() }
 
-// Returns how much of `work` is credited, on a day that also has `paid_leave`. The leave counts
-// toward the maximum, but only work is ever cut, since leave must never cost her hours.
-pub fn Contract.credit_for(self, work: Size, paid_leave: Size) -> Size {
-  claim paid_leave + result == @capped(paid_leave + work, paid_leave)
+// Returns how much of `work` is credited, on top of what the day has `already`. Paid leave goes
+// there, so it counts toward the maximum but is never cut, since it must never cost her hours.
+pub fn Contract.credit_for(self, work: Int, already: Size = 0) -> Int {
+  claim if work >= 0 { already + result == @capped(already + work, already) }
 
   maximum = @daily_maximum else return work
-  min(work, max(0, maximum - paid_leave))
+  min(work, max(0, maximum - already))
 }
 
 // What a day is credited, if it would come to `total` with no maximum.

@@ -123,7 +123,7 @@ pub fn Day.of(log: Logbook, date: Date, today: Date, now: Time) -> Day {
 
   expected = if is_known { 0 } else { shares.work }
   work = tally.credited() + expected
-  cut = work - contract.credit_for(work, shares.paid_leave)
+  cut = work - contract.credit_for(work, already: shares.paid_leave)
   Day { date, status, owed, tally, paid_leave: shares.paid_leave, expected, cut }
 }
 

@@ -138,7 +138,7 @@ spec fn is_sound(offer: Offer, forecast: Forecast, loss: Loss, now: Time) -> Boo
   helps(date, is_half_day, forecast, loss, now)
     and is_half_day == (is_afternoon_enough or not helps(date, false, forecast, loss, now))
     and saved == saving(date, is_half_day, forecast, loss, now)
-    and cost == forecast.log.owed_on(date) / if is_half_day { 2 } else { 1 }
+    and cost == time_off.cost(date, is_half_day, forecast.log)
 }
 
 fn offers_for(dates: [Date], forecast: Forecast, loss: Loss, now: Time) -> List<Offer> {

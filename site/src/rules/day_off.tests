@@ -1,6 +1,6 @@
 import ./contract { Contract }
 import ./entry { Entry }
-import ./fixtures { april, at, full_time, full_time_from, march, part_time, running }
+import ./fixtures { april, at, capped_from, full_time, full_time_from, march, part_time, running }
 import ./ledger
 
 fn offered(log: Logbook, today: Date) -> List<Offer> {
@@ -116,4 +116,18 @@ test "a loss is pointed out two months ahead, but not three" {
 
 test "nothing is offered before the log begins" {
   expect dates(full_time_from(march(15), opening: 700), march(1)) == [march(26), march(19)]
+}
+
+test "an offer uses no hours that a low maximum would have cut anyway" {
+  (maximum, opening, is_half_day, cost, saved) = each(
+    (360, 900, true, 120, 60),
+    (360, 1200, false, 360, 360),
+    (240, 1140, false, 240, 60),  // An afternoon would save nothing.
+  )
+  var log = capped_from(march(30), opening: opening, maximum: maximum)
+
+  // Until that maximum is lifted, the forecast sinks into a deficit that time off would deepen.
+  if cost > saved { expect offered(log, march(30)).is_empty() }
+  log.change_contract(april(1), full_time)
+  expect offered(log, march(30)) == [Offer { date: march(31), is_half_day, cost, saved }]
 }

@@ -15,27 +15,36 @@ pub fn usual_extra(log: Logbook, today: Date) -> Int {
 
 // Returns how much more a day is credited at her pace than its statement shows.
 pub fn gain_on(date: Date, log: Logbook, extra: Int, today: Date, now: Time) -> Int {
+  proved require extra >= 0
+
   spec written = log.entry_on(date)
+  spec terms = log.contract_on(date)
   spec day = Day.of(log, date, today, now)
   spec supposed = day.credited() + if log.is_ordinary_day(date) { extra } else { 0 }
   claim if date < today or written.has_stop() {
     result == 0
   } else if date == today and written.shift is some(times) {
-    earned = times.tally_on_leaving(log.contract_on(date).breaks, now).credited()
-    day.credited() + result == max(supposed, earned + day.paid_leave)
+    earned = times.tally_on_leaving(terms.breaks, now).credited()
+    day.credited() + result == terms.capped(max(supposed, earned + day.paid_leave), day.paid_leave)
   } else {
-    day.credited() + result == supposed
+    day.credited() + result == terms.capped(supposed, day.paid_leave)
   }
+
+  // Her pace never counts on a minute that's over the maximum.
+  claim if terms.daily_maximum is some(maximum) { result == 0 or day.credited() + result <= maximum }
 
   claim never panics
 
   entry = log.entry_on(date)
   if date < today or entry.has_stop() { return 0 }
-  usual = if log.is_ordinary_day(date) { extra } else { 0 }
-  if date > today { return usual }
-  shift = entry.shift else return usual
-  done = shift.tally_on_leaving(log.contract_on(date).breaks, now).credited()
-  max(usual, done - entry.shares(log.owed_on(date)).work)
+  contract = log.contract_on(date)
+  shares = entry.shares(contract.owed_on(date))
+  var gain = if log.is_ordinary_day(date) { extra } else { 0 }
+  if date == today and entry.shift is some(shift) {
+    gain = max(gain, shift.tally_on_leaving(contract.breaks, now).credited() - shares.work)
+  }
+
+  contract.credit_for(gain, already: shares.work + shares.paid_leave)
 }
 
 // Returns the average gain of her latest ordinary days that have a stop.

@@ -27,13 +27,17 @@ fn is_ordinary(entry: Entry, owed: Int) -> Bool {
 
 data Situation { log: Logbook, today: Date, now: Int }
 
+fn Situation.at_most(self, credit: Int, date: Date) -> Int {
+  if @log.contract_on(date).daily_maximum is some(most) and credit > most { most } else { credit }
+}
+
 fn Situation.extra(self) -> Int {
   if @log.preferences.extra is some(typed) { return typed }
   var gains = List<Int>(), date = later(@today, -1)
   while date >= @log.start and gains.size < 20 {
     (entry, owed) = (@log.entry_on(date), @log.owed_on(date))
     if is_ordinary(entry, owed) and stop_of(entry) is some(stop) {
-      gains.push(earned_by(stop) - owed)
+      gains.push(@at_most(earned_by(stop), date) - owed)
     }
 
     date = later(date, -1)
@@ -58,16 +62,19 @@ fn Situation.change_on(self, date: Date, extra: Int?) -> Int {
     if date == @today and entry.shift is not none { work = max(work, earned_by(@now)) }
   }
 
-  work - due - off
+  paid = owed - due - off
+  max(paid, @at_most(work + paid, date)) - owed
 }
 
 data Walk { balances: List<Int> = [], losses: List<(Date, Int)> = [] }
 
-// Nothing is ever written or changed after the walk ends.
+// A low maximum sinks the balance all year, but only three months matter at her pace.
 fn Situation.walk(self, extra: Int?) -> Walk {
   first_month = max(@today, @log.start).year_month()
   var walk = Walk {}, balance = Int(@log.opening)
-  for date in @log.start.through(Date { year: 2027, month: 7, day: 31 }) {
+  last_month =
+    first_month.plus_months(if extra is none { 12 } else { 2 }) else panic("that's a month")
+  for date in @log.start.through(last_month.last_day()) {
     balance += @change_on(date, if date.year_month() == first_month { extra } else { none })
     if date.year_month() >= first_month { walk.balances.push(balance) }
     if later(date, 1).day == 1 {
@@ -96,15 +103,15 @@ fn Situation.offers(self, nth_month: Int) -> List<Offer> {
   before = @walk(none).balances
   var found = List<Offer>()
   for date in max(later(@today, @log.preferences.notice), @log.start).through(last_day) {
-    owed = @log.owed_on(date)
-    if owed == 0 or @log.entries.has(date) { continue }
+    if @log.owed_on(date) == 0 or @log.entries.has(date) { continue }
     var best: Offer? = none
     for is_half_day in [true, false] {
       trial = @taking(date, is_half_day)
       saved = loss - trial.loss(nth_month)
       if saved > (best?.saved else 0)
           and every i, balance in trial.walk(none).balances { balance >= min(0, before[i]) } {
-        best = Offer { date, is_half_day, cost: if is_half_day { owed / 2 } else { owed }, saved }
+        cost = @change_on(date, none) - trial.change_on(date, none)
+        best = Offer { date, is_half_day, cost, saved }
       }
     }
 
@@ -124,7 +131,7 @@ fn times(stop: Int?) -> Shift {
 }
 
 // Past workdays are filled in, since missing ones would leave no surplus to advise on.
-fn invent(seed: Int) -> Situation {
+fn invent(seed: Int, has_maximum: Bool) -> Situation {
   var dice = random.new(seed)
   (start, today) = (later(february(1), dice.below(45)), later(february(20), dice.below(60)))
   var log = Logbook {
@@ -153,11 +160,17 @@ fn invent(seed: Int) -> Situation {
     log.set_shift(date, [none, some(times(none)), times(750 + dice.below(500))][dice.below(3)])
   }
 
+  // Some are a little over the day's hours, and some are under them or even under half of them.
+  if has_maximum {
+    log.first_contract.daily_maximum = 450 + dice.below(120)
+    for _, edit contract in log.contract_changes { contract.daily_maximum = 120 + dice.below(400) }
+  }
+
   Situation { log, today, now: dice.below(1440) }
 }
 
 test "the warning, the offers and the plan agree with the slow way" (seed: Int) {
-  var plain = invent(seed)
+  var plain = invent(seed, each(false, true))
   Situation { log, today, now } = copy plain
   forecast = Forecast.of(log, today)
   expect forecast.extra == plain.extra()

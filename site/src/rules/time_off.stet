@@ -16,8 +16,19 @@ pub fn is_open(date: Date, log: Logbook, today: Date) -> Bool {
     and log.is_free_workday(date)
 }
 
+// Time off costs its hours, apart from any that the daily maximum would have cut anyway.
 pub fn cost(date: Date, is_half_day: Bool, log: Logbook) -> DayLength {
-  if is_half_day { log.owed_on(date) / 2 } else { log.owed_on(date) }
+  spec hours = log.owed_on(date) / if is_half_day { 2 } else { 1 }
+  claim if log.contract_on(date).daily_maximum is some(maximum) and maximum < log.owed_on(date) {
+    result == max(0, hours - (log.owed_on(date) - maximum))
+  } else {
+    result == hours
+  }
+
+  contract = log.contract_on(date)
+  owed = contract.owed_on(date)
+  still_worked = if is_half_day { owed - owed / 2 } else { 0 }
+  contract.credit_for(owed - still_worked, already: still_worked)
 }
 
 // What an offer says that it costs is what booking it takes off the balance.

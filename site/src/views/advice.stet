@@ -34,6 +34,9 @@ pub view AdvicePanel(log: Logbook, today: Date) {
     <small class="pace">
       "This advice supposes your usual extra of {length(@forecast.extra)} a day, until "
       "{dates.day_and_month(@first.month.last_day())}."
+      if @first.days.any(day => log.contract_on(day.date).daily_maximum is not none) {
+        " It allows for your daily maximum."
+      }
     </small>
   </section>
 }

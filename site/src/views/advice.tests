@@ -2,7 +2,8 @@ import test_tabs { BrowserTab, css, open_tab, wait }
 import ../pages { balance, open_at, open_with, shown, store_log, tile }
 import ../rules/contract { Contract }
 import ../rules/fixtures {
-  april, at, full_time, full_time_from, long_week, march, part_time, running, twenty_hours_over,
+  april, at, capped_from, full_time, full_time_from, long_day, long_week, march, part_time, running,
+  twenty_hours_over,
 }
 
 with test_tabs
@@ -198,6 +199,42 @@ test "a plan for next month's loss follows her notice, and a backup gives the sa
   other.add_file("backup.json", "application/json", tab.downloads()[0].body)
   other.type(css("input[type=file]"), "backup.json")
   expect advice_in(other) == advice_in(tab)
+}
+
+test "her extra is measured by what long days were credited" {
+  var log = capped_from(march(1))
+  for day in 1..=5 { log.write(march(day), long_day()) }
+  tab = open_at(march(8), at(900), log)
+  expect balance(tab) == "+10h"
+  expect shown(tab, ".pace")
+    == "This advice supposes your usual extra of 2h a day, until 31 March. "
+      + "It allows for your daily maximum."
+  tab.click("Settings")
+  expect shown(tab, "#measured") == "Measured: 2h"
+}
+
+test "a typed extra takes no day past the maximum" {
+  var log = capped_from(march(29), opening: 600)
+  log.preferences.extra = 180
+  tab = open_at(march(29), at(900), log)
+  expect advice_in(tab) == [
+    "6h will be lost after 31 March",
+    "Take the afternoon of Wednesday 31 March off",
+    "That uses 4h of your balance, and saves 6h from being lost. March would then lose nothing.",
+  ]
+  tab.click("Book it")
+  expect shown(tab, "#advice .lead") == "No hours are at risk"
+}
+
+test "the warning stops growing once today reaches the maximum" {
+  var log = capped_from(march(31), opening: 600)
+  log.set_shift(march(31), running([700, 1200, 1245]))
+  tab = open_at(march(31), at(1715), log)
+  expect shown(tab, "#advice h2") == "1h 30m will be lost after 31 March"
+  wait(30m)
+  expect shown(tab, "#advice h2") == "2h will be lost after 31 March"
+  wait(2h + 15m)
+  expect shown(tab, "#advice h2") == "2h will be lost after 31 March"
 }
 
 fn set_preference(tab: BrowserTab, field: Str, text: Str) {
