@@ -1,6 +1,7 @@
+import ./contract { DailyMaximum }
 import ./day { Day }
 import ./entry { Entry, Kind }
-import ./fixtures { at, full_time_from, march, running }
+import ./fixtures { at, capped_from, full_time_from, march, running }
 
 fn this_month(log: Logbook, now: Time) -> Statement {
   ledger.carry(log, [march(1).year_month()], log.opening, march(1), now)[0]
@@ -89,4 +90,51 @@ test "a planned stop changes none of the advice" (
 test "the time that forfeits nothing doesn't move with a planned stop" {
   log = gone_home(full_time_from(march(1), opening: 640), [at(800)], at(each(1200, 1730, 2530)))
   expect outlook_of(log, at(900)).nothing_lost == at(1550)
+}
+
+test "paid leave takes up part of the maximum" {
+  var log = capped_from(march(1), opening: -120)
+  log.write(march(1), Entry { morning: :sick, shift: running([1200, 1500, 1530]) })
+  expect outlook_of(log, at(1300)).balanced == at(1830)
+  expect [1830, 1831].map(time => outlook_of(log, at(time)).over_maximum) == [0, 1]
+  log.opening = -121
+  expect outlook_of(log, at(1300)).balanced is none
+}
+
+test "a time that jumps past the maximum is exact, if the maximum is its aim" {
+  // Leaving now earns 9h 45m, and coming back for a minute earns 10h 31m.
+  var log = capped_from(march(1), opening: -120)
+  log.set_shift(march(1), running([700, 1730]))
+  expect outlook_of(log, at(1815)).balanced == at(1816)
+}
+
+test "under a maximum, a time is given just if stopping at some minute would meet its aim" (
+  opening: Opening,
+  afternoon: Kind,
+  above_an_hour: Stretch,
+) {
+  maximum: DailyMaximum = 60 + above_an_hour
+  stamps: List<Time> = [at(700), at(1200), at(1245)]
+  var log = capped_from(march(31), opening: opening, maximum: maximum)
+  log.write(march(31), Entry { afternoon, shift: Shift { stamps, is_over: false } })
+  before = ledger.statements(log, march(31), at(700))[0]
+  outlook = Outlook.of(log, before, march(31), at(700))
+
+  // This is the first minute at which today would change the balance by each amount.
+  var first_stop = Map<Int, Time>()
+  for stop in at(700)..minutes.per_day {
+    var kept = stamps.filter(stamp => stamp < stop) + [stop]
+    if kept.size % 2 == 1 { kept.push(stop) }
+    log.set_shift(march(31), Shift { stamps: kept, is_over: true })
+    _ = first_stop.get_or_insert(Day.of(log, march(31), march(31), stop).change(), stop)
+  }
+
+  home = first_stop.get(if afternoon == :time_off { -240 } else { 0 })
+  expect outlook.home == home
+  for (given, aim) in [
+    (outlook.balanced, first_stop.get(-opening)),
+    (outlook.nothing_lost, if before.forfeited > 0 { first_stop.get(600 - opening) } else { none }),
+  ] {
+    expect given == if aim == home or aim == at(700) { none } else { aim }
+  }
 }

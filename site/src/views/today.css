@@ -3,7 +3,7 @@
 section.panel { min-height: 29rem; align-self: start; align-content: space-between; }
 
 @media (max-width: 70rem) {
-  section.panel { min-height: 34rem; }
+  section.panel { min-height: 35.5rem; }
 }
 
 [tabindex] { outline: none; }

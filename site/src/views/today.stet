@@ -43,7 +43,9 @@ pub view TodayPanel(log: Logbook, statement: Statement, today: Date) {
         if @entry.shift?.planned_stop(wall_clock.now) is some(stop) {
           <p class="plan">
             "You plan to stop at {clock(stop)}, when today would come to "
-            <Signed amount={@day.change()}/> "."
+            <Signed amount={@day.change()}/>
+            if @day.cut > 0 { ", with {length(@day.cut)} over the maximum" }
+            "."
           </p>
         }
       }
@@ -80,6 +82,7 @@ view AtWork(outlook: Outlook, now: Time) {
     match outlook.home {
       some(home) if home == now => { "You can go home " <b>"now"</b> }
       some(home) => { "You can go home at " <b>{clock(home)}</b> }
+      none if outlook.is_due_over_maximum => "Today’s hours exceed your maximum"
       none => "Today’s hours won’t fit before midnight"
     }
   </p>
@@ -87,6 +90,11 @@ view AtWork(outlook: Outlook, now: Time) {
     "{length(outlook.so_far.credited())} of {length(outlook.due)} is done."
     if outlook.break_due > 0 {
       " This allows for {length(outlook.break_due)} of required break that you haven’t taken."
+    }
+    if outlook.over_maximum > 0 {
+      <span class="warning">
+        " {length(outlook.over_maximum)} is over the daily maximum, and isn’t credited."
+      </span>
     }
     if outlook.short_again is some(late) {
       <span class="warning">" Stop before {clock(late)}, when a missing break is deducted."</span>

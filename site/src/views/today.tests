@@ -4,7 +4,7 @@ import ../rules/breaks { BreakPolicy }
 import ../rules/contract { Contract }
 import ../rules/entry { Entry }
 import ../rules/fixtures {
-  april, at, finished, full_time, full_time_from, march, part_time, running,
+  april, at, capped_from, finished, full_time, full_time_from, march, part_time, running,
 }
 
 with test_tabs
@@ -155,4 +155,52 @@ test "saving a planned stop moves nothing under her next click" {
   tab.type("Stopped", "17:30")
   tab.press("enter")
   expect shown(tab, ".plan") != "" and (tab.bounding_box("Add a break").y - before).abs() < 1.0
+}
+
+test "a time to reach zero isn't given if the maximum puts it out of reach" {
+  (opening, expected) = each((-120, "Stop at 17:45 to bring your balance to zero"), (-121, ""))
+  var log = capped_from(march(1), opening: opening)
+  log.set_shift(march(1), running([700, 1200, 1245]))
+  tab = open_at(march(1), at(1300), log)
+  expect shown(tab, ".headline") == "You can go home at 15:45"
+  expect shown(tab, ".alternatives li") == expected
+}
+
+test "a maximum below today's hours leaves no time to go home" {
+  tab = open_with(capped_from(march(1), maximum: 479))
+  expect shown(tab, ".headline") == "No times yet today"
+  tab.click("Start now")
+  expect verdict(tab) == "Today’s hours exceed your maximum | 0h of 8h is done."
+  expect shown(tab, ".alternatives li") == ""
+}
+
+test "she's told once she's over the maximum, and if her planned stop would be" {
+  var log = capped_from(march(31), opening: 600)
+  log.set_shift(march(31), running([700, 1200, 1245]))
+  tab = open_at(march(31), at(1745), log)
+  expect verdict(tab) == "You can go home now | 10h of 8h is done."
+  wait(1m)
+  expect shown(tab, ".verdict .warning") == "1m is over the daily maximum, and isn’t credited."
+  wait(2h + 14m)
+  expect verdict(tab)
+    == "You can go home now | 12h 15m of 8h is done. "
+      + "2h 15m is over the daily maximum, and isn’t credited."
+  tab.type("Stopped", "20:30")
+  tab.press("enter")
+  expect shown(tab, ".plan")
+    == "You plan to stop at 20:30, when today would come to +2h, with 2h 45m over the maximum."
+}
+
+test "saving a planned stop that's over the maximum moves nothing either" {
+  set_time_limit(120s)
+  (opening, maximum, now) = each((640, 540, 900), (0, 540, 1900), (-60, 540, 900), (1500, 470, 900))
+  var log = capped_from(march(1), opening: opening, maximum: maximum)
+  log.set_shift(march(1), running([800]))
+  tab = open_at(march(1), at(now), log)
+  tab.resize(each(1280, 960, 360), 800)
+  before = tab.bounding_box("Add a break").y
+  tab.type("Stopped", "20:25")
+  tab.press("enter")
+  expect shown(tab, ".plan").ends_with("over the maximum.")
+  expect (tab.bounding_box("Add a break").y - before).abs() < 1.0
 }
