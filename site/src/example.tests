@@ -15,6 +15,8 @@ test "on any day, the example has no gaps, and has hours at risk" (days_on: u8, 
 test "the example can be changed, but nothing of it reaches her own log" with test_tabs {
   tab = open_tab("/")
   tab.click("Try this example")
+  expect shown(tab, ".sum .warning") == "4h"
+  expect shown(tab, "#advice h2") == "10h 54m will be lost after 31 March at your pace"
   tab.click("Book them all")
   expect shown(tab, "#advice .lead") == "No hours are at risk"
   expect tab.stored(:unsent, "flexible-hours") is none

@@ -42,8 +42,11 @@ pub view AdvicePanel(log: Logbook, today: Date) {
 }
 
 view Warning(forecast: Forecast, plan: Plan) {
+  live forfeited = forecast.months.first_where(each => each.month == plan.loss.month)?.forfeited
+
   <h2 class="eyebrow">
     "{length(plan.loss.amount)} will be lost after {dates.day_and_month(plan.loss.month.last_day())}"
+    if @forfeited != plan.loss.amount { " at your pace" }
   </h2>
   if plan.days.is_empty() {
     <p class="lead">"Work shorter days if you can"</p>

@@ -74,7 +74,7 @@ test "she's told when only the hours that she expects to earn could pay for time
   var log = full_time_from(march(1), opening: 239)
   log.preferences.extra = 30
   expect open_with(log).texts(css("#advice h2, #advice p, .pace")) == [
-    "5h 29m will be lost after 31 March",
+    "5h 29m will be lost after 31 March at your pace",
     "Work shorter days if you can",
     "Your balance can’t pay for a day or an afternoon off yet.",
     "This advice supposes your usual extra of 30m a day, until 31 March.",
@@ -86,7 +86,7 @@ test "the warning follows a long day by itself, unless she has planned her stop"
   log.preferences.extra = 30
   log.set_shift(march(31), running([800, 1200, 1230]))
   tab = open_at(march(31), at(1600), log)
-  expect shown(tab, "#advice h2") == "30m will be lost after 31 March"
+  expect shown(tab, "#advice h2") == "30m will be lost after 31 March at your pace"
   if each(false, true) {
     tab.type("Stopped", "16:30")
     tab.press("enter")
@@ -95,9 +95,9 @@ test "the warning follows a long day by itself, unless she has planned her stop"
   }
 
   wait(80m)
-  expect shown(tab, "#advice h2") == "50m will be lost after 31 March"
+  expect shown(tab, "#advice h2") == "50m will be lost after 31 March at your pace"
   wait(70m)
-  expect shown(tab, "#advice h2") == "1h 45m will be lost after 31 March"
+  expect shown(tab, "#advice h2") == "1h 45m will be lost after 31 March at your pace"
   expect balance(tab) == "+10h"
 }
 
@@ -106,7 +106,7 @@ fn advice_in(tab: BrowserTab) -> List<Text> { tab.texts(css("#advice h2, #advice
 test "her measured pace shows a loss coming that the statement doesn't" {
   tab = open_at(march(8), at(900), long_week())
   expect advice_in(tab) == [
-    "5h 25m will be lost after 31 March",
+    "5h 25m will be lost after 31 March at your pace",
     "Take the afternoon of Friday 26 March off",
     "That uses 4h of your balance, and saves 4h 27m from being lost. 58m would still be lost.",
   ]
@@ -121,7 +121,7 @@ test "one button books the whole plan, and one Undo takes it back" {
   tab = open_with(twenty_hours_over())
   advice = advice_in(tab)
   expect advice == [
-    "21h 30m will be lost after 31 March",
+    "21h 30m will be lost after 31 March at your pace",
     "Take time off on 3 days",
     "The afternoon of Friday 12 March",
     "All of Friday 19 March",
@@ -152,7 +152,7 @@ test "a plan that another tab has overtaken books nothing, and the new one is sh
   expect shown(tab, ".absence") == "Public holiday" and tab.is_disabled("Undo")
   expect shown(tab, ".toast").starts_with("That plan is out of date, so nothing was booked.")
   expect advice_in(tab)[..5] == [
-    "21h will be lost after 31 March",
+    "21h will be lost after 31 March at your pace",
     "Take time off on 3 days",
     "The afternoon of Friday 5 March",
     "All of Friday 12 March",
@@ -184,13 +184,13 @@ test "a plan for next month's loss follows her notice, and a backup gives the sa
   tab = open_at(march(29), at(900), log)
   set_preference(tab, "Usual extra a day", "30m")
   expect advice_in(tab) == [
-    "7h 30m will be lost after 30 April",
+    "7h 30m will be lost after 30 April at your pace",
     "Take Wednesday 31 March off",
     "That uses 8h of your balance, and saves 7h 30m from being lost. April would then lose nothing.",
   ]
   set_preference(tab, "Notice", "3")
   expect advice_in(tab) == [
-    "7h 30m will be lost after 30 April",
+    "7h 30m will be lost after 30 April at your pace",
     "Take Thursday 29 April off",
     "That uses 6h of your balance, and saves 6h from being lost. 1h 30m would still be lost.",
   ]
@@ -218,7 +218,7 @@ test "a typed extra takes no day past the maximum" {
   log.preferences.extra = 180
   tab = open_at(march(29), at(900), log)
   expect advice_in(tab) == [
-    "6h will be lost after 31 March",
+    "6h will be lost after 31 March at your pace",
     "Take the afternoon of Wednesday 31 March off",
     "That uses 4h of your balance, and saves 6h from being lost. March would then lose nothing.",
   ]
@@ -230,11 +230,22 @@ test "the warning stops growing once today reaches the maximum" {
   var log = capped_from(march(31), opening: 600)
   log.set_shift(march(31), running([700, 1200, 1245]))
   tab = open_at(march(31), at(1715), log)
-  expect shown(tab, "#advice h2") == "1h 30m will be lost after 31 March"
+  expect shown(tab, "#advice h2") == "1h 30m will be lost after 31 March at your pace"
   wait(30m)
-  expect shown(tab, "#advice h2") == "2h will be lost after 31 March"
+  expect shown(tab, "#advice h2") == "2h will be lost after 31 March at your pace"
   wait(2h + 15m)
-  expect shown(tab, "#advice h2") == "2h will be lost after 31 March"
+  expect shown(tab, "#advice h2") == "2h will be lost after 31 March at your pace"
+}
+
+test "the warning says that it's at her pace just if its own month forfeits something else" {
+  (extra, warning) = each(
+    (0, "3h will be lost after 30 April"),
+    (1, "3h 23m will be lost after 30 April at your pace"),
+  )
+  var log = full_time_from(march(1), opening: 480)
+  log.change_contract(april(1), part_time)
+  log.preferences.extra = extra
+  expect shown(open_with(log), "#advice h2") == warning
 }
 
 fn set_preference(tab: BrowserTab, field: Str, text: Str) {
