@@ -47,6 +47,11 @@ small { color: var(--muted-foreground); }
 .absence { white-space: normal; color: var(--foreground); }
 
 @media (max-width: 44rem) {
+  /* The five figures share one line equally, and a long one wraps within its own column. */
+  .sum { display: grid; grid-template-columns: repeat(5, minmax(0, 1fr)); gap: 2px; margin-inline: -0.5rem; padding: 0.6rem 0.2rem; text-align: center; }
+  .sum dt { font-size: clamp(0.6rem, 3vw, 0.85rem); white-space: nowrap; }
+  .sum dd { font-size: clamp(0.7rem, 3.3vw, 1.15rem); }
+
   /* The days reach into the panel's padding, so that each is wide enough for a finger. */
   .month { grid-template-columns: repeat(7, minmax(0, 1fr)); gap: 2px; margin-inline: -0.5rem; }
   .month > small { padding: 0; text-align: center; }

@@ -50,3 +50,18 @@ test "on a small phone, every day of the week is wide enough to tap" {
   tab.resize(360, 740)
   for day in 1..=7 { expect tab.bounding_box(css(tile(march(day)))).width >= 44.0 }
 }
+
+test "on a phone, the month's five figures share one line evenly" {
+  tab = open_with(busy_week())
+  tab.click("Previous month")
+  for width in [320, 360, 430] {
+    tab.resize(width, 740)
+    first = tab.bounding_box(css(".sum div:first-child"))
+    for nth in 2..=5 {
+      figure = css(".sum div:nth-child({nth})")
+      box = tab.bounding_box(figure)
+      expect box.y == first.y and (box.width - first.width).abs() < 1.0
+      expect not tab.overflows_horizontally(figure)
+    }
+  }
+}
