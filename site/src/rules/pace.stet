@@ -31,7 +31,9 @@ pub fn gain_on(date: Date, log: Logbook, extra: Int, today: Date, now: Time) -> 
   }
 
   // Her pace never counts on a minute that's over the maximum.
-  claim if terms.daily_maximum is some(maximum) { result == 0 or day.credited() + result <= maximum }
+  claim if terms.daily_maximum is some(maximum) {
+    result == 0 or day.credited() + result <= maximum
+  }
 
   claim never panics
 

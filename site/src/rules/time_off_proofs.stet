@@ -179,13 +179,37 @@ proof fn the_gain_falls(
     only_its_own_day_gains_less(before, after, date, is_half_day, now, day.date)
   }
 
-  prove every count in 0..=was.days.size {
-    was.days[..count].sum(day => before.gain_on(day.date, now))
-        - becomes.days[..count].sum(day => after.gain_on(day.date, now))
-      == if 0 <= at < count { before.gain_on(date, now) } else { 0 }
+  one_gain_lowers_the_sum(
+    was.days,
+    becomes.days,
+    day => before.gain_on(day.date, now),
+    day => after.gain_on(day.date, now),
+    at,
+    before.gain_on(date, now),
+  )
+}
+
+// The gains are passed in, so that the induction needn't look into how they're worked out.
+proof fn one_gain_lowers_the_sum(
+  before: [Day],
+  after: [Day],
+  gain_before: fn(Day) -> Int,
+  gain_after: fn(Day) -> Int,
+  at: Int,
+  fall: Int,
+) {
+  require before.size == after.size
+  require every i, day in before {
+    gain_before(day) - gain_after(after[i]) == if i == at { fall } else { 0 }
   }
 
-  prove was.days[..was.days.size] == was.days and becomes.days[..was.days.size] == becomes.days
+  claim before.sum(gain_before) - after.sum(gain_after)
+    == if 0 <= at < before.size { fall } else { 0 }
+
+  if before.size > 0 {
+    last = before.size - 1
+    one_gain_lowers_the_sum(before[..last], after[..last], gain_before, gain_after, at, fall)
+  }
 }
 
 proof fn only_its_own_day_gains_less(
