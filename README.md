@@ -43,7 +43,8 @@ and a maximum of 6h:
 - **Paid absence is never cut.** A day of leave is credited 8h. A half day covers its half, and work
   is credited only as far as the maximum leaves room.
 - A workday falls at least 2h short, in the forecast too, and has no time to go home.
-- An offer uses what it takes off that forecast, so 6h for a whole day and 2h for an afternoon.
+- An offer uses what it takes off that forecast, so 6h for a whole day and 2h for an afternoon. Few
+  are made while the forecast sinks, since time off would deepen a later deficit.
 
 ## Days off at your pace
 
@@ -82,6 +83,9 @@ The balance:
 - **A day of paid leave leaves the balance unchanged,** as does a public holiday or a sick day. A
   flex day off costs exactly that day's hours. A half day covers its half, and a day with no leave
   is paid none.
+- **No day is credited more than its contract's daily maximum,** in a statement or at your pace, unless
+  its paid absence alone is more. Then it's credited just that. Only what's over is cut, after any missing
+  break, and **with no maximum, nothing is cut** from a day, your pace, an offer or a time to stop.
 - No more than the limit is carried over. Nothing is forfeited that could have been kept, and a
   deficit is never written off.
 - The minutes worked are just those that your times put at work, and the rest between the start and
@@ -116,8 +120,10 @@ Changing the log:
 The advice:
 
 - The time to go home is the first minute, from now until midnight, at which leaving earns the work
-  that today asks for, even with a break typed ahead. If you follow it with the buttons, keeping to
-  your typed breaks and coming straight back from one with no end, the day comes to what it supposed.
+  that today asks for, even with a break typed ahead. There's none if the maximum wouldn't credit that
+  work. If you follow it with the buttons, keeping to your typed breaks and coming straight back from one
+  with no end, the day comes to what it supposed.
+- What today is said to be over the maximum is the part of its work so far that isn't credited.
 - The warning against staying on names the first minute that would leave you short again.
 - The measured extra, and what each day is credited at your pace, are as given above.
 - You're warned of the first loss at your pace in the first three months of the forecast, if there is
@@ -135,7 +141,8 @@ The advice:
 The code tests these answers before it gives them, and it's proved that none skips its test.
 
 - A time to stop "to bring your balance to zero" does so to the minute. One "to forfeit nothing this
-  month" shortens today by exactly what this month would forfeit with no planned stop.
+  month" shortens today by exactly what this month would forfeit with no planned stop. Both go by what's
+  credited under the maximum.
 
 The types also require that a day's times are in order, and that a day that's wholly off has none.
 That's checked as the page runs, and whenever a saved log or a backup is read.
@@ -145,12 +152,13 @@ That's checked as the page runs, and whenever a saved log or a backup is read.
 The proofs are about calls that return, and stop where values come in and go out. They rest on Stet's
 calendar, and the two about confirming on its experimental model of a page. So these are only tested:
 
-- Reading what you type, which includes refusing `7.30`.
+- Reading what you type, which includes refusing `7.30`, and a maximum that's out of range.
 - Reading the device's clock, and picking a weekday's hours from a contract.
 - Telling which days are ordinary, and using a typed extra in place of the measured one.
 - That it's the first offer that the plan takes at each step, and adding up what the plan uses.
 - That the page gives the rules the right log, month and time, and all that it draws. Page tests read
-  the figures, the timeline and the chart back. It shows only the best five offers.
+  the figures, the timeline and the chart back. It shows only the best five offers. Whether the warning
+  says "at your pace" is part of that.
 - Storage, several tabs, undo, backups and the timesheet. That includes what each form was opened on,
   that erasing leaves no copy behind, and that today's unsaved typing is kept.
 - That the times to reach zero or to forfeit nothing are given when there are such times, and working
@@ -175,6 +183,7 @@ These are the page's rules. Your employer may see them differently.
   itself. A day that stops at `25:30` is a past day from midnight, and so counts from then.
 - Breaks that you type ahead are taken as your plan, but don't keep you once the hours are done.
 - The times to reach zero or to forfeit nothing appear only if they're exact.
+- While you're at work, the time that's "done" is after any missing break, but before the maximum.
 - **The buttons always work,** and are those for what your times say that you're doing this minute.
   Pressing one drops all of today's times that are later than now, and then stamps. The page says which
   it dropped, and one Undo puts everything back.
