@@ -90,6 +90,16 @@ pub fn offers(forecast: Forecast, loss: Loss, now: Time) -> List<Offer> {
   dates = open_days(forecast, loss)
   fridays = dates.filter(date => date.weekday() == friday)
   var found = offers_for(fridays, forecast, loss, now)
+  prove every offer in found { offer.date.weekday() == 5 }
+  prove found.is_empty() or has_friday(found)
+  prove every date in dates {
+    if date.weekday() == 5 { fridays.has(date) }
+  }
+
+  prove every date in dates {
+    if date.weekday() == 5 and can_help(date, forecast, loss, now) { is_offered(date, found) }
+  }
+
   if found.is_empty() { found = offers_for(dates, forecast, loss, now) }
 
   spec unsorted = found

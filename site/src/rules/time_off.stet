@@ -48,6 +48,9 @@ pub proof fn booking_costs_the_hours(
 
 // Returns how far the loss would fall. A day with time off in it gains no extra.
 pub fn saving(date: Date, is_half_day: Bool, forecast: Forecast, loss: Loss, now: Time) -> Int {
+  // Whatever the maximum is, a whole workday saves something.
+  claim if not is_half_day and loss.amount > 0 and forecast.log.owed_on(date) > 0 { result > 0 }
+
   min(loss.amount, cost(date, is_half_day, forecast.log) + forecast.gain_on(date, now))
 }
 
