@@ -143,6 +143,8 @@ pub fn Forecast.next_loss(self, now: Time) -> Loss? {
   prove gain == @gain(now)
   for i, statement in @months[..months_of_warning] {
     invariant @reached_at_pace(i, now) == @months[i].closing + @months[i].forfeited + gain
+
+    // No earlier month loses anything, at her pace or in its statement.
     invariant every j in 0..i {
       @lost_at_pace(@months[j].month, now) == 0 and @months[j].forfeited == 0
     }
