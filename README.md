@@ -22,7 +22,8 @@ example there.
 - **Settings** has dated contract changes, such as a move to part time, your usual extra and your
   notice, and backups and a timesheet.
 
-Undo and Redo are at the top right. They last until a reload, or until another tab saves.
+Undo and Redo are at the top right. They keep your last 50 changes, until a reload or until another
+tab saves.
 
 ## The daily maximum
 
@@ -69,7 +70,7 @@ and a maximum of 6h:
 ## The rules that it keeps
 
 These are proved for every input, about the functions in site/src/rules and site/src/forms that the
-page calls.
+page calls. "Only tested", below, says where the proofs stop.
 
 The balance:
 
@@ -83,16 +84,17 @@ The balance:
 - **A day of paid leave leaves the balance unchanged,** as does a public holiday or a sick day. A
   flex day off costs exactly that day's hours. A half day covers its half, and a day with no leave
   is paid none.
-- **No day is credited more than its contract's daily maximum,** in a statement or at your pace, unless
-  its paid absence alone is more. Then it's credited just that. Only what's over is cut, after any missing
-  break, and **with no maximum, nothing is cut** from a day, your pace, an offer or a time to stop.
+- **No day is credited more than its contract's daily maximum,** in a statement or at your pace. The one
+  exception is a day whose paid absence alone is over the maximum, which is credited just that absence.
+- A missing break is deducted first, and then only what's over the maximum is cut. **With no maximum,
+  nothing is cut** from a day, your pace, an offer or a time to stop.
 - No more than the limit is carried over. Nothing is forfeited that could have been kept, and a
   deficit is never written off.
 - The minutes worked are just those that your times put at work, and the rest between the start and
   the stop are breaks.
-- The balance so far has every past day and no later one. It has today just if that's wholly off or
-  its stop has come, so **today's work is never in it before its stop.** Every past day that lacks its
-  times or its stop is marked as needing them.
+- The balance so far counts every past day of the log, and no future one. Today counts once its stop
+  has come, or if it's wholly off, so **today's work is never in the balance before its stop.**
+- A past day is marked as needing times if it has no stop, and either work was due or you had started.
 
 Changing the log:
 
@@ -102,20 +104,22 @@ Changing the log:
 - Saving a day changes no other, except that a repeat fills each half that's still work, on the later
   days in its range that have contract hours and no times. **On its later days, a repeat never replaces
   times, a note or another absence, and leaves no work due on a day without times.**
-- Stamping a time or booking an offer changes only that day. An offer is booked just if it's on a
-  workday that's still free, respects your notice and can be paid for.
+- Stamping a time or booking an offer changes only that day. An offer is booked if its workday is still
+  free, respects your notice and wouldn't overdraw you. Otherwise it's refused.
 - **Booking a plan or an offer never puts you in deficit, or deeper in one,** on any day of the plain
   forecast, whatever your usual extra.
-- **Booking a plan changes only free workdays that respect your notice, all of them or none, and saves
-  exactly what it said.** It's booked just if it's still the plan that your log gives.
+- **A plan books all of its days or none, and they're free workdays that respect your notice.** It's
+  booked if it's still the plan that your log gives, and refused otherwise. The warned month's loss, at
+  your pace, then falls by **exactly what the plan said it would save.**
 - **Neither your extra nor your notice changes a statement,** or the balance that's read from it, and
   saving them changes nothing else in the log.
 - **A stamp never changes which earlier minutes were work,** whatever is typed ahead. A day's first
   stamp starts it at that minute. Once you've started, every stamp takes effect and leaves no later time.
-- A form replaces a day, a contract or the starting point only if that's still what it was opened on.
-- A day's or a contract's form that's refused changes nothing. If its fields can be read, it's refused
-  only for that, or for a date that's missing, taken or out of range.
-- "Erase everything" does nothing until you confirm it, and nor does replacing your log with a backup.
+- A form won't replace a day, a contract or the starting point that has changed since the form showed it.
+- A day's or a contract's form that's refused changes nothing. It's refused only for such a change, a
+  field that can't be read, or a date that's missing, taken or out of range.
+- "Erase everything" does nothing until you confirm it. Nor does the step that replaces your log with
+  a backup, but it's only tested that a restore takes that step whenever you have a log.
 
 The advice:
 
@@ -123,18 +127,20 @@ The advice:
   that today asks for, even with a break typed ahead. There's none if the maximum wouldn't credit that
   work. If you follow it with the buttons, keeping to your typed breaks and coming straight back from one
   with no end, the day comes to what it supposed.
-- What today is said to be over the maximum is the part of its work so far that isn't credited.
+- The time that today's panel calls over the maximum is just what the maximum cuts from your work so far.
 - The warning against staying on names the first minute that would leave you short again.
-- The measured extra, and what each day is credited at your pace, are as given above.
+- Averaging your measured extra, and adding an extra to one day, follow "Days off at your pace" above.
+  **It's only tested that the forecast adds your extra to the right days.** Every loss and saving in
+  these rules is proved of that forecast, and so relies on those tests.
 - You're warned of the first loss at your pace in the first three months of the forecast, if there is
   one. That's never later than a loss that those months' statements show.
-- Time off that's offered is on a free workday after your notice, and no later than the loss. It costs
-  and saves what it says. Every such Friday that saves something and wouldn't overdraw you is among the
-  offers, and if there's none, every other such workday. They're in order of what they save, and then
-  the latest first. It's an afternoon just if the whole day would overdraw you or save no more.
-- If such a workday is left and nothing is offered, taking it off would overdraw you.
+- An offer is on a free workday, between the end of your notice and the loss. It costs and saves what it
+  says. It's for the afternoon when the whole day would overdraw you or save no more, and only then.
+- Of those workdays, every Friday that saves something and wouldn't overdraw you is offered. If no Friday
+  will do, every other day that will is offered. Those that save most come first, and of those the latest.
+- If one of those workdays is left and nothing is offered, taking it off would overdraw you.
 - The plan's days are in date order, and it never stops while its month loses something and an offer
-  is left.
+  is left. Other days off may sometimes save more than the plan does.
 
 ### Checked on every call
 
@@ -154,11 +160,12 @@ calendar, and the two about confirming on its experimental model of a page. So t
 
 - Reading what you type, which includes refusing `7.30`, and a maximum that's out of range.
 - Reading the device's clock, and picking a weekday's hours from a contract.
-- Telling which days are ordinary, and using a typed extra in place of the measured one.
+- For your pace, telling which days are ordinary and which have a stop, choosing between a typed extra
+  and the measured one, and adding it to the forecast until its first month ends.
 - That it's the first offer that the plan takes at each step, and adding up what the plan uses.
 - That the page gives the rules the right log, month and time, and all that it draws. Page tests read
-  the figures, the timeline and the chart back. It shows only the best five offers. Whether the warning
-  says "at your pace" is part of that.
+  the figures, the timeline and the chart back, and whether the warning says "at your pace". The page
+  shows only the best five offers.
 - Storage, several tabs, undo, backups and the timesheet. That includes what each form was opened on,
   that erasing leaves no copy behind, and that today's unsaved typing is kept.
 - That the times to reach zero or to forfeit nothing are given when there are such times, and working
