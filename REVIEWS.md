@@ -58,3 +58,59 @@ These look deliberate, but each could hurt. I saw them all.
 - **Should a replaced log be easier to get back?** Undo keeps 50 changes, and each time typed for today is
   one, so 55 of them put the log from before a restore out of reach. A log that can't be read is replaced
   by a backup without a question, and its copy is kept but no longer offered for download.
+
+## 8 January 2027, a second look, at b09c7ec
+
+I drove the released page in Chromium, by mouse, keys and touch, and looked where the review above didn't.
+I found one small bug, in booking a plan. The code is unchanged, so the two bugs above are still open.
+
+- I took about 2,000 random steps over the ends of months, a new year and a leap day. Today's fields held
+  the saved times, each run's figures matched a fresh tab's, and Undo led all the way back.
+- I killed the browser just after a stamp, set the clock back, froze a tab, came Back to an old page, and
+  saved in two tabs at once. Nothing was lost. Full or blocked storage is reported, and erasing left no copy.
+- I tried impossible dates for a repeat, restoring one file twice, sorting 88 statements, a timesheet
+  with a deficit, dark mode, and pressing buttons straight from a field. At 320 px wide, a second break
+  makes the labels of today's fields overlap a little.
+
+Unless it says otherwise, each case has the first screen's contract, and a log from Monday 1 March 2027 at 0h.
+
+### Bugs
+
+**3. "Book it", pressed straight after typing a time, books a plan that she wasn't shown.**
+
+- Input: a phone of 390 × 844, and a log that opens at +13h. It's 16:00 on 1 March, and she has been at
+  work since 08:00, with lunch from 12:00 to 12:30. She types `1830` in "Stopped", and with the cursor still
+  there, taps "Book it" under "Take the afternoon of Friday 26 March off. That uses 4h of your balance".
+- Right answer: nothing is booked, and she's told that the plan is out of date, since her stop changes it.
+  README.md says: "If it's no longer the plan that your log gives, nothing is booked, and the page says so."
+- What it did: it booked all of 26 March, which uses 8h, and said "You have Friday 26 March off." Undo
+  takes that back. It did the same by touch at 820 px wide, and by mouse at 800. At 360, 412, 1000, 1280 and
+  1920 px, the press booked nothing and said nothing.
+- It can be another month. Open at +11h, with a limit of 5h from 1 April, and type `1500` on that phone.
+  The same offer of the afternoon of 26 March then booked all of Friday 30 April.
+
+### For the owner to decide
+
+These look deliberate, but each could hurt. I saw them all.
+
+- **Should a loss that can't be helped hide a larger one that can?** The log opens on 11 March at +40h 05m,
+  the limit falls from 40h to 10h on 1 April, and her notice is 21 days. That day the advice has only March's
+  5m, and offers nothing. Opening at +40h, it warns of April's 30h and plans four Fridays. By 1 April, when
+  she is warned, her notice rules out two of them.
+- **Which terms should "Add a change" begin with?** It's 10 March, and 6h days are saved from 1 April. She adds
+  a change, dates it 15 March and types only a daily maximum. The form still has April's hours, so she's
+  part time from 15 March. And the maximum ends on 1 April. Neither is pointed out.
+- **Should a run of days off be correctable as a run?** With paid leave from 8 to 12 March, she changes 8 March
+  to flex time off, repeated until 12 March. Only 8 March changes, so the forecast falls by 8h and not 40h, and
+  nothing says that four days were passed over. "Clear day" also takes one day at a time.
+- **Should leave follow a change of workdays?** Working Monday to Thursday, she marks leave from 8 to 19 March,
+  and then moves to Tuesday to Friday from 8 March. The Fridays aren't leave, so each costs 8h, and is pointed
+  out only once it's past.
+- **Should work on a public holiday count?** Marking a day with 08:00 to 13:00 as a holiday hides its times,
+  and saving erases them without a word. There's no way to have both the holiday's 8h and the work.
+- **Should a distant deficit block today's offer, or be named?** The log opens at +13h, and 27 and 28 December
+  are flex days. 3h will be lost in March, but nothing is offered, and beside the +13h the advice says only
+  "Your balance can't pay for a day or an afternoon off yet."
+- **Should a time take a comma?** The time fields ask a phone for its decimal keypad, which in many countries
+  has only a comma. `8,30` is refused, though lengths take a comma. `830` works, but `2530` is refused too.
+  I didn't try a real phone.
