@@ -36,13 +36,11 @@ tab saves.
 - A day that's cut says by how much, and so does the timesheet's last column. While you're at work,
   today's panel says how far you're over.
 
-**A question for the owner: should a maximum below a day's contract hours be refused?** It's accepted,
-since any length from 1h to 24h is. But then "no day is credited more than the maximum" clashes with
-"a day of paid leave leaves the balance unchanged", and the page keeps the older rule. With 8h owed
-and a maximum of 6h:
+**A maximum below a day's contract hours is accepted, and paid absence is never cut.** With 8h owed and
+a maximum of 6h:
 
-- **Paid absence is never cut.** A day of leave is credited 8h. A half day covers its half, and work
-  is credited only as far as the maximum leaves room.
+- A day of leave is credited 8h. A half day covers its half, and work is credited only as far as the
+  maximum leaves room.
 - A workday falls at least 2h short, in the forecast too, and has no time to go home.
 - An offer uses what it takes off that forecast, so 6h for a whole day and 2h for an afternoon. Few
   are made while the forecast sinks, since time off would deepen a later deficit.
@@ -219,15 +217,51 @@ These are the page's rules. Your employer may see them differently.
   already marked stay. The editor's count includes the days of which it fills only half.
 - A bare time such as `5` or `5:30` is in the afternoon if it would otherwise come before the start.
   One in full, such as `05:30` or `10:45`, is taken as it stands. To stop at 01:30 the next morning,
-  type `25:30`. A start of `1` is 01:00, and one of `7.30` is 07:30.
+  type `25:30`. A start of `7.30` is 07:30.
 - A length such as `7.5`, `7.75` or `8.00` is decimal hours, `3 20` is `3:20`, and a balance of `320` is
   hours. **Every field refuses a length such as `7.30`,** with no unit and exactly two digits, 01 to 59,
   after its point or comma. The message shows both ways to say it, here `7:30` and `7.30h`.
-- Clock changes are ignored, so a shift across one is an hour out.
 - Today's times that can't be saved yet are kept until midnight, unless its saved times change, and
   the browser asks before you leave them. Other forms keep nothing until you press their button.
 - If another tab has changed a day, a contract, the starting point, or your extra or notice since you
   opened its form, your save is refused, and the page says so.
+
+## Limits
+
+These are settled, and the page is meant to behave this way.
+
+Times:
+
+- A start of `1` is 01:00, even after a morning off, and nothing warns you. Type `13` or `1pm`.
+- A time takes no comma, so `8,30` is refused. So is `2530`, since a time past midnight needs its colon.
+- Two days' times may overlap, and the minutes that they share are credited twice, with no warning. A stop
+  that's typed as `27:30` is in the balance from midnight.
+- Clock changes are ignored, so a shift across one is an hour out.
+- A bare number in a minimum break is minutes, so `1` is one minute. In a contract's other fields, it's hours.
+
+Absences:
+
+- A run of days off is corrected or cleared a day at a time. Repeating another absence over it changes only
+  its first day, and doesn't say that the others were passed over.
+- Leave doesn't follow a change of workdays. A day that becomes a workday within a run of leave is owed in
+  full, and is pointed out only once it's past.
+- Work on a public holiday can't be credited on top of the holiday. Marking a whole day as any absence hides
+  its times, and saving erases them without a word.
+
+Advice:
+
+- The plan takes the best offer at each step, and doesn't look for the days that would save most together.
+- Only the first loss is pointed out. A small one that can't be helped hides a larger one in a later month,
+  until its own month is over.
+- A deficit on any day of the forecast, even months away, can block an offer. The advice then says only that
+  your balance can't pay, and doesn't name the day.
+
+Getting a log back:
+
+- Only Undo brings back a log that a restore replaced. It keeps 50 changes, and each time that you type for
+  today is one.
+- A backup replaces a log that can't be read without asking. Its copy stays in the browser, but is no longer
+  offered for download.
 
 ## The code
 
