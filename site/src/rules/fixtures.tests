@@ -38,6 +38,7 @@ pub fn stopping_at(digits: Int) -> Entry { worked([800, 1200, 1230, digits]) }
 pub fn february(day: Int) -> Date { Date { year: 2027, month: 2, day } }
 pub fn march(day: Int) -> Date { Date { year: 2027, month: 3, day } }
 pub fn april(day: Int) -> Date { Date { year: 2027, month: 4, day } }
+pub fn may(day: Int) -> Date { Date { year: 2027, month: 5, day } }
 
 pub fn full_time_from(start: Date, opening: Amount = 0) -> Logbook {
   Logbook { start, opening, first_contract: full_time }

@@ -1,6 +1,11 @@
-import test_tabs { css, in_row, open_tab }
+import test_tabs { BrowserTab, css, in_row, open_tab }
+import time { Date }
+import ../dates
 import ../pages { balance, busy_week, open_at, open_with, shown, tile }
-import ../rules/fixtures { april, at, capped_from, full_time_from, long_day, march, part_time }
+import ../rules/contract { Contract }
+import ../rules/fixtures {
+  april, at, capped_from, full_time, full_time_from, long_day, march, may, part_time,
+}
 
 with test_tabs
 
@@ -140,4 +145,47 @@ test "each day has its own contract's maximum, and a backup keeps them" {
   other.add_file("backup.json", "application/json", tab.downloads()[0].body)
   other.type(css("input[type=file]"), "backup.json")
   expect shown(other, ".day .signed") == "+2h | +1h" and balance(other) == "+3h"
+}
+
+const six_hour_days = Contract { ..full_time, hours: [360, 360, 360, 360, 360, 0, 0] }
+
+// It's 10 March.
+fn add_change_with_six_hours_from(from: Date) -> BrowserTab {
+  var log = full_time_from(march(1))
+  log.change_contract(from, six_hour_days)
+  tab = open_at(march(10), at(900), log)
+  for button in ["Settings", "Add a change"] { tab.click(button) }
+  tab
+}
+
+fn workdays(tab: BrowserTab) -> List<Text> { dates.weekday_names[..5].map(name => tab.value(name)) }
+
+fn owed_in(tab: BrowserTab, months_ahead: Int) -> Text {
+  tab.click("Overview")
+  for _ in 0..months_ahead { tab.click("Next month") }
+  owed = tab.texts(css(".sum dd"))[2]
+  tab.click("Settings")
+  owed
+}
+
+test "a new change takes the hours of its own date, apart from those that she typed" {
+  (friday, owed) = each((none, "132h"), (some("4h"), "122h"))
+  tab = add_change_with_six_hours_from(may(1))
+  if friday is some(text) { tab.type("Friday", text) }
+  tab.type("In force from", "2027-07-01")
+  tab.type("Daily maximum", "10h")
+  expect workdays(tab) == ["6h", "6h", "6h", "6h", friday else "6h"]
+  tab.click("Save")
+  expect tab.texts(css("article p"))[0].ends_with("The daily maximum is 10h.")
+  expect owed_in(tab, 4) == owed
+}
+
+test "a new change that's dated earlier doesn't make her part time too soon" {
+  tab = add_change_with_six_hours_from(april(1))
+  tab.type("In force from", "2027-03-15")
+  tab.type("Daily maximum", "10h")
+  expect workdays(tab) == ["8h", "8h", "8h", "8h", "8h"]
+  tab.click("Save")
+  expect tab.texts(css("article p")).map(text => text.contains("maximum")) == [false, true, false]
+  expect owed_in(tab, 0) == "184h" and owed_in(tab, 1) == "132h"
 }
