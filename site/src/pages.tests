@@ -1,5 +1,5 @@
 // Helpers for the page tests. A tab's clock starts on Monday 1 March 2027, at 09:00.
-import json
+import json { Json }
 import test_tabs { BrowserTab, css, open_blank_tab, open_tab, wait }
 import time { Date }
 import ./rules/entry { Entry }
@@ -25,6 +25,12 @@ pub fn open_at(today: Date, now: Time, log: Logbook) -> BrowserTab {
 // This is another tab's save. A tab that the browser has put to sleep doesn't hear of one.
 pub fn store_log(tab: BrowserTab, log: Logbook, is_heard: Bool = true) {
   tab.store(:unsent, "flexible-hours", "\{\"log\":{json.encode(log)}}", is_heard: is_heard)
+}
+
+data Stored is Json { log: Logbook? = none }
+
+pub fn stored_log(tab: BrowserTab) -> Logbook? {
+  json.try_decode<Stored>(try tab.stored(:unsent, "flexible-hours"))?.log
 }
 
 pub fn shown(tab: BrowserTab, selector: Str) -> Text { tab.texts(css(selector)).join(" | ") }

@@ -1,5 +1,5 @@
 import test_tabs { BrowserTab, css, in_row, open_tab, wait }
-import ./pages { open_with, shown, store_log, tile }
+import ./pages { open_with, shown, store_log, stored_log, tile }
 import ./rules/fixtures { april, full_time, full_time_from, march, part_time, running, worked }
 
 with test_tabs
@@ -226,10 +226,6 @@ fn Elsewhere.apply(self, edit book: Logbook) {
     :opening => book.opening = 790
     :notice => book.preferences.notice = 7
   }
-}
-
-fn stored_log(tab: BrowserTab) -> Logbook? {
-  json.try_decode<Saved>(try tab.stored(:unsent, storage_key))?.log
 }
 
 test "a form is saved unless that would replace what she hasn't seen, and then she's told" {
