@@ -25,6 +25,16 @@ example there.
 Undo and Redo are at the top right. They keep your last 50 changes, until a reload or until another
 tab saves.
 
+## Contract changes
+
+- **A new change alters only the terms that you edit.** Every other term follows the contract in force on
+  the date that you choose, even if another tab changes that. While the date is blank, nothing moves.
+- Each weekday's hours is a term, and so are the carryover limit and the daily maximum. The break rules
+  together are one, with whether they're phased.
+- A term is edited once you type in it, even if you type just what it showed. An empty row for a break
+  rule isn't an edit.
+- Redating a saved change keeps its terms.
+
 ## The daily maximum
 
 - A contract may have a **daily maximum,** from 1h to 24h. Blank means none, as in a new log, an old log

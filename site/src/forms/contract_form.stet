@@ -9,7 +9,11 @@ import ./typed { Problem }
 
 pub data BreakRuleDraft { after: Text = "", minimum: Text = "" }
 
-// `opened` is the contract that the fields began with.
+// A part of a contract that she can edit by itself. Weekdays count from 0, for Monday.
+pub type Term = hours(weekday: Int) | breaks | carryover_limit | daily_maximum
+
+// `opened` is the contract that the fields began with. A term is `edited` once she has typed in it,
+// even if she typed just what it showed.
 pub data ContractDraft {
   opened: Contract,
   hours: List<Text>,
@@ -17,6 +21,7 @@ pub data ContractDraft {
   is_phased: Bool,
   carryover_limit: Text,
   daily_maximum: Text,
+  edited: Set<Term> = Set(),
 } where hours.size == 7
 
 pub fn ContractDraft.of(contract: Contract) -> ContractDraft {
@@ -31,6 +36,26 @@ pub fn ContractDraft.of(contract: Contract) -> ContractDraft {
     carryover_limit: contract.carryover_limit.map(limit => minutes.length(limit)) else "",
     daily_maximum: contract.daily_maximum.map(maximum => minutes.length(maximum)) else "",
   }
+}
+
+// Shows the terms of `contract`, apart from those that she has edited.
+pub fn ContractDraft.follow(edit self, contract: Contract) {
+  fields = ContractDraft.of(contract)
+  for i, text in fields.hours {
+    if not @edited.has(:hours(i)) { @hours[i] = text }
+  }
+
+  if not @edited.has(:breaks) {
+    (@break_rules, @is_phased) = (fields.break_rules, fields.is_phased)
+  }
+
+  if not @edited.has(:carryover_limit) { @carryover_limit = fields.carryover_limit }
+  if not @edited.has(:daily_maximum) { @daily_maximum = fields.daily_maximum }
+}
+
+// An empty row isn't a rule, so adding or removing one edits nothing.
+pub fn ContractDraft.remove_break_rule(edit self, row: Int) {
+  if not @break_rules.remove(row).is_blank() { @edited.add(:breaks) }
 }
 
 pub fn ContractDraft.to_contract(self) -> Contract fails Problem {
@@ -158,14 +183,27 @@ pub fn ContractDraft.save(self, edit log: Logbook, target: Target, from: Date?) 
       and identical(log.contract_changes, old log.contract_changes)
   }
 
-  // A change takes effect on its day and leaves its old one, and the others stay as they were.
-  claim if succeeds and target != :first and from is some(day) {
+  // A saved change gets the form's terms, wherever it's moved to.
+  claim if succeeds and target is :change(_) and from is some(day) {
     log.contract_changes.get(day) == @to_contract()
-      and log.first_contract == old log.first_contract
-      and every other: Date {
-        kept = if target == :change(other) { none } else { (old log).contract_changes.get(other) }
-        other == day or log.contract_changes.get(other) == kept
-      }
+  }
+
+  // A new one gets the terms that she edited, and alters no other.
+  claim if succeeds and target == :new and from is some(day) {
+    log.contract_changes.get(day) is some(saved) and every term: Term {
+      term.is_same(
+        saved,
+        if @edited.has(term) { @to_contract() } else { (old log).contract_on(day) },
+      )
+    }
+  }
+
+  // A change leaves its old day, and the others stay as they were.
+  claim if succeeds and target != :first and from is some(day) {
+    log.first_contract == old log.first_contract and every other: Date {
+      kept = if target == :change(other) { none } else { (old log).contract_changes.get(other) }
+      other == day or log.contract_changes.get(other) == kept
+    }
   }
 
   // No day before a change gets other terms. If the change was moved, that's before both its dates.
@@ -195,5 +233,28 @@ pub fn ContractDraft.save(self, edit log: Logbook, target: Target, from: Date?) 
   }
 
   if target is :change(previous) { log.remove_contract_change(previous) }
-  log.change_contract(date, terms)
+
+  // What she left alone comes from the log, since another tab may have changed it unheard.
+  kept = if target == :new { with_edits(log.contract_on(date), terms, @edited) } else { terms }
+  log.change_contract(date, kept)
+}
+
+fn with_edits(take contract: Contract, form: Contract, edited: Set<Term>) -> Contract {
+  for i, owed in form.hours {
+    if edited.has(:hours(i)) { contract.hours[i] = owed }
+  }
+
+  if edited.has(:breaks) { contract.breaks = form.breaks }
+  if edited.has(:carryover_limit) { contract.carryover_limit = form.carryover_limit }
+  if edited.has(:daily_maximum) { contract.daily_maximum = form.daily_maximum }
+  contract
+}
+
+spec fn Term.is_same(self, one: Contract, other: Contract) -> Bool {
+  match self {
+    :hours(weekday) => one.hours.get(weekday) == other.hours.get(weekday)
+    :breaks => one.breaks == other.breaks
+    :carryover_limit => one.carryover_limit == other.carryover_limit
+    :daily_maximum => one.daily_maximum == other.daily_maximum
+  }
 }

@@ -33,7 +33,9 @@ test "a daily maximum is from 1h to 24h, or blank" {
 
 test "moving a change rewrites only the days between its two dates" {
   var log = full_time_from(march(1))
-  draft = ContractDraft.of(part_time)
+  var draft = ContractDraft.of(part_time)
+  for weekday in 0..7 { draft.edited.add(:hours(weekday)) }
+  draft.edited.add(:carryover_limit)
   mondays = [march(1), march(8), march(15), march(22)]
   draft.save(edit log, :new, march(15))
   expect mondays.map(date => log.owed_on(date)) == [480, 480, 360, 360]

@@ -21,7 +21,7 @@ pub view ContractFields(edit draft: ContractDraft) {
       for i, name in dates.weekday_names key i {
         <label>
           {dates.abbreviated(name)}
-          <input aria-label={name} placeholder="off" value={edit @draft.hours[i]}/>
+          <input aria-label={name} placeholder="off" value={edit @draft.hours[i]} on.input={@draft.edited.add(:hours(i))}/>
         </label>
       }
     </div>
@@ -34,7 +34,7 @@ pub view ContractFields(edit draft: ContractDraft) {
     </small>
   </fieldset>
   <BreakRuleFields draft={edit @draft}/>
-  <fieldset>
+  <fieldset on.input={@draft.edited.add(:carryover_limit)}>
     <legend>"Carryover limit"</legend>
     <div class="sentence">
       <span>"At most"</span>
@@ -46,7 +46,7 @@ pub view ContractFields(edit draft: ContractDraft) {
       <span>"passes into the next month"</span>
     </div>
   </fieldset>
-  <fieldset>
+  <fieldset on.input={@draft.edited.add(:daily_maximum)}>
     <legend>"Daily maximum"</legend>
     <div class="sentence">
       <span>"At most"</span>
@@ -57,7 +57,7 @@ pub view ContractFields(edit draft: ContractDraft) {
 }
 
 view BreakRuleFields(edit draft: ContractDraft) {
-  <fieldset tabindex="-1">
+  <fieldset tabindex="-1" on.input={@draft.edited.add(:breaks)}>
     <legend>"Minimum breaks"</legend>
     for i, _ in @draft.break_rules key i {
       <div class="sentence">
@@ -69,7 +69,7 @@ view BreakRuleFields(edit draft: ContractDraft) {
           type="button"
           class="ghost icon"
           aria-label="Remove rule {i + 1}"
-          on.click={_ = @draft.break_rules.remove(i)}
+          on.click={@draft.remove_break_rule(i)}
         >
           <Icon name={icons.x}/>
         </button>

@@ -84,6 +84,14 @@ view ContractEditor(log: Logbook, target: Target, today: Date, on.close) {
     ContractDraft.of(if @from is some(date) { log.contract_on(date) } else { log.first_contract })
   var problem: Text? = none
   live title = if target == :new { "Add a contract change" } else { "Correct this contract" }
+  live in_force = @from.map(date => log.contract_on(date))
+
+  task follow_the_date {
+    run while target == :new
+    restart on @in_force
+
+    if @in_force is some(contract) { @draft.follow(contract) }
+  }
 
   fn save(typed: ContractDraft, replaced: Target, date: Date?) {
     state.change(book => typed.save(edit book, replaced, date)) catch e {

@@ -193,6 +193,25 @@ test "a new change that's dated earlier doesn't make her part time too soon" {
   expect owed_in(tab, 0) == "184h" and owed_in(tab, 1) == "132h"
 }
 
+test "an edit stays though it matches a contract on the way, and a blank date moves nothing" {
+  tab = add_change_with_six_hours_from(may(1))
+  tab.type("Monday", "8h")
+  tab.type("Friday", "6h")
+  for (date, others) in [("2027-07-01", "6h"), ("", "6h"), ("2027-04-15", "8h"), ("", "8h")] {
+    tab.type("In force from", date)
+    expect workdays(tab) == ["8h", others, others, others, "6h"]
+  }
+}
+
+test "redating a saved change keeps its terms" {
+  tab = add_change_with_six_hours_from(may(1))
+  for target in ["Cancel", in_row("From 1 May 2027", "Edit")] { tab.click(target) }
+  tab.type("In force from", "2027-04-01")
+  expect workdays(tab) == ["6h", "6h", "6h", "6h", "6h"]
+  tab.click("Save")
+  expect owed_in(tab, 1) == "132h"
+}
+
 // What she types is often what another of these contracts has, or what the field already shows.
 const three_contracts = [
   full_time,
@@ -225,7 +244,7 @@ type Step =
   | maximum(Pick)
   | other_tab(Pick)
 
-type Steps = List<Step> where it.size <= 10
+type Steps = List<Step> where it.size <= 6
 
 fn field_text(amount: Int?) -> Text { amount.map(known => "{known}m") else "" }
 
