@@ -34,6 +34,8 @@ tab saves.
 - A term is edited once you type in it, even if you type just what it showed. An empty row for a break
   rule isn't an edit.
 - Redating a saved change keeps its terms.
+- If a later change is saved, a contract's form names the last day on which its terms apply. The later
+  change isn't altered, so a new maximum ends there unless that change has it too.
 
 ## The daily maximum
 

@@ -129,6 +129,16 @@ pub fn Target.suggested_date(self, today: Date, start: Date) -> Date? {
   }
 }
 
+// Returns the last day on which terms from `from` would apply, if a later change is saved.
+pub fn Target.last_day(self, log: Logbook, from: Date?) -> Date? {
+  later = log.contract_changes.keys().filter(day => match self {
+    :first => true
+    else => self != :change(day) and from is some(date) and day > date
+  })
+
+  later.min()?.plus_days(-1)
+}
+
 // Returns whether the log still has the contract that this form was opened to correct.
 fn ContractDraft.is_current(self, log: Logbook, target: Target) -> Bool {
   match target {

@@ -120,6 +120,11 @@ view ContractEditor(log: Logbook, target: Target, today: Date, on.close) {
       if target != :first {
         <label>"In force from" <input type="date" value={edit @from}/></label>
       }
+      if target.last_day(log, @from) is some(last) {
+        <p class="muted until">
+          "These terms apply until {dates.with_year(last)}, the day before your next change."
+        </p>
+      }
       <ContractFields draft={edit @draft}/>
       <ProblemNote message={@problem}/>
       <footer>

@@ -188,6 +188,7 @@ test "a new change that's dated earlier doesn't make her part time too soon" {
   tab.type("In force from", "2027-03-15")
   tab.type("Daily maximum", "10h")
   expect workdays(tab) == ["8h", "8h", "8h", "8h", "8h"]
+  expect shown(tab, ".until").starts_with("These terms apply until 31 March 2027,")
   tab.click("Save")
   expect tab.texts(css("article p")).map(text => text.contains("maximum")) == [false, true, false]
   expect owed_in(tab, 0) == "184h" and owed_in(tab, 1) == "132h"
@@ -210,6 +211,30 @@ test "redating a saved change keeps its terms" {
   expect workdays(tab) == ["6h", "6h", "6h", "6h", "6h"]
   tab.click("Save")
   expect owed_in(tab, 1) == "132h"
+}
+
+test "a contract's form names the day before the next change, apart from the one being moved" {
+  (opener, date, last) = each(
+    ("Add a change", "2027-03-31", "31 March"),
+    ("Add a change", "2027-04-02", "30 April"),
+    ("Add a change", "2027-05-02", ""),
+    ("Add a change", "", ""),
+    (in_row("From 1 April 2027", "Edit"), "2027-03-15", "30 April"),
+    (in_row("From 1 May 2027", "Edit"), "2027-03-15", "31 March"),
+    (in_row("From 1 May 2027", "Edit"), "2027-04-15", ""),
+    (in_row("First contract", "Edit"), "", "31 March"),
+  )
+  var log = full_time_from(march(1))
+  for from in [may(1), april(1)] { log.change_contract(from, part_time) }
+  tab = open_with(log)
+  for target in ["Settings", opener] { tab.click(target) }
+  if tab.is_visible("In force from") { tab.type("In force from", date) }
+  expect shown(tab, ".until")
+    == if last == "" {
+      ""
+    } else {
+      "These terms apply until {last} 2027, the day before your next change."
+    }
 }
 
 // What she types is often what another of these contracts has, or what the field already shows.
