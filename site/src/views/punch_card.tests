@@ -1,7 +1,8 @@
 import test_tabs { BrowserTab, css, open_blank_tab, open_tab, wait }
-import ../pages { balance, open_at, open_with, shown, tile }
+import ../pages { balance, open_at, open_with, shown, stored_log, tile }
 import ../rules/entry { Entry }
 import ../rules/fixtures { at, full_time_from, march, running, worked }
+import ../rules/shift { Shift }
 
 with test_tabs
 
@@ -258,3 +259,26 @@ test "around each typed time, the buttons suit the minute, work, and name what t
     }
   }
 }
+
+fn type_and_tab(tab: BrowserTab, label: Str, text: Str) {
+  tab.type(label, text)
+  tab.press("tab")
+}
+
+test "a break that's typed below an empty row is saved whole, and so is a later one above it" {
+  tab = open_day(Entry { shift: running([800]) }, 1020)
+  tab.click("Add a break")
+  type_and_tab(tab, "Break 2 from", "10:00")
+  type_and_tab(tab, css("input:focus"), "10:15")
+  expect every_field(tab) == ["08:00", "", "", "10:00", "10:15", ""]
+  expect saved_times(tab) == running([800, 1000, 1015]) and buttons(tab) == at_work
+  expect shown(tab, ".headline") == "You can go home at 16:30"
+  wait(2h + 40m)
+  type_and_tab(tab, "Break 1 from", "12:00")
+  type_and_tab(tab, css("input:focus"), "12:30")
+  expect every_field(tab) == ["08:00", "12:00", "12:30", "10:00", "10:15", ""]
+  expect saved_times(tab) == running([800, 1000, 1015, 1200, 1230])
+  expect shown(tab, ".headline") == "You can go home at 16:45"
+}
+
+fn saved_times(tab: BrowserTab) -> Shift? { stored_log(tab)?.entry_on(march(2)).shift }
