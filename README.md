@@ -233,6 +233,8 @@ These are the page's rules. Your employer may see them differently.
 - A length such as `7.5`, `7.75` or `8.00` is decimal hours, `3 20` is `3:20`, and a balance of `320` is
   hours. **Every field refuses a length such as `7.30`,** with no unit and exactly two digits, 01 to 59,
   after its point or comma. The message shows both ways to say it, here `7:30` and `7.30h`.
+- **While you type today's times, none moves to another field.** Breaks may be in any rows, in any order.
+  They're put in order after a reload, or when a button, Undo or another tab changes the times.
 - Today's times that can't be saved yet are kept until midnight, unless its saved times change, and
   the browser asks before you leave them. Other forms keep nothing until you press their button.
 - If another tab has changed a day, a contract, the starting point, or your extra or notice since you

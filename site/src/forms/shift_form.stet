@@ -23,6 +23,20 @@ pub fn ShiftDraft.of(saved: Shift?) -> ShiftDraft {
   }
 }
 
+// Writes each time in full, in the field where it was typed.
+pub fn ShiftDraft.tidied(self) -> ShiftDraft {
+  start = typed.time_of_day(@start) else return self
+  ShiftDraft {
+    start: minutes.clock(start),
+    breaks: @breaks.map(row => BreakDraft { from: tidy(row.from, start), to: tidy(row.to, start) }),
+    stop: tidy(@stop, start),
+  }
+}
+
+fn tidy(text: Str, start: Time) -> Text {
+  typed.time_of_day(text, start: start).map(time => minutes.clock(time)) else text.trim()
+}
+
 // Returns none if every field is empty. The breaks may have been typed in any order.
 pub fn ShiftDraft.to_shift(self) -> Shift? fails Problem {
   filled = @breaks.filter(row => not (row.from.is_blank() and row.to.is_blank()))

@@ -17,6 +17,11 @@ test "a day can be typed as it would be said" {
   expect draft(" ", [("", "")], "").to_shift() is none
 }
 
+test "tidying leaves each time in its field, and each empty row in its place" {
+  expect draft("830", [(" ", ""), ("2", "2.15"), ("10", "1015")], "5pm").tidied()
+    == draft("08:30", [("", ""), ("14:00", "14:15"), ("10:00", "10:15")], "17:00")
+}
+
 test "times that make no sense are explained" {
   expect complaint(draft("", [], "17")) == "Type when you started."
   expect complaint(draft("8", [("12", "")], "17")) == "Type when the break from 12:00 ended."
@@ -43,6 +48,7 @@ type Daytime = Int where 0 <= it < minutes.per_day
 fn expect_as_meant(meant: [Time], texts: [Text]) {
   times = draft(texts[0], [(texts[1], texts[2])], texts[3])
   if meant == meant.sorted() {
+    expect times.tidied().to_shift() == times.to_shift()
     expect times.to_shift() == Shift { stamps: meant, is_over: true }
   } else {
     expect times.to_shift() fails Problem { .. }

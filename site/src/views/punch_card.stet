@@ -3,7 +3,7 @@ import icons { Icon }
 import router
 import widgets/toasts
 import ../forms/day_form { DayDraft }
-import ../forms/shift_form { BreakDraft, ShiftDraft }
+import ../forms/shift_form { ShiftDraft }
 import ../rules/entry { Entry }
 import ../rules/shift { Phase, Shift }
 import ../state
@@ -28,10 +28,8 @@ live is_unsaved = (@draft.to_shift() != @entry?.shift) catch _ { true }
 task follow_saved_times {
   restart on @entry?.shift, @entry is none, wall_clock.today, state.is_example
 
-  // If they're just what she typed, she keeps the rows that she has yet to fill.
-  rows = if @is_unsaved { 0 } else { @draft.breaks.size }
-  @draft = ShiftDraft.of(@entry?.shift)
-  while @draft.breaks.size < rows { @draft.breaks.push(BreakDraft {}) }
+  // If they're just what she typed, she may still be typing, so her rows stay as they are.
+  @draft = if @is_unsaved { ShiftDraft.of(@entry?.shift) } else { @draft.tidied() }
   @problem = none
 }
 

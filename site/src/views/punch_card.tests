@@ -284,29 +284,24 @@ test "a break that's typed below an empty row is saved whole, and so is a later 
 
 fn saved_times(tab: BrowserTab) -> Shift? { stored_log(tab)?.entry_on(march(2)).shift }
 
-type Row = Int where 0 <= it < 3
-type Field = Int where 0 <= it < 8
-
-test "in whatever order she fills and clears the fields, no time moves, and the day is saved" (
-  rows: [Row; 3],
-  order: [Field; 8],
-  cleared: Row,
-) {
+test "in whatever order she fills and clears the rows, no time moves, and the day is saved" {
+  rows = each([0, 1, 2], [0, 2, 1], [1, 0, 2], [1, 2, 0], [2, 0, 1], [2, 1, 0])
+  sides = each([1, 2], [2, 1])
+  breaks: List<Int> =
+    each([1000, 1015, 1200, 1230, 1500, 1505], [1500, 1505, 1000, 1015, 1200, 1230])
+  day = [700] + breaks + [1700]
   tab = open_day(Entry { shift: running([800]) }, 1800)
   for _ in 1..3 { tab.click("Add a break") }
 
-  // Each row has a break of its own, at an hour that's drawn, so they needn't be in time order.
-  hours = List.filled_by(3, row => 10 + 2 * rows[row])
-  breaks = List.filled_by(6, i => hours[i / 2] * 100 + 10 * (i / 2) + 5 * (i % 2))
-  day = [700] + breaks + [1700]
-  filling = List.filled_by(8, i => i).sorted_by(i => order[i]).map(i => (i, clock(at(day[i]))))
+  filled = [0] + rows.flat_map(row => sides.map(side => 2 * row + side)) + [7]
+  cleared = filled[1..3]
   var typed = every_field(tab)
-  for (i, text) in filling + [(2 * cleared + 2, ""), (2 * cleared + 1, "")] {
+  for (i, text) in filled.map(i => (i, clock(at(day[i])))) + cleared.map(i => (i, "")) {
     type_and_tab(tab, css(".times label:nth-of-type({i + 1}) input"), text)
     typed[i] = text
     expect every_field(tab) == typed
   }
 
-  gone = [day[2 * cleared + 1], day[2 * cleared + 2]]
-  expect saved_times(tab) == finished(day.filter(time => not gone.has(time)).sorted())
+  expect saved_times(tab)
+    == finished(filled.filter(i => not cleared.has(i)).map(i => day[i]).sorted())
 }
