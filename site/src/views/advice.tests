@@ -1,10 +1,13 @@
 import test_tabs { BrowserTab, css, open_tab, wait }
-import ../pages { balance, open_at, open_with, shown, store_log, tile }
+import time { Date }
+import ../pages { balance, open_at, open_with, shown, store_log, stored_log, tile }
 import ../rules/contract { Contract }
 import ../rules/fixtures {
   april, at, capped_from, full_time, full_time_from, long_day, long_week, march, part_time, running,
   twenty_hours_over,
 }
+import ../rules/logbook { Logbook }
+import ../rules/minutes { Time }
 
 with test_tabs
 
@@ -252,4 +255,65 @@ fn set_preference(tab: BrowserTab, field: Str, text: Str) {
   tab.click("Settings")
   tab.type(field, text)
   for button in ["Save extra and notice", "Overview"] { tab.click(button) }
+}
+
+// It's 16:00 on 1 March, and she has been at work since 08:00.
+fn at_work_on_a_phone(take log: Logbook) -> BrowserTab {
+  log.set_shift(march(1), running([800, 1200, 1230]))
+  tab = open_at(march(1), at(1600), log)
+  tab.resize(390, 844)
+  tab
+}
+
+type Pointer = finger | mouse
+
+// Asking for the layout moves a test to a real browser, where a press lands on what's there.
+fn Pointer.press(self, tab: BrowserTab, button: Str) {
+  _ = tab.bounding_box(button)
+  if self == :finger { tab.tap(button) } else { tab.click(button) }
+}
+
+// Returns the day's stop, and the time off that's booked.
+fn outcome_in(tab: BrowserTab) -> (Time?, List<(Date, Bool)>) {
+  log = stored_log(tab) else panic("a log is stored")
+  days_off = log.entries.keys().filter(date => log.entries[date].has(:time_off)).sorted()
+  (
+    log.entry_on(march(1)).shift?.planned_stop(0),
+    days_off.map(date => (date, log.entries[date].has_work())),
+  )
+}
+
+const out_of_date = "That plan is out of date, so nothing was booked."
+
+test "a stop that changes the plan is saved, and the press that saved it books nothing" {
+  pointer = each(Pointer.all)
+  tab = at_work_on_a_phone(full_time_from(march(1), opening: 780))
+  expect shown(tab, "#advice .lead") == "Take the afternoon of Friday 26 March off"
+  tab.type("Stopped", "1830")
+  pointer.press(tab, "Book it")
+  expect outcome_in(tab) == (some(at(1830)), []) and shown(tab, ".toast").starts_with(out_of_date)
+  expect advice_in(tab)[1..] == [
+    "Take Friday 26 March off",
+    "That uses 8h of your balance, and saves 4h 45m from being lost. March would then lose nothing.",
+  ]
+  wait(1s)
+  pointer.press(tab, "Book it")
+  expect outcome_in(tab).1 == [(march(26), false)]
+}
+
+test "a stop that leaves the plan as it was lets the first press book it" {
+  tab = at_work_on_a_phone(full_time_from(march(1), opening: 780))
+  tab.type("Stopped", "1630")
+  each(Pointer.all).press(tab, "Book it")
+  expect outcome_in(tab) == (some(at(1630)), [(march(26), true)])
+}
+
+test "a stop that moves the plan to another month books neither day" {
+  var log = full_time_from(march(1), opening: 660)
+  log.change_contract(april(1), Contract { ..full_time, carryover_limit: 300 })
+  tab = at_work_on_a_phone(log)
+  tab.type("Stopped", "1500")
+  each(Pointer.all).press(tab, "Book it")
+  expect outcome_in(tab) == (some(at(1500)), [])
+  expect shown(tab, "#advice .lead") == "Take Friday 30 April off"
 }
