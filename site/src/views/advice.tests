@@ -317,3 +317,56 @@ test "a stop that moves the plan to another month books neither day" {
   expect outcome_in(tab) == (some(at(1500)), [])
   expect shown(tab, "#advice .lead") == "Take Friday 30 April off"
 }
+
+type Hold = finger | mouse | space_bar
+
+// What may change the advice while a button is down. At 17:30 a whole day becomes the offer.
+type Meanwhile = nothing | minutes_pass | larger_balance | holiday_on_the_19th
+
+test "whatever changes during a press, a button books what it showed, or nothing" {
+  set_time_limit(120s)
+  (button, day) = each(("Book it", march(26)), ("19 Mar (½)", march(19)))
+  (hold, meanwhile) = (each(Hold.all), each(Meanwhile.all))
+  var log = full_time_from(march(1), opening: 780)
+  log.set_shift(march(1), running([800, 1200, 1230]))
+  tab = open_at(march(1), at(1730), log)
+  _ = tab.bounding_box(button)
+  match hold {
+    :finger => tab.finger_down(button, 12.0, 12.0)
+    :mouse => {
+      tab.point_at(button, 12.0, 12.0)
+      tab.pointer_down()
+    }
+    :space_bar => {
+      tab.focus(button)
+      tab.key_down("space")
+    }
+  }
+
+  match meanwhile {
+    :nothing => {}
+    :minutes_pass => wait(2m)
+    :larger_balance => log.opening = 900
+    :holiday_on_the_19th => log.book(march(19), :holiday, :holiday)
+  }
+
+  store_log(tab, log)
+  match hold {
+    :finger => tab.finger_up()
+    :mouse => tab.pointer_up()
+    :space_bar => tab.key_up("space")
+  }
+
+  booked = outcome_in(tab).1
+  is_plan_changed = meanwhile is :minutes_pass | :larger_balance
+  if meanwhile == :nothing { expect booked == [(day, true)] }
+  expect booked == [] or (booked == [(day, true)] and not (button == "Book it" and is_plan_changed))
+  expect shown(tab, ".toast").starts_with("You have") == (booked != [])
+}
+
+test "an offer that's pressed straight from a typed stop books the afternoon that it showed" {
+  tab = at_work_on_a_phone(full_time_from(march(1), opening: 780))
+  tab.type("Stopped", "1830")
+  each(Pointer.all).press(tab, "19 Mar (½)")
+  expect outcome_in(tab) == (some(at(1830)), [(march(19), true)])
+}
