@@ -76,6 +76,10 @@ a maximum of 6h:
 - The **plan** takes the first offer, then the first that there would be with that booked, and so on,
   until that month loses nothing or no offer is left. One button books it, and one Undo takes it back.
   If it's no longer the plan that your log gives, nothing is booked, and the page says so.
+- **No button books time off that you weren't shown.** A press is judged by what its button showed as it
+  began. If you press straight from one of today's fields, that time is saved first, which may put the plan
+  out of date. An offer's button books only the day or afternoon that it showed. If a button moves and your
+  press misses it, nothing is booked.
 
 ## The rules that it keeps
 

@@ -88,25 +88,52 @@ view Proposal(plan: Plan, offers: [Offer]) {
     }
   </p>
   <div class="row">
-    <button class="primary" on.click={book_plan(plan, event)}>
+    <BookButton class="primary" shown={plan} on.book={book_plan(value)}>
       if @is_one_day { "Book it" } else { "Book them all" }
-    </button>
+    </BookButton>
     if not @singles.is_empty() {
       <span>
         if @is_one_day { "or" } else { "or just" }
       </span>
     }
     for offer in @singles {
-      <button
+      <BookButton
         class="small"
         data-tip="Uses {length(offer.cost)}, and saves {length(offer.saved)}"
-        on.click={book(offer, event)}
+        shown={offer}
+        on.book={book(value)}
       >
         {dates.short(offer.date)}
         if offer.is_half_day { " (½)" }
-      </button>
+      </BookButton>
     }
   </div>
+}
+
+// It books what it showed as the press began. The advice may have changed by the time of the click,
+// since a press that takes the focus from one of today's fields saves that field first.
+view BookButton<T: Copy + Owned>(shown: T, children: view(), on.book: T, ...button) {
+  var pressed: T? = none
+
+  <button
+    ...
+    on.pointerdown={@pressed = shown}
+    on.keydown={if not event.repeat { @pressed = shown }}
+    on.pointercancel={@pressed = none}
+    on.blur={@pressed = none}
+    on.click={
+      began_on = @pressed.take()
+
+      // The second half of a double click would book the next offer too.
+      if event.click_count > 1 { return }
+
+      // A tap lands on whatever has moved under the finger. A screen reader's click has no press.
+      if began_on is none and event.touch { return }
+      on.book(began_on else shown)
+    }
+  >
+    children()
+  </button>
 }
 
 fn describe(offer: Offer) -> Text {
@@ -120,9 +147,7 @@ table reason_for(refusal: Refusal) -> Str {
   :overdraws => "Your balance can no longer pay for that."
 }
 
-fn book(offer: Offer, click: PointerEvent) {
-  // The second half of a double click would book the next offer too.
-  if click.click_count > 1 { return }
+fn book(offer: Offer) {
   wall_clock.refresh()
   today = wall_clock.today
   state.change(log => day_off.book(edit log, offer.date, offer.is_half_day, today)) catch refusal {
@@ -133,9 +158,7 @@ fn book(offer: Offer, click: PointerEvent) {
   toasts.show("You have {describe(offer)} off.", kind: :success)
 }
 
-fn book_plan(shown: Plan, click: PointerEvent) {
-  // The second half of a double click would book a later month's plan too.
-  if click.click_count > 1 { return }
+fn book_plan(shown: Plan) {
   wall_clock.refresh()
   (today, now) = (wall_clock.today, wall_clock.now)
 
