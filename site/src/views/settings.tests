@@ -226,3 +226,45 @@ test "a new log, an old log and an old backup have a day's notice, and no extra 
   tab.click("Edit")
   expect tab.value("Daily maximum") == ""
 }
+
+fn starting_point(tab: BrowserTab) -> (Text, Text) {
+  (tab.value("Count from"), tab.value("Balance before that day"))
+}
+
+fn last_toast(tab: BrowserTab) -> Text { tab.texts(css(".toast")).last() else "" }
+
+fn two_tabs_of_settings() -> (BrowserTab, BrowserTab) {
+  (first, second) = (open_with(full_time_from(march(1))), open_tab("/"))
+  for tab in [first, second] { tab.click("Settings") }
+  (first, second)
+}
+
+test "a typed balance outlasts another tab's save, is refused, and can be typed again" {
+  (first, second) = two_tabs_of_settings()
+  first.type("Balance before that day", "+3:20")
+  second.type("Count from", "2027-03-02")
+  second.click("Save starting point")
+  expect starting_point(first) == ("2027-03-01", "+3:20")
+  first.click("Save starting point")
+  expect last_toast(first).starts_with("Another tab has changed the starting point")
+  expect starting_point(first) == ("2027-03-02", "0h")
+  first.type("Balance before that day", "+3:20")
+  first.click("Save starting point")
+  expect last_toast(first).starts_with("The starting point is saved.")
+  for tab in [first, second] { expect starting_point(tab) == ("2027-03-02", "+3h 20m") }
+}
+
+test "a typed extra outlasts another tab's save, is refused, and can be typed again" {
+  (first, second) = two_tabs_of_settings()
+  first.type("Usual extra a day", "30m")
+  second.type("Notice", "5")
+  second.click("Save extra and notice")
+  expect preferences(first) == ("30m", "1")
+  first.click("Save extra and notice")
+  expect last_toast(first).starts_with("Another tab has changed your extra or notice")
+  expect preferences(first) == ("", "5")
+  first.type("Usual extra a day", "30m")
+  first.click("Save extra and notice")
+  expect last_toast(first).starts_with("Your extra and notice are saved.")
+  for tab in [first, second] { expect preferences(tab) == ("30m", "5") }
+}
