@@ -105,6 +105,7 @@ test "a tab that slept through another's save can't start a log over it" {
   tab = open_tab("/")
   save_unheard_holiday(tab)
   tab.click("Start my log")
+  expect shown(tab, ".toast").starts_with("Another tab has started a log. Yours wasn’t saved.")
   tab.reload()
   expect shown(tab, ".absence") == "Public holiday"
 }
@@ -231,22 +232,45 @@ fn Elsewhere.apply(self, edit book: Logbook) {
 test "a form is saved unless that would replace what she hasn't seen, and then she's told" {
   set_time_limit(120s)
   (form, elsewhere) = (each(Form.all), each(Elsewhere.all))
+  is_clash = form.part == elsewhere.part
+
+  // An offer has nothing typed in it, and its button goes once the tab hears of a clash.
+  is_heard = not (form == :offer and is_clash) and each(false, true)
   var book = full_time_from(march(1), opening: 780)
   book.set_shift(march(1), running([700]))
   book.change_contract(april(1), part_time)
   tab = open_with(book)
   form.fill_in(tab)
   elsewhere.apply(edit book)
-  store_log(tab, book, is_heard: false)
-  tab.press_in(form.button, "enter")
+  store_log(tab, book, is_heard: is_heard)
+  if tab.is_visible(form.button) { tab.press_in(form.button, "enter") }
 
   after = stored_log(tab) else panic("a log is stored")
-  is_clash = form.part == elsewhere.part
   expect (after == book) == is_clash
-  expect shown(tab, ".alert, .toast").contains("Another tab has changed") == is_clash
+  refusal = if form == :punch_card and is_heard {
+    "weren’t saved"
+  } else {
+    "Another tab has changed"
+  }
+
+  expect shown(tab, ".alert, .toast").contains(refusal) == is_clash
+  if is_clash { expect tab.count(css(".alert, .toast")) == 1 }
 
   // The other tab's change is still there, so making it again does nothing.
   var again = copy after
   elsewhere.apply(edit again)
   expect again == after
+}
+
+test "what she types is never called saved, or dropped in silence, in a log that has been erased" {
+  form = each(Form.all)
+  var book = full_time_from(march(1), opening: 780)
+  book.set_shift(march(1), running([700]))
+  book.change_contract(april(1), part_time)
+  tab = open_with(book)
+  form.fill_in(tab)
+  tab.store(:unsent, storage_key, none, is_heard: false)
+  tab.press_in(form.button, "enter")
+  expect stored_log(tab) is none
+  expect shown(tab, ".toast") == "Another tab has erased your log, so nothing was saved. ×"
 }

@@ -21,7 +21,12 @@ pub view ContractFields(edit draft: ContractDraft) {
       for i, name in dates.weekday_names key i {
         <label>
           {dates.abbreviated(name)}
-          <input aria-label={name} placeholder="off" value={edit @draft.hours[i]} on.input={@draft.edited.add(:hours(i))}/>
+          <input
+            aria-label={name}
+            placeholder="off"
+            value={edit @draft.hours[i]}
+            on.input={@draft.edited.add(:hours(i))}
+          />
         </label>
       }
     </div>
