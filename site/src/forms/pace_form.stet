@@ -35,7 +35,7 @@ pub fn set_preferences(edit log: Logbook, opened: Preferences, preferences: Pref
   claim identical(log, if succeeds { Logbook { ..old log, preferences } } else { old log })
 
   if log.preferences != opened {
-    fail Problem { message: "Another tab has changed your extra or notice. Yours weren’t saved." }
+    fail Problem { message: "Another tab has changed your extra or notice, or Undo or a restore has. Yours weren’t saved." }
   }
 
   log.preferences = preferences

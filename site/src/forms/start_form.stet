@@ -6,6 +6,10 @@ import ./typed { Problem }
 
 pub data StartDraft { start: Date?, opening: Text = "" }
 
+pub fn StartDraft.of(log: Logbook) -> StartDraft {
+  StartDraft { start: log.start, opening: minutes.signed(log.opening) }
+}
+
 pub fn StartDraft.to_start(self) -> (StartDate, Amount) fails Problem {
   date = @start else fail Problem { message: "Choose the day to count from." }
   start = StartDate.of(date)
@@ -21,7 +25,7 @@ pub fn move_start(edit log: Logbook, shown: (StartDate, Amount), start: StartDat
   claim identical(log, if succeeds { Logbook { ..old log, start, opening } } else { old log })
 
   if (log.start, log.opening) != shown {
-    fail Problem { message: "Another tab has changed the starting point. Yours wasn’t saved." }
+    fail Problem { message: "Another tab has changed the starting point, or Undo or a restore has. Yours wasn’t saved." }
   }
 
   (log.start, log.opening) = (start, opening)

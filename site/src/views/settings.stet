@@ -16,8 +16,8 @@ pub view Settings(log: Logbook, today: Date) {
   <div class="with-sidebar">
     <ContractsPanel log={log} today={today}/>
     <div class="side-panels">
-      <PacePanel key={log.preferences} log={log} today={today}/>
-      <StartPanel key="{log.start} {log.opening}" log={log}/>
+      <PacePanel log={log} today={today}/>
+      <StartPanel log={log}/>
       <BackupPanel log={log} today={today}/>
     </div>
   </div>
@@ -25,7 +25,15 @@ pub view Settings(log: Logbook, today: Date) {
 
 view PacePanel(log: Logbook, today: Date) {
   var draft = PaceDraft.of(log.preferences)
+  var is_typed_in = false
   var problem: Text? = none
+
+  task follow_the_log {
+    run while not @is_typed_in
+    restart on log.preferences
+
+    @draft = PaceDraft.of(log.preferences)
+  }
 
   fn save() {
     preferences = @draft.to_preferences() catch e {
@@ -33,6 +41,8 @@ view PacePanel(log: Logbook, today: Date) {
       return
     }
 
+    // Saved or refused, the form goes back to showing the log.
+    @is_typed_in = false
     opened = @draft.opened
     state.change(book => pace_form.set_preferences(edit book, opened, preferences)) catch e {
       toasts.show(e.message, kind: :error)
@@ -42,7 +52,7 @@ view PacePanel(log: Logbook, today: Date) {
     toasts.show("Your extra and notice are saved.", kind: :success)
   }
 
-  <form class="panel" on.submit={save()} on.input={@problem = none}>
+  <form class="panel" on.submit={save()} on.input={(@is_typed_in, @problem) = (true, none)}>
     <h2>"Planning days off"</h2>
     <div class="setting">
       <label>
@@ -68,8 +78,18 @@ view PacePanel(log: Logbook, today: Date) {
 }
 
 view StartPanel(log: Logbook) {
-  var draft = StartDraft { start: log.start, opening: minutes.signed(log.opening) }
+  var opened = (log.start, log.opening)
+  var draft = StartDraft.of(log)
+  var is_typed_in = false
   var problem: Text? = none
+
+  task follow_the_log {
+    run while not @is_typed_in
+    restart on log.start, log.opening
+
+    @opened = (log.start, log.opening)
+    @draft = StartDraft.of(log)
+  }
 
   fn save() {
     (start, opening) = @draft.to_start() catch e {
@@ -77,9 +97,10 @@ view StartPanel(log: Logbook) {
       return
     }
 
-    shown = (log.start, log.opening)
+    // Saved or refused, the form goes back to showing the log.
+    @is_typed_in = false
+    shown = @opened
     state.change(book => start_form.move_start(edit book, shown, start, opening)) catch e {
-      // This panel starts over with the other tab's figures, so it can't show the problem itself.
       toasts.show(e.message, kind: :error)
       return
     }
@@ -87,7 +108,7 @@ view StartPanel(log: Logbook) {
     toasts.show("The starting point is saved.", kind: :success)
   }
 
-  <form class="panel" on.submit={save()} on.input={@problem = none}>
+  <form class="panel" on.submit={save()} on.input={(@is_typed_in, @problem) = (true, none)}>
     <h2>"Starting point"</h2>
     <StartFields draft={edit @draft}/>
     <ProblemNote message={@problem}/>

@@ -231,7 +231,7 @@ fn starting_point(tab: BrowserTab) -> (Text, Text) {
   (tab.value("Count from"), tab.value("Balance before that day"))
 }
 
-fn last_toast(tab: BrowserTab) -> Text { tab.texts(css(".toast")).last() else "" }
+fn newest_toast(tab: BrowserTab) -> Text { tab.texts(css(".toast")).first() else "" }
 
 fn two_tabs_of_settings() -> (BrowserTab, BrowserTab) {
   (first, second) = (open_with(full_time_from(march(1))), open_tab("/"))
@@ -246,11 +246,11 @@ test "a typed balance outlasts another tab's save, is refused, and can be typed 
   second.click("Save starting point")
   expect starting_point(first) == ("2027-03-01", "+3:20")
   first.click("Save starting point")
-  expect last_toast(first).starts_with("Another tab has changed the starting point")
+  expect newest_toast(first).starts_with("Another tab has changed the starting point")
   expect starting_point(first) == ("2027-03-02", "0h")
   first.type("Balance before that day", "+3:20")
   first.click("Save starting point")
-  expect last_toast(first).starts_with("The starting point is saved.")
+  expect newest_toast(first).starts_with("The starting point is saved.")
   for tab in [first, second] { expect starting_point(tab) == ("2027-03-02", "+3h 20m") }
 }
 
@@ -261,10 +261,37 @@ test "a typed extra outlasts another tab's save, is refused, and can be typed ag
   second.click("Save extra and notice")
   expect preferences(first) == ("30m", "1")
   first.click("Save extra and notice")
-  expect last_toast(first).starts_with("Another tab has changed your extra or notice")
+  expect newest_toast(first).starts_with("Another tab has changed your extra or notice")
   expect preferences(first) == ("", "5")
   first.type("Usual extra a day", "30m")
   first.click("Save extra and notice")
-  expect last_toast(first).starts_with("Your extra and notice are saved.")
+  expect newest_toast(first).starts_with("Your extra and notice are saved.")
   for tab in [first, second] { expect preferences(tab) == ("30m", "5") }
+}
+
+test "a form that she has typed in outlasts her own Undo, and the other form follows it" {
+  tab = open_with(full_time_from(march(1)))
+  tab.click("Settings")
+  tab.type("Notice", "5")
+  tab.type("Balance before that day", "2")
+  for button in ["Save extra and notice", "Save starting point"] { tab.click(button) }
+  tab.type("Balance before that day", "2h")
+  for _ in 0..2 { tab.click("Undo") }
+  expect starting_point(tab) == ("2027-03-01", "2h") and preferences(tab) == ("", "1")
+  tab.click("Save starting point")
+  expect newest_toast(tab).contains("or Undo or a restore has. Yours wasn’t saved.")
+  expect starting_point(tab) == ("2027-03-01", "0h")
+}
+
+test "a date that's refused by Enter gives way to the saved one, though it has the focus" {
+  tab = open_with(full_time_from(march(1)))
+  tab.click("Settings")
+
+  // A real browser holds a date that's being typed.
+  _ = tab.bounding_box("Count from")
+  tab.type("Count from", "2027-02-22")
+  store_log(tab, full_time_from(march(2)))
+  tab.press("enter")
+  expect newest_toast(tab).starts_with("Another tab has changed the starting point")
+  expect starting_point(tab) == ("2027-03-02", "0h")
 }
