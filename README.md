@@ -239,8 +239,9 @@ These are the page's rules. Your employer may see them differently.
   after its point or comma. The message shows both ways to say it, here `7:30` and `7.30h`.
 - **While you type today's times, none moves to another field.** Breaks may be in any rows, in any order.
   They're put in order after a reload, or when a button, Undo or another tab changes the times.
-- Today's times that can't be saved yet are kept until midnight, unless its saved times change, and
-  the browser asks before you leave them. Other forms keep nothing until you press their button.
+- Today's times that can't be saved yet are kept until midnight, unless its saved times change. The page
+  says when it drops them, and the browser asks before you leave them. Other forms keep nothing until you
+  press their button.
 - If another tab has changed a day, a contract, the starting point, or your extra or notice since you
   opened its form, your save is refused, and the page says so.
 - **In Settings, what you type stays until you press save,** or leave the screen. If the saved starting

@@ -15,6 +15,9 @@ import ./words
 var draft = ShiftDraft {}
 var problem: Text? = none
 
+// The times that the fields last got from the log, or sent to it. Anything else in them is typing.
+var exchanged: Shift? = none
+
 // It's none while there's no log, or today takes no times.
 live entry: Entry? = if state.log is some(log) and log.takes_times(wall_clock.today) {
   log.entry_on(wall_clock.today)
@@ -28,8 +31,17 @@ live is_unsaved = (@draft.to_shift() != @entry?.shift) catch _ { true }
 task follow_saved_times {
   restart on @entry?.shift, @entry is none, wall_clock.today, state.is_example
 
+  is_typing = (@draft.to_shift() != @exchanged) catch _ { true }
+  if is_typing and @is_unsaved and state.log is not none {
+    toasts.show(
+      "The day has changed, so the times that you were typing weren’t saved.",
+      kind: :error,
+    )
+  }
+
   // If they're just what she typed, she may still be typing, so her rows stay as they are.
   @draft = if @is_unsaved { ShiftDraft.of(@entry?.shift) } else { @draft.tidied() }
+  @exchanged = @entry?.shift
   @problem = none
 }
 
@@ -41,7 +53,7 @@ task guard_unsaved_times {
 
 fn save() {
   shown = @entry else return
-  _ = @draft.to_shift() catch e {
+  @exchanged = @draft.to_shift() catch e {
     @problem = e.message
     return
   }

@@ -156,6 +156,17 @@ test "times that weren't saved don't follow her to another log or another day" {
   expect tab.value("Stopped") == ""
 }
 
+test "she's told when a button, Undo or midnight drops her typing, and only then" {
+  tab = open_with(full_time_from(march(1)))
+  type_and_tab(tab, "Started", "8")
+  is_typing = each(false, true)
+  if is_typing { type_and_tab(tab, "Lunch to", "13") }
+  cause = each("Take a break", "Undo", "midnight")
+  if cause == "midnight" { wait(15h) } else { tab.click(cause) }
+  expect tab.value("Lunch to") == ""
+  expect shown(tab, ".toast").contains("the times that you were typing weren’t saved") == is_typing
+}
+
 test "a break that she has added stays while she fills in the one before it" {
   tab = open_with(full_time_from(march(1)))
   for button in ["Start now", "Add a break"] { tab.click(button) }
