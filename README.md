@@ -243,7 +243,8 @@ These are the page's rules. Your employer may see them differently.
   says when it drops them, and the browser asks before you leave them. Other forms keep nothing until you
   press their button.
 - If another tab has changed a day, a contract, the starting point, or your extra or notice since you
-  opened its form, your save is refused, and the page says so.
+  opened its form, your save is refused, and the page says so. It also says so if you save just after
+  another tab has erased the log, or started one.
 - **In Settings, what you type stays until you press save,** or leave the screen. If the saved starting
   point, or extra and notice, changed meanwhile, by another tab, Undo or a restore, that save is refused.
   The form then shows the saved values. A form that you haven't typed in just follows them.

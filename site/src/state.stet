@@ -2,6 +2,7 @@
 import json { Json }
 import storage
 import extra/undo { History }
+import widgets/toasts
 import ./example
 import ./rules/logbook { Logbook }
 import ./wall_clock
@@ -35,6 +36,17 @@ pub fn change<R: Owned, E>(make_change: pure fn(edit Logbook) -> R fails E) -> i
   outcome = apply(make_change)
   if @log != before { @history.record(before) }
   outcome
+}
+
+// Makes a change that she would otherwise take for saved. If there's no log, it tells her so and
+// returns false.
+pub fn save<E>(make_change: pure fn(edit Logbook) fails E) -> ignorable Bool fails E {
+  is_saved = change(make_change) is not none
+  if not is_saved {
+    toasts.show("Another tab has erased your log, so nothing was saved.", kind: :error)
+  }
+
+  is_saved
 }
 
 pub fn undo_change() {

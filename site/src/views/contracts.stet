@@ -94,7 +94,7 @@ view ContractEditor(log: Logbook, target: Target, today: Date, on.close) {
   }
 
   fn save(typed: ContractDraft, replaced: Target, date: Date?) {
-    state.change(book => typed.save(edit book, replaced, date)) catch e {
+    state.save(book => typed.save(edit book, replaced, date)) catch e {
       @problem = e.message
       return
     }
@@ -103,7 +103,7 @@ view ContractEditor(log: Logbook, target: Target, today: Date, on.close) {
   }
 
   fn remove(typed: ContractDraft, date: Date) {
-    state.change(book => typed.remove(edit book, date)) catch e {
+    state.save(book => typed.remove(edit book, date)) catch e {
       @problem = e.message
       return
     }

@@ -18,7 +18,7 @@ pub view DayEditor(log: Logbook, date: Date, on.close) {
   var problem: Text? = none
 
   fn save(typed: DayDraft) {
-    state.change(book => typed.save(edit book)) catch e {
+    state.save(book => typed.save(edit book)) catch e {
       @problem = e.message
       return
     }

@@ -60,7 +60,7 @@ fn save() {
 
   @problem = none
   day = DayDraft { ..DayDraft.of(wall_clock.today, shown), times: @draft }
-  state.change(log => day.save(edit log)) catch _ {
+  state.save(log => day.save(edit log)) catch _ {
     toasts.show("Another tab has changed today. What you typed wasn’t saved.", kind: :error)
   }
 }

@@ -44,12 +44,12 @@ view PacePanel(log: Logbook, today: Date) {
     // Saved or refused, the form goes back to showing the log.
     @is_typed_in = false
     opened = @draft.opened
-    state.change(book => pace_form.set_preferences(edit book, opened, preferences)) catch e {
+    is_saved = state.save(book => pace_form.set_preferences(edit book, opened, preferences)) catch e {
       toasts.show(e.message, kind: :error)
       return
     }
 
-    toasts.show("Your extra and notice are saved.", kind: :success)
+    if is_saved { toasts.show("Your extra and notice are saved.", kind: :success) }
   }
 
   <form class="panel" on.submit={save()} on.input={(@is_typed_in, @problem) = (true, none)}>
@@ -100,12 +100,12 @@ view StartPanel(log: Logbook) {
     // Saved or refused, the form goes back to showing the log.
     @is_typed_in = false
     shown = @opened
-    state.change(book => start_form.move_start(edit book, shown, start, opening)) catch e {
+    is_saved = state.save(book => start_form.move_start(edit book, shown, start, opening)) catch e {
       toasts.show(e.message, kind: :error)
       return
     }
 
-    toasts.show("The starting point is saved.", kind: :success)
+    if is_saved { toasts.show("The starting point is saved.", kind: :success) }
   }
 
   <form class="panel" on.submit={save()} on.input={(@is_typed_in, @problem) = (true, none)}>

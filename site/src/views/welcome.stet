@@ -1,4 +1,5 @@
 // The first screen, where she sets up her contract.
+import widgets/toasts
 import ../example
 import ../forms/contract_form { ContractDraft }
 import ../forms/start_form { StartDraft }
@@ -51,7 +52,9 @@ view SetupForm(edit beginning: StartDraft, edit terms: ContractDraft) {
   fn start_log() {
     {
       (start, opening) = @beginning.to_start()
-      state.start_log(Logbook { start, opening, first_contract: @terms.to_contract() })
+      if not state.start_log(Logbook { start, opening, first_contract: @terms.to_contract() }) {
+        toasts.show("Another tab has started a log. Yours wasn’t saved.", kind: :error)
+      }
     } catch e {
       @problem = e.message
     }
