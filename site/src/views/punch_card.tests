@@ -1,5 +1,6 @@
 import test_tabs { BrowserTab, css, open_blank_tab, open_tab, wait }
-import ../pages { balance, open_at, open_with, shown, stored_log, tile }
+import time { Date }
+import ../pages { balance, open_at, open_with, shown, store_log, stored_log, tile }
 import ../rules/entry { Entry }
 import ../rules/fixtures { at, finished, full_time_from, march, running, worked }
 import ../rules/minutes { clock }
@@ -315,4 +316,67 @@ test "in whatever order she fills and clears the rows, no time moves, and the da
 
   expect saved_times(tab)
     == finished(filled.filter(i => not cleared.has(i)).map(i => day[i]).sorted())
+}
+
+const stop_yesterday = "Stop yesterday's shift now"
+
+fn night_after(date: Date, typed: [Int], now: Int = 30, opening: i16 = 0) -> BrowserTab {
+  var log = full_time_from(date, opening: opening)
+  log.set_shift(date, running(typed))
+  open_at(date.plus_days(1) else panic("2027 goes on"), at(now), log)
+}
+
+test "yesterday's shift can be stopped after midnight, and one Undo takes that back" {
+  tab = night_after(march(1), [1600])
+  expect balance(tab) == "−8h" and tab.count(css(".gaps")) == 1
+  tab.click(stop_yesterday)
+  expect stored_log(tab)?.entry_on(march(1)) == worked([1600, 2430]) and saved_times(tab) is none
+  expect balance(tab) == "0h" and tab.count(css(".gaps")) == 0 and buttons(tab) == "Start now"
+  tab.click("Undo")
+  expect balance(tab) == "−8h" and tab.is_disabled("Undo") and tab.is_visible(stop_yesterday)
+}
+
+test "stopping yesterday from a break ends it where the break began" {
+  tab = night_after(march(1), [1600, 2300])
+  tab.click(stop_yesterday)
+  expect stored_log(tab)?.entry_on(march(1)) == worked([1600, 2300]) and balance(tab) == "−1h 30m"
+}
+
+test "stopping yesterday drops its times that were typed ahead, and says so" {
+  tab = night_after(march(1), [1600, 2500, 2530])
+  tab.click(stop_yesterday)
+  expect stored_log(tab)?.entry_on(march(1)) == worked([1600, 2430])
+  expect shown(tab, ".toast").starts_with("Dropped 25:00 and 25:30, which you had typed ahead.")
+}
+
+test "yesterday can be stopped until 06:00, or until today has a start" {
+  tab = night_after(march(1), [1600], now: 559)
+  expect tab.is_visible(stop_yesterday)
+  if each(false, true) { wait(1m) } else { tab.click("Start now") }
+  expect not tab.is_visible(stop_yesterday) and balance(tab) == "−8h"
+}
+
+test "a shift that's stopped in the next month counts in its own" {
+  tab = night_after(march(31), [1500], opening: 600)
+  for button in [stop_yesterday, "Previous month"] { tab.click(button) }
+  expect shown(tab, ".sum dd") == "+10h | 8h 45m | 8h | 45m | +10h"
+}
+
+test "yesterday can be stopped on a weekend, or on a day that's wholly off" {
+  var log = full_time_from(march(5))
+  log.set_shift(march(5), running([1600]))
+  if each(false, true) { log.book(march(6), :holiday, :holiday) }
+  tab = open_at(march(6), at(30), log)
+  tab.click(stop_yesterday)
+  expect stored_log(tab)?.entry_on(march(5)) == worked([1600, 2430])
+}
+
+test "a tab that slept through another's stop can't stop yesterday again, and says so" {
+  tab = night_after(march(1), [1600])
+  var newer = full_time_from(march(1))
+  newer.write(march(1), worked([1600, 2600]))
+  store_log(tab, newer, is_heard: false)
+  tab.click(stop_yesterday)
+  expect stored_log(tab) == newer
+  expect shown(tab, ".toast").starts_with("Yesterday’s shift can no longer be stopped here.")
 }
