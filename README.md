@@ -37,6 +37,15 @@ tab saves.
 - If a later change is saved, a contract's form names the last day on which its terms apply. The later
   change isn't altered, so a new maximum ends there unless that change has it too.
 
+## Working past midnight
+
+- Before 06:00, if yesterday is in the log with a start and no stop, and today has no times, today's panel
+  also offers **Stop yesterday's shift now,** even on a day off. A start that's typed ahead, such as `25:00`,
+  has to have come.
+- It stops yesterday as that day's own buttons would, at a time such as 24:30, or where a break that you're
+  still on began. It drops and names any later times, and one Undo takes it back.
+- The page doesn't guess whether you're still at work. Until you press it, yesterday counts up to its last time.
+
 ## The daily maximum
 
 - A contract may have a **daily maximum,** from 1h to 24h. Blank means none, as in a new log, an old log
@@ -255,6 +264,8 @@ These are settled, and the page is meant to behave this way.
 
 Times:
 
+- Yesterday's shift can be stopped by its button only before 06:00, and while today has no times. After that,
+  choose the day in the calendar and type its stop, such as `30:15`.
 - A start of `1` is 01:00, even after a morning off, and nothing warns you. Type `13` or `1pm`.
 - A time takes no comma, so `8,30` is refused. So is `2530`, since a time past midnight needs its colon.
 - Two days' times may overlap, and the minutes that they share are credited twice, with no warning. A stop

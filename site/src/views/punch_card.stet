@@ -5,6 +5,8 @@ import widgets/toasts
 import ../forms/day_form { DayDraft }
 import ../forms/shift_form { ShiftDraft }
 import ../rules/entry { Entry }
+import ../rules/late_shift
+import ../rules/minutes { Time }
 import ../rules/shift { Phase, Shift }
 import ../state
 import ../wall_clock
@@ -108,7 +110,29 @@ pub view PunchButtons(saved: Shift?) {
 fn punch(next: Phase) {
   wall_clock.refresh()
   (today, now) = (wall_clock.today, wall_clock.now)
-  dropped = state.change(log => log.punch(today, next, now)) else return
+  report_dropped(state.change(log => log.punch(today, next, now)) else return)
+}
+
+pub view StopYesterdayButton() {
+  <button on.click={stop_yesterday()}>
+    <Icon name={icons.house}/>"Stop yesterday's shift now"
+  </button>
+}
+
+fn stop_yesterday() {
+  wall_clock.refresh()
+  (today, now) = (wall_clock.today, wall_clock.now)
+  if state.change(log => late_shift.stop(edit log, today, now)) is some(some(dropped)) {
+    report_dropped(dropped)
+  } else {
+    toasts.show(
+      "Yesterday’s shift can no longer be stopped here. Nothing was changed.",
+      kind: :error,
+    )
+  }
+}
+
+fn report_dropped(dropped: [Time]) {
   if dropped.is_empty() { return }
   toasts.show(
     "Dropped {words.list_of_times(dropped)}, which you had typed ahead. Undo puts everything back.",

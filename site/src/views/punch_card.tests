@@ -318,7 +318,7 @@ test "in whatever order she fills and clears the rows, no time moves, and the da
     == finished(filled.filter(i => not cleared.has(i)).map(i => day[i]).sorted())
 }
 
-const stop_yesterday = "Stop yesterday's shift now"
+const yesterdays_stop = "Stop yesterday's shift now"
 
 fn night_after(date: Date, typed: [Int], now: Int = 30, opening: i16 = 0) -> BrowserTab {
   var log = full_time_from(date, opening: opening)
@@ -329,36 +329,36 @@ fn night_after(date: Date, typed: [Int], now: Int = 30, opening: i16 = 0) -> Bro
 test "yesterday's shift can be stopped after midnight, and one Undo takes that back" {
   tab = night_after(march(1), [1600])
   expect balance(tab) == "−8h" and tab.count(css(".gaps")) == 1
-  tab.click(stop_yesterday)
+  tab.click(yesterdays_stop)
   expect stored_log(tab)?.entry_on(march(1)) == worked([1600, 2430]) and saved_times(tab) is none
   expect balance(tab) == "0h" and tab.count(css(".gaps")) == 0 and buttons(tab) == "Start now"
   tab.click("Undo")
-  expect balance(tab) == "−8h" and tab.is_disabled("Undo") and tab.is_visible(stop_yesterday)
+  expect balance(tab) == "−8h" and tab.is_disabled("Undo") and tab.is_visible(yesterdays_stop)
 }
 
 test "stopping yesterday from a break ends it where the break began" {
   tab = night_after(march(1), [1600, 2300])
-  tab.click(stop_yesterday)
+  tab.click(yesterdays_stop)
   expect stored_log(tab)?.entry_on(march(1)) == worked([1600, 2300]) and balance(tab) == "−1h 30m"
 }
 
 test "stopping yesterday drops its times that were typed ahead, and says so" {
   tab = night_after(march(1), [1600, 2500, 2530])
-  tab.click(stop_yesterday)
+  tab.click(yesterdays_stop)
   expect stored_log(tab)?.entry_on(march(1)) == worked([1600, 2430])
   expect shown(tab, ".toast").starts_with("Dropped 25:00 and 25:30, which you had typed ahead.")
 }
 
 test "yesterday can be stopped until 06:00, or until today has a start" {
   tab = night_after(march(1), [1600], now: 559)
-  expect tab.is_visible(stop_yesterday)
+  expect tab.is_visible(yesterdays_stop)
   if each(false, true) { wait(1m) } else { tab.click("Start now") }
-  expect not tab.is_visible(stop_yesterday) and balance(tab) == "−8h"
+  expect not tab.is_visible(yesterdays_stop) and balance(tab) == "−8h"
 }
 
 test "a shift that's stopped in the next month counts in its own" {
   tab = night_after(march(31), [1500], opening: 600)
-  for button in [stop_yesterday, "Previous month"] { tab.click(button) }
+  for button in [yesterdays_stop, "Previous month"] { tab.click(button) }
   expect shown(tab, ".sum dd") == "+10h | 8h 45m | 8h | 45m | +10h"
 }
 
@@ -367,7 +367,7 @@ test "yesterday can be stopped on a weekend, or on a day that's wholly off" {
   log.set_shift(march(5), running([1600]))
   if each(false, true) { log.book(march(6), :holiday, :holiday) }
   tab = open_at(march(6), at(30), log)
-  tab.click(stop_yesterday)
+  tab.click(yesterdays_stop)
   expect stored_log(tab)?.entry_on(march(5)) == worked([1600, 2430])
 }
 
@@ -376,7 +376,17 @@ test "a tab that slept through another's stop can't stop yesterday again, and sa
   var newer = full_time_from(march(1))
   newer.write(march(1), worked([1600, 2600]))
   store_log(tab, newer, is_heard: false)
-  tab.click(stop_yesterday)
+  tab.click(yesterdays_stop)
   expect stored_log(tab) == newer
   expect shown(tab, ".toast").starts_with("Yesterday’s shift can no longer be stopped here.")
+}
+
+test "a typed start takes the button for yesterday away, but moves no field" {
+  tab = night_after(march(1), [1600])
+  tab.resize(each(1280, 960, 390, 360), 800)
+  expect not tab.overflows_horizontally(css("html"))
+  before = tab.bounding_box("Add a break").y
+  type_and_tab(tab, "Started", "0:15")
+  expect not tab.is_visible(yesterdays_stop)
+  expect (tab.bounding_box("Add a break").y - before).abs() < 1.0
 }

@@ -2,6 +2,7 @@
 import time { Date }
 import ../dates
 import ../rules/day { Day }
+import ../rules/late_shift
 import ../rules/ledger { Statement }
 import ../rules/logbook { Logbook }
 import ../rules/minutes { Time, clock, length }
@@ -9,7 +10,7 @@ import ../rules/outlook { Outlook }
 import ../rules/shift { Shift }
 import ../wall_clock
 import ./parts { Signed }
-import ./punch_card { PunchButtons, PunchCard }
+import ./punch_card { PunchButtons, PunchCard, StopYesterdayButton }
 import ./timeline { Timeline }
 import ./words
 
@@ -24,6 +25,7 @@ pub view TodayPanel(log: Logbook, statement: Statement, today: Date) {
     <header class="row">
       <h2 class="eyebrow">"Today, {dates.with_weekday(today)}"</h2>
       <div class="row end" tabindex="-1">
+        if late_shift.can_stop(log, today, wall_clock.now) { <StopYesterdayButton/> }
         if @takes_times { <PunchButtons saved={@entry.shift}/> }
       </div>
     </header>
