@@ -124,6 +124,8 @@ Changing the log:
 - Adding or removing a contract change leaves every earlier day's terms and figures as they were. So
   does moving one, for the days before both its dates. No contract form touches your times, or
   gives a change a new date before the log's first day.
+- **A new contract change saves the terms that its form marks as edited, and alters no other** of the contract
+  in force on its date. It leaves every other change as it was. Marking them as you type is only tested.
 - Saving a day changes no other, except that a repeat fills each half that's still work, on the later
   days in its range that have contract hours and no times. **On its later days, a repeat never replaces
   times, a note or another absence, and leaves no work due on a day without times.**
@@ -138,6 +140,8 @@ Changing the log:
   saving them changes nothing else in the log.
 - **A stamp never changes which earlier minutes were work,** whatever is typed ahead. A day's first
   stamp starts it at that minute. Once you've started, every stamp takes effect and leaves no later time.
+- Yesterday's shift can be stopped just when "Working past midnight" says. That gives it a stop and changes no
+  other day. It keeps every minute that your times had at work until now, and adds none.
 - A form won't replace a day, a contract or the starting point that has changed since the form showed it.
 - A day's or a contract's form that's refused changes nothing. It's refused only for such a change, a
   field that can't be read, or a date that's missing, taken or out of range.
@@ -189,8 +193,11 @@ calendar, and the two about confirming on its experimental model of a page. So t
 - That the page gives the rules the right log, month and time, and all that it draws. Page tests read
   the figures, the timeline and the chart back, and whether the warning says "at your pace". The page
   shows only the best five offers.
+- That a new change's form shows the terms of its date, and names their last day.
+- That a button books what it showed as the press began, and that no time moves while you type today's.
 - Storage, several tabs, undo, backups and the timesheet. That includes what each form was opened on,
-  that erasing leaves no copy behind, and that today's unsaved typing is kept.
+  that erasing leaves no copy behind, that your typing in Settings and in today's fields is kept, and that
+  you're told when it isn't saved.
 - That the times to reach zero or to forfeit nothing are given when there are such times, and working
   out what the month would forfeit with no planned stop.
 - That the parts add up end to end. On generated logs, the statements are compared with a plain walk
@@ -233,7 +240,7 @@ These are the page's rules. Your employer may see them differently.
 - Days before the log's first day don't count toward your usual extra. A measured one may be over 4h.
 - A plan is out of date if its month, its days or any of its figures would now differ. A single
   offer is booked as long as its day is still free, respects your notice and wouldn't overdraw you.
-  Both are judged by the saved log and the clock as you press the button.
+  What the button showed as your press began is judged by the saved log and the clock as it ends.
 - Half a day is half of that day's hours, and the morning gets an odd minute. A day that's wholly off
   takes no times. Public holidays are marked by hand, and leave isn't counted against an allowance.
 - Half a sick day covers its half, whatever you work. So on an 8h day, six hours of work and a sick

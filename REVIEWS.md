@@ -1,5 +1,7 @@
 # Reviews
 
+The three bugs below have since been fixed, and the owner has answered every question. README.md has the answers.
+
 ## 8 January 2027, at 5513c2b
 
 I drove the built page in Chromium, at desktop and phone widths, and found two small bugs in its forms.
