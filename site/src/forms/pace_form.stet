@@ -35,7 +35,9 @@ pub fn set_preferences(edit log: Logbook, opened: Preferences, preferences: Pref
   claim identical(log, if succeeds { Logbook { ..old log, preferences } } else { old log })
 
   if log.preferences != opened {
-    fail Problem { message: "Another tab has changed your extra or notice, or Undo or a restore has. Yours weren’t saved." }
+    fail Problem {
+      message: "Another tab has changed your extra or notice, or Undo or a restore has. Yours weren’t saved.",
+    }
   }
 
   log.preferences = preferences

@@ -25,7 +25,9 @@ pub fn move_start(edit log: Logbook, shown: (StartDate, Amount), start: StartDat
   claim identical(log, if succeeds { Logbook { ..old log, start, opening } } else { old log })
 
   if (log.start, log.opening) != shown {
-    fail Problem { message: "Another tab has changed the starting point, or Undo or a restore has. Yours wasn’t saved." }
+    fail Problem {
+      message: "Another tab has changed the starting point, or Undo or a restore has. Yours wasn’t saved.",
+    }
   }
 
   (log.start, log.opening) = (start, opening)

@@ -150,12 +150,16 @@ table reason_for(refusal: Refusal) -> Str {
 fn book(offer: Offer) {
   wall_clock.refresh()
   today = wall_clock.today
-  is_booked = state.save(log => day_off.book(edit log, offer.date, offer.is_half_day, today)) catch refusal {
+  is_booked = state.save(
+    log => day_off.book(edit log, offer.date, offer.is_half_day, today)
+  ) catch refusal {
     toasts.show("{reason_for(refusal)} Nothing was booked.", kind: :error)
     return
   }
 
-  if is_booked { toasts.show("You have {describe(offer)} off.", kind: :success) }
+  if is_booked {
+    toasts.show("You have {describe(offer)} off.", kind: :success)
+  }
 }
 
 fn book_plan(shown: Plan) {

@@ -44,12 +44,16 @@ view PacePanel(log: Logbook, today: Date) {
     // Saved or refused, the form goes back to showing the log.
     @is_typed_in = false
     opened = @draft.opened
-    is_saved = state.save(book => pace_form.set_preferences(edit book, opened, preferences)) catch e {
+    is_saved = state.save(
+      book => pace_form.set_preferences(edit book, opened, preferences)
+    ) catch e {
       toasts.show(e.message, kind: :error)
       return
     }
 
-    if is_saved { toasts.show("Your extra and notice are saved.", kind: :success) }
+    if is_saved {
+      toasts.show("Your extra and notice are saved.", kind: :success)
+    }
   }
 
   <form class="panel" on.submit={save()} on.input={(@is_typed_in, @problem) = (true, none)}>
