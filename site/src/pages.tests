@@ -22,15 +22,34 @@ pub fn open_at(today: Date, now: Time, log: Logbook) -> BrowserTab {
   tab
 }
 
-// This is another tab's save. A tab that the browser has put to sleep doesn't hear of one.
-pub fn store_log(tab: BrowserTab, log: Logbook, is_heard: Bool = true) {
-  tab.store(:unsent, "flexible-hours", "\{\"log\":{json.encode(log)}}", is_heard: is_heard)
+// This is spelled apart from state.stet's, since a change there would lose every saved log.
+pub const log_key = "flexible-hours"
+
+// Returns what the page stores for a log, given the log's JSON.
+pub fn wrapped(log: Str) -> Text { "\{\"log\":{log}}" }
+
+// These are another tab's saves. A tab that the browser has put to sleep doesn't hear of one.
+pub fn store_text(tab: BrowserTab, text: Str?, is_heard: Bool = true) {
+  tab.store(:unsent, log_key, text, is_heard: is_heard)
 }
+
+pub fn store_log(tab: BrowserTab, log: Logbook, is_heard: Bool = true) {
+  store_text(tab, wrapped(json.encode(log)), is_heard: is_heard)
+}
+
+pub fn erase_unheard(tab: BrowserTab) { store_text(tab, none, is_heard: false) }
+
+pub fn stored_text(tab: BrowserTab) -> Text? { tab.stored(:unsent, log_key) }
 
 data Stored is Json { log: Logbook? = none }
 
 pub fn stored_log(tab: BrowserTab) -> Logbook? {
-  json.try_decode<Stored>(try tab.stored(:unsent, "flexible-hours"))?.log
+  json.try_decode<Stored>(try stored_text(tab))?.log
+}
+
+pub fn choose_backup(tab: BrowserTab, contents: [u8]) {
+  tab.add_file("backup.json", "application/json", contents)
+  tab.type(css("input[type=file]"), "backup.json")
 }
 
 pub fn shown(tab: BrowserTab, selector: Str) -> Text { tab.texts(css(selector)).join(" | ") }

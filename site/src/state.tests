@@ -1,5 +1,5 @@
 import test_tabs { BrowserTab, css, in_row, open_tab, wait }
-import ./pages { open_with, shown, store_log, stored_log, tile }
+import ./pages { erase_unheard, open_with, shown, store_log, stored_log, tile }
 import ./rules/fixtures { april, full_time, full_time_from, march, part_time, running, worked }
 
 with test_tabs
@@ -269,7 +269,7 @@ test "what she types is never called saved, or dropped in silence, in a log that
   book.change_contract(april(1), part_time)
   tab = open_with(book)
   form.fill_in(tab)
-  tab.store(:unsent, storage_key, none, is_heard: false)
+  erase_unheard(tab)
   tab.press_in(form.button, "enter")
   expect stored_log(tab) is none
   expect shown(tab, ".toast") == "Another tab has erased your log, so nothing was saved. ×"

@@ -1,6 +1,8 @@
 import test_tabs { BrowserTab, css, open_tab, wait }
 import time { Date }
-import ../pages { balance, open_at, open_with, shown, store_log, stored_log, tile }
+import ../pages {
+  balance, choose_backup, erase_unheard, open_at, open_with, shown, store_log, stored_log, tile,
+}
 import ../rules/contract { Contract }
 import ../rules/fixtures {
   april, at, capped_from, full_time, full_time_from, long_day, long_week, march, part_time, running,
@@ -165,7 +167,7 @@ test "a plan that another tab has overtaken books nothing, and the new one is sh
 
 test "she isn't told that a plan is booked when another tab has erased the log" {
   tab = open_with(twenty_hours_over())
-  tab.store(:unsent, "flexible-hours", none, is_heard: false)
+  erase_unheard(tab)
   tab.click("Book them all")
   expect tab.is_visible("Start my log")
   expect shown(tab, ".toast").starts_with("That plan is out of date, so nothing was booked.")
@@ -199,8 +201,7 @@ test "a plan for next month's loss follows her notice, and a backup gives the sa
   ]
   for button in ["Settings", "Backup", "Overview"] { tab.click(button) }
   other = open_tab("/", browser: "phone")
-  other.add_file("backup.json", "application/json", tab.downloads()[0].body)
-  other.type(css("input[type=file]"), "backup.json")
+  choose_backup(other, tab.downloads()[0].body)
   expect advice_in(other) == advice_in(tab)
 }
 

@@ -2,7 +2,9 @@ import test_tabs { BrowserTab, css, in_row, open_tab }
 import time { Date }
 import ../dates
 import ../forms/typed
-import ../pages { balance, busy_week, open_at, open_with, shown, store_log, stored_log, tile }
+import ../pages {
+  balance, busy_week, choose_backup, open_at, open_with, shown, store_log, stored_log, tile,
+}
 import ../rules/breaks { BreakPolicy, BreakRule }
 import ../rules/contract { Contract }
 import ../rules/fixtures {
@@ -145,8 +147,7 @@ test "each day has its own contract's maximum, and a backup keeps them" {
   expect shown(tab, ".day .signed") == "+2h | +1h" and balance(tab) == "+3h"
 
   other = open_tab("/", browser: "phone")
-  other.add_file("backup.json", "application/json", tab.downloads()[0].body)
-  other.type(css("input[type=file]"), "backup.json")
+  choose_backup(other, tab.downloads()[0].body)
   expect shown(other, ".day .signed") == "+2h | +1h" and balance(other) == "+3h"
 }
 

@@ -1,5 +1,5 @@
 import test_tabs { css, open_tab }
-import ../pages { balance, shown }
+import ../pages { balance, shown, stored_text }
 
 with test_tabs
 
@@ -59,7 +59,7 @@ test "every field refuses a length that could mean two things, and shows both wa
   expect shown(tab, ".alert")
     == "“{text}” could mean two things. "
       + "Type {on_clock} for hours and minutes, or {decimal} for decimal hours."
-  expect tab.stored(:unsent, "flexible-hours") is none
+  expect stored_text(tab) is none
 }
 
 test "other decimal hours are taken, and so is a time of day with a point" {
