@@ -18,6 +18,20 @@ test "changes can be undone and redone, and what's left is saved" {
   expect shown(tab, ".absence") == "" and tab.value("Started") == "09:00"
 }
 
+test "Undo goes back 50 changes and no further, and Redo has its keys" {
+  set_time_limit(120s)
+  tab = open_with(full_time_from(march(1)))
+  for minute in 0..=50 {
+    tab.type("Started", "07:{minute.zero_pad(2)}")
+    tab.press("enter")
+  }
+
+  for _ in 0..50 { tab.click("Undo") }
+  expect tab.value("Started") == "07:00" and tab.is_disabled("Undo")
+  tab.press_in("Overview", "ctrl+shift+z")
+  expect tab.value("Started") == "07:01"
+}
+
 test "an undo can't erase another tab's work" {
   (first, second) = (open_with(full_time_from(march(1), opening: 700)), open_tab("/"))
   first.click("Start now")

@@ -8,7 +8,7 @@ import ../pages {
 import ../rules/breaks { BreakPolicy, BreakRule }
 import ../rules/contract { Contract }
 import ../rules/fixtures {
-  april, at, capped_from, full_time, full_time_from, long_day, march, may, part_time,
+  april, at, capped_from, full_time, full_time_from, long_day, march, may, part_time, worked,
 }
 import ../rules/minutes { DayLength }
 
@@ -61,6 +61,30 @@ test "correcting the first contract gives back what it had forfeited" {
   tab.click("Save")
   tab.click("Overview")
   expect balance(tab) == "+10h 35m"
+}
+
+test "a contract may have no break rules and no carryover limit" {
+  tab = open_with(full_time_from(march(1), opening: 600))
+  expect shown(tab, "#balance .muted") == "Exactly at March’s carryover limit of 10h."
+  for button in ["Settings", "Edit"] { tab.click(button) }
+  tab.type("Carryover limit", "")
+  for button in ["Remove rule 2", "Remove rule 1", "Save"] { tab.click(button) }
+  expect shown(tab, "article p") == "No break is required. Everything carries over."
+  tab.click("Overview")
+  expect shown(tab, "#balance .muted") == "There’s no carryover limit this month."
+  expect shown(tab, ".headline") == "Start now, go home at 17:00"
+}
+
+test "phasing the deduction in takes only the time beyond the rule's hours" {
+  var log = full_time_from(march(1))
+  log.write(march(1), worked([800, 1410]))
+  tab = open_at(march(2), at(900), log)
+  expect balance(tab) == "−2h 20m"
+  for target in ["Settings", "Edit", css("dialog [type=checkbox]"), "Save"] { tab.click(target) }
+  expect shown(tab, "article p")
+    .starts_with("The minimum break is 30m after 6h and 45m after 9h, phased in.")
+  tab.click("Overview")
+  expect balance(tab) == "−2h"
 }
 
 test "a change can't be added before the log's first day, or moved there" {

@@ -1,5 +1,5 @@
 import test_tabs { css }
-import ../pages { balance, busy_week, open_at, open_with, shown, tile }
+import ../pages { balance, busy_week, open_at, open_with, shown, stored_log, tile }
 import ../rules/entry { Entry }
 import ../rules/fixtures {
   at, capped_from, february, finished, full_time_from, long_day, march, running, worked,
@@ -54,6 +54,17 @@ test "an afternoon of leave halves today, and clearing the day takes that back" 
   tab.click(css(tile(march(1))))
   tab.click("Clear day")
   expect shown(tab, ".headline") == "Start now, go home at 17:30"
+}
+
+test "marking a whole day as a holiday erases its times, and one Undo brings them back" {
+  var log = full_time_from(march(1))
+  log.write(march(1), worked([800, 1300]))
+  tab = open_at(march(2), at(900), log)
+  expect balance(tab) == "−3h"
+  for target in [css(tile(march(1))), "Public holiday", "Save"] { tab.click(target) }
+  expect stored_log(tab)?.entry_on(march(1)) == Entry.whole_day(:holiday) and balance(tab) == "0h"
+  tab.click("Undo")
+  expect stored_log(tab) == log and balance(tab) == "−3h"
 }
 
 test "a day is left as it was after a mistake, a change of mind or Escape" {

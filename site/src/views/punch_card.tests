@@ -1,6 +1,6 @@
 import test_tabs { BrowserTab, css, open_blank_tab, open_tab, wait }
 import time { Date }
-import ../pages { balance, open_at, open_with, shown, store_log, stored_log, tile }
+import ../pages { balance, erase_unheard, open_at, open_with, shown, store_log, stored_log, tile }
 import ../rules/entry { Entry }
 import ../rules/fixtures { at, finished, full_time_from, march, running, worked }
 import ../rules/minutes { clock }
@@ -166,6 +166,25 @@ test "she's told when a button, Undo or midnight drops her typing, and only then
   if cause == "midnight" { wait(15h) } else { tab.click(cause) }
   expect tab.value("Lunch to") == ""
   expect shown(tab, ".toast").contains("the times that you were typing weren’t saved") == is_typing
+}
+
+test "once she's told that her typing was refused, she isn't told again as it's dropped" {
+  var log = full_time_from(march(1))
+  tab = open_with(log)
+  log.write(march(1), Entry { note: "At home" })
+  store_log(tab, log, is_heard: false)
+  type_and_tab(tab, "Started", "8")
+  refusal = "Another tab has changed today. What you typed wasn’t saved. ×"
+  expect shown(tab, ".toast") == refusal and tab.value("Started") == "8"
+  tab.click("Start now")
+  expect shown(tab, ".toast") == refusal and tab.value("Started") == "09:00"
+}
+
+test "a stamp in a log that another tab has erased just leads to the first screen" {
+  tab = open_with(full_time_from(march(1)))
+  erase_unheard(tab)
+  tab.click("Start now")
+  expect tab.is_visible("Start my log") and stored_log(tab) is none and shown(tab, ".toast") == ""
 }
 
 test "a break that she has added stays while she fills in the one before it" {
@@ -336,6 +355,14 @@ test "yesterday's shift can be stopped after midnight, and one Undo takes that b
   expect balance(tab) == "−8h" and tab.is_disabled("Undo") and tab.is_visible(yesterdays_stop)
 }
 
+test "stopping yesterday leaves what she's typing for today" {
+  tab = night_after(march(1), [1600])
+  type_and_tab(tab, "Stopped", "17")
+  tab.click(yesterdays_stop)
+  expect balance(tab) == "0h" and tab.value("Stopped") == "17" and shown(tab, ".toast") == ""
+  expect shown(tab, ".unsaved") == "Not saved yet. Type when you started."
+}
+
 test "stopping yesterday from a break ends it where the break began" {
   tab = night_after(march(1), [1600, 2300])
   tab.click(yesterdays_stop)
@@ -379,6 +406,15 @@ test "a tab that slept through another's stop can't stop yesterday again, and sa
   tab.click(yesterdays_stop)
   expect stored_log(tab) == newer
   expect shown(tab, ".toast").starts_with("Yesterday’s shift can no longer be stopped here.")
+}
+
+test "yesterday can't be stopped in a log that another tab has erased, and the page says so" {
+  tab = night_after(march(1), [1600])
+  erase_unheard(tab)
+  tab.click(yesterdays_stop)
+  expect stored_log(tab) is none
+  expect shown(tab, ".toast")
+    == "Yesterday’s shift can no longer be stopped here. Nothing was changed. ×"
 }
 
 test "a typed start takes the button for yesterday away, but moves no field" {

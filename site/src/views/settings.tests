@@ -146,6 +146,31 @@ test "a form that she has typed in outlasts her own Undo, and the other form fol
   expect starting_point(tab) == ("2027-03-01", "0h")
 }
 
+test "what she has typed outlasts a restore, and is then refused" {
+  var backup = full_time_from(march(1), opening: 120)
+  backup.preferences.notice = 5
+  tab = open_with(full_time_from(march(1)))
+  tab.click("Settings")
+  tab.type("Balance before that day", "+3:20")
+  choose_backup(tab, json.encode(backup))
+  tab.click("Replace")
+  expect preferences(tab) == ("", "5") and starting_point(tab) == ("2027-03-01", "+3:20")
+  tab.click("Save starting point")
+  expect newest_toast(tab)
+    == "Another tab has changed the starting point, or Undo or a restore has. Yours wasn’t saved. ×"
+  expect starting_point(tab) == ("2027-03-01", "+2h")
+}
+
+test "leaving the screen drops what she has typed, and saves none of it" {
+  tab = open_with(full_time_from(march(1)))
+  tab.click("Settings")
+  tab.type("Balance before that day", "+3:20")
+  tab.type("Notice", "5")
+  for screen in ["Overview", "Settings"] { tab.click(screen) }
+  expect starting_point(tab) == ("2027-03-01", "0h") and preferences(tab) == ("", "1")
+  expect tab.is_disabled("Undo")
+}
+
 test "a date that's refused by Enter gives way to the saved one, though it has the focus" {
   tab = open_with(full_time_from(march(1)))
   tab.click("Settings")

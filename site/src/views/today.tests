@@ -107,6 +107,22 @@ test "a day of leave asks for no times, and leaves the balance alone" {
   expect balance(tab) == "+1h 15m" and not tab.is_visible("Start now")
 }
 
+test "the last time to go home is 23:59" {
+  (start, headline) = each(
+    ("15:29", "You can go home at 23:59"),
+    ("15:30", "Today’s hours won’t fit before midnight"),
+  )
+  tab = open_at(march(1), at(1600), full_time_from(march(1)))
+  tab.type("Started", start)
+  tab.press("enter")
+  expect shown(tab, ".headline") == headline
+}
+
+test "a Saturday with no times asks for nothing" {
+  tab = open_at(march(6), at(1600), full_time_from(march(1)))
+  expect shown(tab, ".headline") == "No hours are owed today"
+}
+
 test "a log that begins next month waits for it" {
   tab = open_with(full_time_from(april(5), opening: -30))
   expect verdict(tab) == "Your log begins on 5 April 2027" and balance(tab) == "−30m"
