@@ -2,6 +2,7 @@
 import time { Date }
 import ../rules/entry { Entry, Kind }
 import ../rules/logbook { Logbook }
+import ./draft { Draft }
 import ./shift_form { ShiftDraft }
 import ./typed { Problem }
 
@@ -62,75 +63,77 @@ pub fn DayDraft.repeats(self, log: Logbook) -> List<Date> fails Problem {
   log.unfilled_workdays_after(@date, last)
 }
 
-pub fn DayDraft.save(self, edit log: Logbook) fails Problem {
-  claim if fails { identical(log, old log) }
-  claim identical(log, Logbook { ..old log, entries: log.entries })
+pub DayDraft is Draft {
+  fn save(self, edit log: Logbook) fails Problem {
+    claim if fails { identical(log, old log) }
+    claim identical(log, Logbook { ..old log, entries: log.entries })
 
-  // It never replaces anything that she hasn't seen.
-  spec is_current = (old log).entry_on(@date) == @opened
-  claim is_current or fails
+    // It never replaces anything that she hasn't seen.
+    spec is_current = (old log).entry_on(@date) == @opened
+    claim is_current or fails
 
-  // Otherwise it's refused only for times that can't be read, or a repeat that's out of range.
-  claim if is_current and @has_work() and @times.to_shift() returns _ { succeeds }
-  claim if is_current and not @has_work() {
-    succeeds == (0 <= time.days_between(@date, @repeat_until else @date) <= 366)
-  }
-
-  // The day gets what the form shows.
-  claim if succeeds {
-    saved = log.entry_on(@date)
-    saved.morning == @morning
-      and saved.afternoon == (if @is_split { @afternoon } else { @morning })
-      and saved.shift == (if @has_work() { @times.to_shift() } else { none })
-      and saved.note == @note.trim()
-  }
-
-  // No other day loses its times, its absence or its note.
-  claim every other: Date {
-    (before, after) = ((old log).entry_on(other), log.entry_on(other))
-    if other != @date {
-      after.shift == before.shift
-        and after.note == before.note
-        and (before.morning == :work or after.morning == before.morning)
-        and (before.afternoon == :work or after.afternoon == before.afternoon)
-    }
-  }
-
-  // A repeat leaves no work due on any of its days that has no times.
-  claim every other: Date {
-    after = log.entry_on(other)
-    if succeeds and @covers(other) and after.shift is none {
-      after.minutes_of(:work, log.owed_on(other)) == 0
-    }
-  }
-
-  // On its workdays with no times, a repeat fills each half that was work. Nothing else changes.
-  claim every other: Date {
-    (before, after) = ((old log).entry_on(other), log.entry_on(other))
-    if succeeds and @covers(other) and log.owed_on(other) > 0 and before.shift is none {
-      (before.morning != :work or after.morning == log.entry_on(@date).morning)
-        and (before.afternoon != :work or after.afternoon == log.entry_on(@date).afternoon)
-    } else {
-      other == @date or after == before
-    }
-  }
-
-  if log.entry_on(@date) != @opened {
-    fail Problem { message: "Another tab has changed this day. Cancel, and open it again." }
-  }
-
-  shift = if @has_work() { @times.to_shift() } else { none }
-  later_days = @repeats(log)
-  halves = @halves()
-  log.write(@date, Entry { ..halves, shift, note: @note.trim() })
-  spec written = log
-  for i, date in later_days {
-    invariant every other: Date {
-      before = written.entry_on(other)
-      log.entry_on(other)
-        == if later_days[..i].has(other) { before.filled_with(halves) } else { before }
+    // Otherwise it's refused only for times that can't be read, or a repeat that's out of range.
+    claim if is_current and @has_work() and @times.to_shift() returns _ { succeeds }
+    claim if is_current and not @has_work() {
+      succeeds == (0 <= time.days_between(@date, @repeat_until else @date) <= 366)
     }
 
-    log.write(date, log.entry_on(date).filled_with(halves))
+    // The day gets what the form shows.
+    claim if succeeds {
+      saved = log.entry_on(@date)
+      saved.morning == @morning
+        and saved.afternoon == (if @is_split { @afternoon } else { @morning })
+        and saved.shift == (if @has_work() { @times.to_shift() } else { none })
+        and saved.note == @note.trim()
+    }
+
+    // No other day loses its times, its absence or its note.
+    claim every other: Date {
+      (before, after) = ((old log).entry_on(other), log.entry_on(other))
+      if other != @date {
+        after.shift == before.shift
+          and after.note == before.note
+          and (before.morning == :work or after.morning == before.morning)
+          and (before.afternoon == :work or after.afternoon == before.afternoon)
+      }
+    }
+
+    // A repeat leaves no work due on any of its days that has no times.
+    claim every other: Date {
+      after = log.entry_on(other)
+      if succeeds and @covers(other) and after.shift is none {
+        after.minutes_of(:work, log.owed_on(other)) == 0
+      }
+    }
+
+    // On its workdays with no times, a repeat fills each half that was work. Nothing else changes.
+    claim every other: Date {
+      (before, after) = ((old log).entry_on(other), log.entry_on(other))
+      if succeeds and @covers(other) and log.owed_on(other) > 0 and before.shift is none {
+        (before.morning != :work or after.morning == log.entry_on(@date).morning)
+          and (before.afternoon != :work or after.afternoon == log.entry_on(@date).afternoon)
+      } else {
+        other == @date or after == before
+      }
+    }
+
+    if log.entry_on(@date) != @opened {
+      fail Problem { message: "Another tab has changed this day. Cancel, and open it again." }
+    }
+
+    shift = if @has_work() { @times.to_shift() } else { none }
+    later_days = @repeats(log)
+    halves = @halves()
+    log.write(@date, Entry { ..halves, shift, note: @note.trim() })
+    spec written = log
+    for i, date in later_days {
+      invariant every other: Date {
+        before = written.entry_on(other)
+        log.entry_on(other)
+          == if later_days[..i].has(other) { before.filled_with(halves) } else { before }
+      }
+
+      log.write(date, log.entry_on(date).filled_with(halves))
+    }
   }
 }

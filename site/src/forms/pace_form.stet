@@ -1,6 +1,7 @@
 // Her usual extra and her notice, as they stand in their form.
 import ../rules/logbook { Extra, Logbook, Notice, Preferences }
 import ../rules/minutes
+import ./draft { Draft, SettingsDraft }
 import ./typed { Problem }
 
 // `opened` is what the fields began with.
@@ -29,16 +30,22 @@ fn read_notice(text: Str) -> Notice {
   fail Problem { message: "Type your notice as a whole number of days, from 0 to 21." }
 }
 
-pub fn set_preferences(edit log: Logbook, opened: Preferences, preferences: Preferences)
-    fails Problem {
-  claim succeeds == (opened == old log.preferences)
-  claim identical(log, if succeeds { Logbook { ..old log, preferences } } else { old log })
+pub PaceDraft is Draft, SettingsDraft {
+  fn check_fields(self) fails Problem { _ = @to_preferences() }
 
-  if log.preferences != opened {
-    fail Problem {
-      message: "Another tab has changed your extra or notice, or Undo or a restore has. Yours weren’t saved.",
+  fn save(self, edit log: Logbook) fails Problem {
+    claim succeeds == (@opened == old log.preferences and @to_preferences() returns _)
+    claim if fails { identical(log, old log) }
+    claim if succeeds {
+      identical(log, Logbook { ..old log, preferences: @to_preferences() })
     }
-  }
 
-  log.preferences = preferences
+    if log.preferences != @opened {
+      fail Problem {
+        message: "Another tab has changed your extra or notice, or Undo or a restore has. Yours weren’t saved.",
+      }
+    }
+
+    log.preferences = @to_preferences()
+  }
 }

@@ -2,12 +2,18 @@
 import time { Date }
 import ../rules/logbook { Logbook, StartDate }
 import ../rules/minutes { Amount }
+import ./draft { Draft, SettingsDraft }
 import ./typed { Problem }
 
-pub data StartDraft { start: Date?, opening: Text = "" }
+// `opened` is what the fields began with. It's none on the first screen, which has no log yet.
+pub data StartDraft { opened: (StartDate, Amount)? = none, start: Date?, opening: Text = "" }
 
 pub fn StartDraft.of(log: Logbook) -> StartDraft {
-  StartDraft { start: log.start, opening: minutes.signed(log.opening) }
+  StartDraft {
+    opened: (log.start, log.opening),
+    start: log.start,
+    opening: minutes.signed(log.opening),
+  }
 }
 
 pub fn StartDraft.to_start(self) -> (StartDate, Amount) fails Problem {
@@ -18,17 +24,23 @@ pub fn StartDraft.to_start(self) -> (StartDate, Amount) fails Problem {
   (start, opening else fail Problem { message: "Type the balance like +3:20 or -45m." })
 }
 
-// `shown` is the starting point that her form began with.
-pub fn move_start(edit log: Logbook, shown: (StartDate, Amount), start: StartDate, opening: Amount)
-    fails Problem {
-  claim succeeds == (shown == (old log.start, old log.opening))
-  claim identical(log, if succeeds { Logbook { ..old log, start, opening } } else { old log })
+pub StartDraft is Draft, SettingsDraft {
+  fn check_fields(self) fails Problem { _ = @to_start() }
 
-  if (log.start, log.opening) != shown {
-    fail Problem {
-      message: "Another tab has changed the starting point, or Undo or a restore has. Yours wasn’t saved.",
+  fn save(self, edit log: Logbook) fails Problem {
+    claim succeeds == (@opened == (old log.start, old log.opening) and @to_start() returns _)
+    claim if fails { identical(log, old log) }
+    claim if succeeds {
+      (start, opening) = @to_start()
+      identical(log, Logbook { ..old log, start, opening })
     }
-  }
 
-  (log.start, log.opening) = (start, opening)
+    if @opened != (log.start, log.opening) {
+      fail Problem {
+        message: "Another tab has changed the starting point, or Undo or a restore has. Yours wasn’t saved.",
+      }
+    }
+
+    (log.start, log.opening) = @to_start()
+  }
 }

@@ -2,8 +2,6 @@ fieldset { display: grid; gap: 0.5rem; justify-items: start; min-width: 0; outli
 legend { font-weight: 650; }
 small { color: var(--muted-foreground); }
 
-.pair { display: grid; grid-template-columns: repeat(auto-fit, minmax(12rem, 1fr)); gap: 0.75rem; }
-
 .week { display: grid; grid-template-columns: repeat(auto-fill, minmax(3.9rem, 1fr)); gap: 0.35rem; width: 100%; }
 .week label { grid-template-columns: minmax(0, 1fr); }
 .week label, .week input { min-width: 0; padding-inline: 0; text-align: center; }

@@ -1,18 +1,8 @@
-// The fields that the first setup shares with later changes.
+// The fields for a contract's terms, on the first screen and in a contract's editor.
 import icons { Icon }
 import ../dates
 import ../forms/contract_form { BreakRuleDraft, ContractDraft }
-import ../forms/start_form { StartDraft }
 import ../rules/minutes
-
-pub view StartFields(edit draft: StartDraft) {
-  <div class="pair">
-    <label>"Count from" <input type="date" value={edit @draft.start}/></label>
-    <label>
-      "Balance before that day" <input placeholder="0, +3:20 or -45m" value={edit @draft.opening}/>
-    </label>
-  </div>
-}
 
 pub view ContractFields(edit draft: ContractDraft) {
   <fieldset>

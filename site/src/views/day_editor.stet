@@ -7,28 +7,19 @@ import ../rules/day { Day }
 import ../rules/entry { Kind }
 import ../rules/logbook { Logbook }
 import ../rules/minutes { Time }
-import ../state
 import ../wall_clock
 import ./parts { ProblemNote, Signed }
+import ./saving
 import ./shift_fields { ShiftFields }
 import ./words
 
 pub view DayEditor(log: Logbook, date: Date, on.close) {
   var draft = DayDraft.of(date, log.entry_on(date))
-  var problem: Text? = none
-
-  fn save(typed: DayDraft) {
-    state.save(book => typed.save(edit book)) catch e {
-      @problem = e.message
-      return
-    }
-
-    on.close()
-  }
+  live saver = saving.dialog_saver(on.close: on.close())
 
   // A stray click outside mustn't throw away what she has typed.
   <dialog.AlertDialog aria-label={dates.with_weekday(date)} on.close={on.close()}>
-    <form on.submit={save(@draft)} on.input={@problem = none}>
+    <form on.submit={@saver.submit(@draft)} on.input={@saver.clear_problem()}>
       <header class="row">
         <h2>"{dates.with_weekday(date)} {date.year}"</h2>
         <label class="end">
@@ -51,11 +42,11 @@ pub view DayEditor(log: Logbook, date: Date, on.close) {
         </label>
       }
       <label>"Note" <input autocomplete="off" value={edit @draft.note}/></label>
-      if @problem is none { <Preview log={log} draft={@draft}/> }
-      <ProblemNote message={@problem}/>
+      if @saver.problem is none { <Preview log={log} draft={@draft}/> }
+      <ProblemNote message={@saver.problem}/>
       <footer>
         if log.entries.has(date) {
-          <button type="button" class="ghost apart" on.click={save(@draft.cleared())}>
+          <button type="button" class="ghost apart" on.click={@saver.submit(@draft.cleared())}>
             "Clear day"
           </button>
         }

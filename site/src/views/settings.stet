@@ -1,16 +1,17 @@
 // The screen for her contracts and for the log as a whole.
 import time { Date }
 import widgets/toasts
+import ../forms/draft { SettingsDraft }
 import ../forms/pace_form { PaceDraft }
 import ../forms/start_form { StartDraft }
 import ../rules/logbook { Logbook }
 import ../rules/minutes
 import ../rules/pace
-import ../state
 import ./backup { BackupPanel }
-import ./contract_fields { StartFields }
 import ./contracts { ContractsPanel }
 import ./parts { ProblemNote }
+import ./saving
+import ./start_fields { StartFields }
 
 pub view Settings(log: Logbook, today: Date) {
   <div class="with-sidebar">
@@ -25,38 +26,13 @@ pub view Settings(log: Logbook, today: Date) {
 
 view PacePanel(log: Logbook, today: Date) {
   var draft = PaceDraft.of(log.preferences)
-  var is_typed_in = false
-  var problem: Text? = none
 
-  task follow_the_log {
-    run while not @is_typed_in
-    restart on log.preferences
-
-    @draft = PaceDraft.of(log.preferences)
-  }
-
-  fn save() {
-    preferences = @draft.to_preferences() catch e {
-      @problem = e.message
-      return
-    }
-
-    // Saved or refused, the form goes back to showing the log.
-    @is_typed_in = false
-    opened = @draft.opened
-    is_saved = state.save(
-      book => pace_form.set_preferences(edit book, opened, preferences)
-    ) catch e {
-      toasts.show(e.message, kind: :error)
-      return
-    }
-
-    if is_saved {
-      toasts.show("Your extra and notice are saved.", kind: :success)
-    }
-  }
-
-  <form class="panel" on.submit={save()} on.input={(@is_typed_in, @problem) = (true, none)}>
+  <SettingsForm
+    draft={edit @draft}
+    in_log={PaceDraft.of(log.preferences)}
+    button="Save extra and notice"
+    success="Your extra and notice are saved."
+  >
     <h2>"Planning days off"</h2>
     <div class="setting">
       <label>
@@ -76,46 +52,59 @@ view PacePanel(log: Logbook, today: Date) {
       </label>
       <span id="notice-unit">"calendar days"</span>
     </div>
-    <ProblemNote message={@problem}/>
-    <div class="row"><button>"Save extra and notice"</button></div>
-  </form>
+  </SettingsForm>
 }
 
 view StartPanel(log: Logbook) {
-  var opened = (log.start, log.opening)
   var draft = StartDraft.of(log)
+
+  <SettingsForm
+    draft={edit @draft}
+    in_log={StartDraft.of(log)}
+    button="Save starting point"
+    success="The starting point is saved."
+  >
+    <h2>"Starting point"</h2>
+    <StartFields draft={edit @draft}/>
+  </SettingsForm>
+}
+
+// The form shows what's `in_log` until she types in it, and then keeps her typing until she saves.
+view SettingsForm<D: SettingsDraft + Equal>(
+  edit draft: D,
+  in_log: D,
+  button: Str,
+  success: Str,
+  children: view(),
+) {
   var is_typed_in = false
   var problem: Text? = none
 
   task follow_the_log {
     run while not @is_typed_in
-    restart on log.start, log.opening
+    restart on in_log
 
-    @opened = (log.start, log.opening)
-    @draft = StartDraft.of(log)
+    @draft = in_log
   }
 
   fn save() {
-    (start, opening) = @draft.to_start() catch e {
+    @draft.check_fields() catch e {
       @problem = e.message
       return
     }
 
     // Saved or refused, the form goes back to showing the log.
     @is_typed_in = false
-    shown = @opened
-    is_saved = state.save(book => start_form.move_start(edit book, shown, start, opening)) catch e {
-      toasts.show(e.message, kind: :error)
-      return
+    match saving.save(@draft) {
+      :saved => toasts.show(success, kind: :success)
+      :refused(why) => toasts.show(why, kind: :error)
+      :erased => {}
     }
-
-    if is_saved { toasts.show("The starting point is saved.", kind: :success) }
   }
 
   <form class="panel" on.submit={save()} on.input={(@is_typed_in, @problem) = (true, none)}>
-    <h2>"Starting point"</h2>
-    <StartFields draft={edit @draft}/>
+    children()
     <ProblemNote message={@problem}/>
-    <div class="row"><button>"Save starting point"</button></div>
+    <div class="row"><button>{button}</button></div>
   </form>
 }

@@ -10,8 +10,9 @@ import ../state
 import ../wall_clock
 import ./backup { RestoreButton, UnreadableNotice }
 import ./chart { BalanceChart }
-import ./contract_fields { ContractFields, StartFields }
+import ./contract_fields { ContractFields }
 import ./parts { Brand, ProblemNote }
+import ./start_fields { StartFields }
 
 // It stays while the example is open, drawing nothing, so that what she has typed is kept.
 pub view Welcome() {
