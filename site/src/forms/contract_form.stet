@@ -9,8 +9,12 @@ import ./typed { Problem }
 
 pub data BreakRuleDraft { after: Text = "", minimum: Text = "" }
 
-// A part of a contract that she can edit by itself. Weekdays count from 0, for Monday.
-pub type Term = hours(weekday: Int) | breaks | carryover_limit | daily_maximum
+// Weekdays count from 0, for Monday.
+pub type Weekday = Int where 0 <= it < 7
+
+// A part of a contract that she can edit by itself. Every use of one is a `match` with no `else`,
+// so the compiler lists what a new term needs.
+pub type Term = hours(Weekday) | breaks | carryover_limit | daily_maximum
 
 // `opened` is the contract that the fields began with. A term is `edited` once she has typed in it,
 // even if she typed just what it showed.
@@ -40,22 +44,9 @@ pub fn ContractDraft.of(contract: Contract) -> ContractDraft {
 
 // Shows the terms of `contract`, apart from those that she has edited.
 pub fn ContractDraft.follow(edit self, contract: Contract) {
-  fields = ContractDraft.of(contract)
-  for i, text in fields.hours {
-    if not @edited.has(:hours(i)) { @hours[i] = text }
-  }
-
-  if not @edited.has(:breaks) {
-    (@break_rules, @is_phased) = (fields.break_rules, fields.is_phased)
-  }
-
-  if not @edited.has(:carryover_limit) { @carryover_limit = fields.carryover_limit }
-  if not @edited.has(:daily_maximum) { @daily_maximum = fields.daily_maximum }
-}
-
-// An empty row isn't a rule, so adding or removing one edits nothing.
-pub fn ContractDraft.remove_break_rule(edit self, row: Int) {
-  if not @break_rules.remove(row).is_blank() { @edited.add(:breaks) }
+  var fields = ContractDraft { ..ContractDraft.of(contract), edited: copy @edited }
+  for term in @edited { term.copy_fields(self, edit fields) }
+  self = fields
 }
 
 pub fn ContractDraft.to_contract(self) -> Contract fails Problem {
@@ -101,7 +92,7 @@ fn ContractDraft.maximum(self) -> DailyMaximum? {
   fail Problem { message: "Type the daily maximum like 10h, from 1h to 24h, or leave it empty." }
 }
 
-fn BreakRuleDraft.is_blank(self) -> Bool { @after.is_blank() and @minimum.is_blank() }
+pub fn BreakRuleDraft.is_blank(self) -> Bool { @after.is_blank() and @minimum.is_blank() }
 
 fn BreakRuleDraft.to_rule(self) -> BreakRule {
   // People think of a break in minutes, so there a bare "30" isn't hours.
@@ -249,15 +240,39 @@ pub fn ContractDraft.save(self, edit log: Logbook, target: Target, from: Date?) 
   log.change_contract(date, kept)
 }
 
-fn with_edits(take contract: Contract, form: Contract, edited: Set<Term>) -> Contract {
-  for i, owed in form.hours {
-    if edited.has(:hours(i)) { contract.hours[i] = owed }
+fn with_edits(in_force: Contract, form: Contract, edited: Set<Term>) -> Contract {
+  claim every term: Term {
+    term.is_same(result, if edited.has(term) { form } else { in_force })
   }
 
-  if edited.has(:breaks) { contract.breaks = form.breaks }
-  if edited.has(:carryover_limit) { contract.carryover_limit = form.carryover_limit }
-  if edited.has(:daily_maximum) { contract.daily_maximum = form.daily_maximum }
+  var contract = in_force
+  for term in edited {
+    invariant every each: Term {
+      each.is_same(contract, if edited.has(each) and not _rest.has(each) { form } else { in_force })
+    }
+
+    term.copy_value(form, edit contract)
+  }
+
   contract
+}
+
+fn Term.copy_fields(self, from: ContractDraft, edit to: ContractDraft) {
+  match self {
+    :hours(weekday) => to.hours[weekday] = from.hours[weekday]
+    :breaks => (to.break_rules, to.is_phased) = (from.break_rules, from.is_phased)
+    :carryover_limit => to.carryover_limit = from.carryover_limit
+    :daily_maximum => to.daily_maximum = from.daily_maximum
+  }
+}
+
+fn Term.copy_value(self, from: Contract, edit to: Contract) {
+  match self {
+    :hours(weekday) => to.hours[weekday] = from.hours[weekday]
+    :breaks => to.breaks = from.breaks
+    :carryover_limit => to.carryover_limit = from.carryover_limit
+    :daily_maximum => to.daily_maximum = from.daily_maximum
+  }
 }
 
 spec fn Term.is_same(self, one: Contract, other: Contract) -> Bool {

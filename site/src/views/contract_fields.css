@@ -1,3 +1,5 @@
+.term { display: contents; }
+
 fieldset { display: grid; gap: 0.5rem; justify-items: start; min-width: 0; outline: none; }
 legend { font-weight: 650; }
 small { color: var(--muted-foreground); }

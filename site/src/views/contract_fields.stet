@@ -1,23 +1,15 @@
 // The fields for a contract's terms, on the first screen and in a contract's editor.
 import icons { Icon }
 import ../dates
-import ../forms/contract_form { BreakRuleDraft, ContractDraft }
+import ../forms/contract_form { BreakRuleDraft, ContractDraft, Term, Weekday }
 import ../rules/minutes
 
-pub view ContractFields(edit draft: ContractDraft) {
+pub view ContractFields(edit draft: ContractDraft, on.edited: Term) {
   <fieldset>
     <legend>"Contract hours"</legend>
     <div class="week">
-      for i, name in dates.weekday_names key i {
-        <label>
-          {dates.abbreviated(name)}
-          <input
-            aria-label={name}
-            placeholder="off"
-            value={edit @draft.hours[i]}
-            on.input={@draft.edited.add(:hours(i))}
-          />
-        </label>
+      for i, _ in dates.weekday_names key i {
+        <TermFields term={:hours(i)} draft={edit @draft} on.edited={on.edited(value)}/>
       }
     </div>
     <small class="weekly-hours">
@@ -28,31 +20,54 @@ pub view ContractFields(edit draft: ContractDraft) {
       }
     </small>
   </fieldset>
-  <BreakRuleFields draft={edit @draft}/>
-  <fieldset on.input={@draft.edited.add(:carryover_limit)}>
-    <legend>"Carryover limit"</legend>
+  for term in [Term.breaks, :carryover_limit, :daily_maximum] key term {
+    <TermFields term={term} draft={edit @draft} on.edited={on.edited(value)}/>
+  }
+}
+
+// Only this says when a term is edited. That's once she types in it, even just what it showed.
+view TermFields(term: Term, edit draft: ContractDraft, on.edited: Term) {
+  // An empty row isn't a rule, so adding or removing one edits nothing.
+  fn remove_rule(row: Int) {
+    if not @draft.break_rules.remove(row).is_blank() { on.edited(term) }
+  }
+
+  <div class="term" on.input={on.edited(term)}>
+    match term {
+      :hours(weekday) => <HoursField weekday={weekday} draft={edit @draft}/>
+      :breaks => <BreakRuleFields draft={edit @draft} on.remove={remove_rule(value)}/>
+      :carryover_limit => <LimitField name="Carryover limit" text={edit @draft.carryover_limit}>
+        "passes into the next month"
+      </LimitField>
+      :daily_maximum => <LimitField name="Daily maximum" text={edit @draft.daily_maximum}>
+        "is credited for one day"
+      </LimitField>
+    }
+  </div>
+}
+
+view HoursField(weekday: Weekday, edit draft: ContractDraft) {
+  name = dates.weekday_names[weekday]
+
+  <label>
+    {dates.abbreviated(name)}
+    <input aria-label={name} placeholder="off" value={edit @draft.hours[weekday]}/>
+  </label>
+}
+
+view LimitField(name: Str, edit text: Text, children: view()) {
+  <fieldset>
+    <legend>{name}</legend>
     <div class="sentence">
       <span>"At most"</span>
-      <input
-        aria-label="Carryover limit"
-        placeholder="no limit"
-        value={edit @draft.carryover_limit}
-      />
-      <span>"passes into the next month"</span>
-    </div>
-  </fieldset>
-  <fieldset on.input={@draft.edited.add(:daily_maximum)}>
-    <legend>"Daily maximum"</legend>
-    <div class="sentence">
-      <span>"At most"</span>
-      <input aria-label="Daily maximum" placeholder="no limit" value={edit @draft.daily_maximum}/>
-      <span>"is credited for one day"</span>
+      <input aria-label={name} placeholder="no limit" value={edit @text}/>
+      <span>children()</span>
     </div>
   </fieldset>
 }
 
-view BreakRuleFields(edit draft: ContractDraft) {
-  <fieldset tabindex="-1" on.input={@draft.edited.add(:breaks)}>
+view BreakRuleFields(edit draft: ContractDraft, on.remove: Int) {
+  <fieldset tabindex="-1">
     <legend>"Minimum breaks"</legend>
     for i, _ in @draft.break_rules key i {
       <div class="sentence">
@@ -64,7 +79,7 @@ view BreakRuleFields(edit draft: ContractDraft) {
           type="button"
           class="ghost icon"
           aria-label="Remove rule {i + 1}"
-          on.click={@draft.remove_break_rule(i)}
+          on.click={on.remove(i)}
         >
           <Icon name={icons.x}/>
         </button>

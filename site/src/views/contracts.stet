@@ -125,7 +125,7 @@ view ContractEditor(log: Logbook, target: Target, today: Date, on.close) {
           "These terms apply until {dates.with_year(last)}, the day before your next change."
         </p>
       }
-      <ContractFields draft={edit @draft}/>
+      <ContractFields draft={edit @draft} on.edited={@draft.edited.add(value)}/>
       <ProblemNote message={@problem}/>
       <footer>
         if target is :change(date) {
