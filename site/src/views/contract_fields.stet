@@ -1,10 +1,10 @@
 // The fields for a contract's terms, on the first screen and in a contract's editor.
 import icons { Icon }
 import ../dates
-import ../forms/contract_form { BreakRuleDraft, ContractDraft, Term, Weekday }
+import ../forms/terms_form { BreakRuleDraft, Term, TermsDraft, Weekday }
 import ../rules/minutes
 
-pub view ContractFields(edit draft: ContractDraft, on.edited: Term) {
+pub view ContractFields(edit draft: TermsDraft, on.edited: Term) {
   <fieldset>
     <legend>"Contract hours"</legend>
     <div class="week">
@@ -26,7 +26,7 @@ pub view ContractFields(edit draft: ContractDraft, on.edited: Term) {
 }
 
 // Only this says when a term is edited. That's once she types in it, even just what it showed.
-view TermFields(term: Term, edit draft: ContractDraft, on.edited: Term) {
+view TermFields(term: Term, edit draft: TermsDraft, on.edited: Term) {
   // An empty row isn't a rule, so adding or removing one edits nothing.
   fn remove_rule(row: Int) {
     if not @draft.break_rules.remove(row).is_blank() { on.edited(term) }
@@ -46,7 +46,7 @@ view TermFields(term: Term, edit draft: ContractDraft, on.edited: Term) {
   </div>
 }
 
-view HoursField(weekday: Weekday, edit draft: ContractDraft) {
+view HoursField(weekday: Weekday, edit draft: TermsDraft) {
   name = dates.weekday_names[weekday]
 
   <label>
@@ -66,7 +66,7 @@ view LimitField(name: Str, edit text: Text, children: view()) {
   </fieldset>
 }
 
-view BreakRuleFields(edit draft: ContractDraft, on.remove: Int) {
+view BreakRuleFields(edit draft: TermsDraft, on.remove: Int) {
   <fieldset tabindex="-1">
     <legend>"Minimum breaks"</legend>
     for i, _ in @draft.break_rules key i {

@@ -1,16 +1,15 @@
-// The contracts that she has had or will have, and the dialog that edits one.
+// The contracts that she has had or will have.
 import icons { Icon }
 import time { Date }
-import widgets/dialog
 import ../dates
-import ../forms/contract_form { ContractDraft, Target }
 import ../rules/breaks { BreakPolicy }
 import ../rules/contract { Contract }
 import ../rules/logbook { Logbook }
 import ../rules/minutes { length }
-import ../state
-import ./contract_fields { ContractFields }
-import ./parts { ProblemNote }
+import ./contract_editors { ChangeEditor, FirstContractEditor, NewChangeEditor }
+
+// Which of the log's contracts she's editing.
+type Target = first | change(Date) | new
 
 pub view ContractsPanel(log: Logbook, today: Date) {
   var editing: Target? = none
@@ -42,7 +41,11 @@ pub view ContractsPanel(log: Logbook, today: Date) {
     />
   </section>
   if @editing is some(target) {
-    <ContractEditor log={log} target={target} today={today} on.close={@editing = none}/>
+    match target {
+      :first => <FirstContractEditor log={log} on.close={@editing = none}/>
+      :change(from) => <ChangeEditor log={log} from={from} on.close={@editing = none}/>
+      :new => <NewChangeEditor log={log} today={today} on.close={@editing = none}/>
+    }
   }
 }
 
@@ -76,66 +79,4 @@ fn describe(policy: BreakPolicy) -> Text {
   rules = policy.rules.map(rule => "{length(rule.minimum)} after {length(rule.after)}")
   phasing = if policy.is_phased { ", phased in" } else { "" }
   "The minimum break is {rules.join(" and ")}{phasing}."
-}
-
-view ContractEditor(log: Logbook, target: Target, today: Date, on.close) {
-  var from = target.suggested_date(today, log.start)
-  var draft =
-    ContractDraft.of(if @from is some(date) { log.contract_on(date) } else { log.first_contract })
-  var problem: Text? = none
-  live title = if target == :new { "Add a contract change" } else { "Correct this contract" }
-  live in_force = @from.map(date => log.contract_on(date))
-
-  task follow_the_date {
-    run while target == :new
-    restart on @in_force
-
-    if @in_force is some(contract) { @draft.follow(contract) }
-  }
-
-  fn save(typed: ContractDraft, replaced: Target, date: Date?) {
-    state.save(book => typed.save(edit book, replaced, date)) catch e {
-      @problem = e.message
-      return
-    }
-
-    on.close()
-  }
-
-  fn remove(typed: ContractDraft, date: Date) {
-    state.save(book => typed.remove(edit book, date)) catch e {
-      @problem = e.message
-      return
-    }
-
-    on.close()
-  }
-
-  <dialog.AlertDialog aria-label={@title} on.close={on.close()}>
-    <form on.submit={save(@draft, target, @from)} on.input={@problem = none}>
-      <h2>{@title}</h2>
-      if target != :new {
-        <p class="muted">"Every day under it is worked out again, including those in the past."</p>
-      }
-      if target != :first {
-        <label>"In force from" <input type="date" value={edit @from}/></label>
-      }
-      if target.last_day(log, @from) is some(last) {
-        <p class="muted until">
-          "These terms apply until {dates.with_year(last)}, the day before your next change."
-        </p>
-      }
-      <ContractFields draft={edit @draft} on.edited={@draft.edited.add(value)}/>
-      <ProblemNote message={@problem}/>
-      <footer>
-        if target is :change(date) {
-          <button type="button" class="ghost apart" on.click={remove(@draft, date)}>
-            "Remove change"
-          </button>
-        }
-        <button type="button" on.click={on.close()}>"Cancel"</button>
-        <button class="primary">"Save"</button>
-      </footer>
-    </form>
-  </dialog.AlertDialog>
 }

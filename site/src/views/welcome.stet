@@ -1,8 +1,8 @@
 // The first screen, where she sets up her contract.
 import widgets/toasts
 import ../example
-import ../forms/contract_form { ContractDraft }
 import ../forms/start_form { StartDraft }
+import ../forms/terms_form { TermsDraft }
 import ../rules/contract
 import ../rules/ledger
 import ../rules/logbook { Logbook }
@@ -17,7 +17,7 @@ import ./start_fields { StartFields }
 // It stays while the example is open, drawing nothing, so that what she has typed is kept.
 pub view Welcome() {
   var beginning = StartDraft { start: wall_clock.today }
-  var terms = ContractDraft.of(contract.typical)
+  var terms = TermsDraft.of(contract.typical)
 
   if state.is_example { return }
   <main class="welcome">
@@ -47,7 +47,7 @@ view Sample() {
   </div>
 }
 
-view SetupForm(edit beginning: StartDraft, edit terms: ContractDraft) {
+view SetupForm(edit beginning: StartDraft, edit terms: TermsDraft) {
   var problem: Text? = none
 
   fn start_log() {
