@@ -2,7 +2,6 @@
 import json { Json }
 import storage
 import extra/undo { History }
-import widgets/toasts
 import ./example
 import ./rules/logbook { Logbook }
 import ./wall_clock
@@ -28,47 +27,39 @@ pub live is_unreadable = @saved.is_unreadable
 pub live can_undo = @history.can_undo()
 pub live can_redo = @history.can_redo()
 
-// Makes a change that can be undone, and returns its result, or none if there's no log.
-pub fn change<R: Owned, E>(make_change: pure fn(edit Logbook) -> R fails E) -> ignorable R?
-    fails E {
+// Another tab has erased the log, and this one hadn't yet heard.
+pub data Erased {}
+
+// Every change to the log is made here, so that it can be undone. It returns the change's result.
+pub fn change<R: Owned, E>(make_change: pure fn(edit Logbook) -> R fails E) -> ignorable R
+    fails E | Erased {
   catch_up()
-  before = @log else return none
-  outcome = apply(make_change)
+  before = @log else fail Erased {}
+  outcome = apply(make_change) else fail Erased {}
   if @log != before { @history.record(before) }
   outcome
 }
 
-// Makes a change that she would otherwise take for saved. If there's no log, it tells her so and
-// returns false.
-pub fn save<E>(make_change: pure fn(edit Logbook) fails E) -> ignorable Bool fails E {
-  is_saved = change(make_change) is not none
-  if not is_saved {
-    toasts.show("Another tab has erased your log, so nothing was saved.", kind: :error)
-  }
-
-  is_saved
-}
-
 pub fn undo_change() {
   catch_up()
-  var book = copy @log else return
-  if @history.undo(edit book) { apply(it => it = copy book) }
+  var earlier = copy @log else return
+  if @history.undo(edit earlier) { apply(log => log = copy earlier) }
 }
 
 pub fn redo_change() {
   catch_up()
-  var book = copy @log else return
-  if @history.redo(edit book) { apply(it => it = copy book) }
+  var later = copy @log else return
+  if @history.redo(edit later) { apply(log => log = copy later) }
 }
 
 // A tab that the browser put to sleep hasn't heard of what other tabs saved meanwhile.
 fn catch_up() { @saved.read_again() }
 
 fn apply<R: Owned, E>(make_change: pure fn(edit Logbook) -> R fails E) -> ignorable R? fails E {
-  if edit @example_log is some(book) {
-    make_change(edit book)
+  if edit @example_log is some(log) {
+    make_change(edit log)
   } else {
-    @saved.change(it => if edit it.log is some(book) { some(make_change(edit book)) } else { none })
+    @saved.change(it => if edit it.log is some(log) { some(make_change(edit log)) } else { none })
   }
 }
 
@@ -83,7 +74,7 @@ pub fn start_log(first: Logbook) -> ignorable Bool {
 
 // Another tab may have erased the log that this was to replace.
 pub fn replace_log(backup: Logbook) {
-  if not start_log(backup) { change(book => book = copy backup) }
+  change(log => log = copy backup) catch Erased(_) { start_log(backup) }
 }
 
 pub fn erase() {

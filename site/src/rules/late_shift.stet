@@ -24,12 +24,14 @@ pub fn can_stop(log: Logbook, today: Date, now: Time) -> Bool {
   log.takes_times(yesterday) and not shift.is_over and shift.start() <= per_day + now
 }
 
-// Returns the times that it dropped, or none if there's no shift to stop.
-pub fn stop(edit log: Logbook, today: Date, now: Time) -> List<Time>? {
-  claim (result is not none) == can_stop(old log, today, now)
-  claim if result is none { identical(log, old log) }
+pub data NothingToStop {}
 
-  claim if result is not none and today.plus_days(-1) is some(yesterday) {
+// Returns the times that it dropped.
+pub fn stop(edit log: Logbook, today: Date, now: Time) -> List<Time> fails NothingToStop {
+  claim succeeds == can_stop(old log, today, now)
+  claim if fails { identical(log, old log) }
+
+  claim if succeeds and today.plus_days(-1) is some(yesterday) {
     (before, after) = ((old log).entry_on(yesterday), log.entry_on(yesterday))
     log.differs_only_on(yesterday, old log)
       and after == Entry { ..before, shift: after.shift }
@@ -37,13 +39,14 @@ pub fn stop(edit log: Logbook, today: Date, now: Time) -> List<Time>? {
   }
 
   // It keeps every minute that she has worked, and adds none that she hasn't.
-  claim if result is not none and today.plus_days(-1) is some(yesterday) {
+  claim if succeeds and today.plus_days(-1) is some(yesterday) {
     (before, after) = ((old log).entry_on(yesterday), log.entry_on(yesterday))
     before.shift is some(was) and after.shift is some(stopped) and every minute: Int {
       stopped.is_at_work(minute) == (minute < now + 1440 and was.is_at_work(minute))
     }
   }
 
-  if not can_stop(log, today, now) { return none }
-  log.punch(try today.plus_days(-1), :over, per_day + now)
+  if not can_stop(log, today, now) { fail NothingToStop {} }
+  yesterday = today.plus_days(-1) else fail NothingToStop {}
+  log.punch(yesterday, :over, per_day + now)
 }

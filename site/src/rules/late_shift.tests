@@ -13,5 +13,9 @@ test "only a shift of yesterday that's in the log, has begun and has no stop can
   var log = full_time_from(march(start))
   log.write(march(1), entry)
   expect can_stop(log, march(today), at(30)) == expected
-  expect (stop(edit log, march(today), at(30)) is not none) == expected
+  if expected {
+    expect stop(edit log, march(today), at(30)) succeeds
+  } else {
+    expect stop(edit log, march(today), at(30)) fails NothingToStop {}
+  }
 }

@@ -7,8 +7,9 @@ import ../rules/forecast { Forecast }
 import ../rules/logbook { Logbook }
 import ../rules/minutes { length, signed }
 import ../rules/plan { Plan }
-import ../state
+import ../state { Erased }
 import ../wall_clock
+import ./saving
 
 const most_offers = 5
 
@@ -150,25 +151,24 @@ table reason_for(refusal: Refusal) -> Str {
 fn book(offer: Offer) {
   wall_clock.refresh()
   today = wall_clock.today
-  is_booked = state.save(
-    log => day_off.book(edit log, offer.date, offer.is_half_day, today)
-  ) catch refusal {
-    toasts.show("{reason_for(refusal)} Nothing was booked.", kind: :error)
+  state.change(log => day_off.book(edit log, offer.date, offer.is_half_day, today)) catch e {
+    match e {
+      Refusal(why) => toasts.show("{reason_for(why)} Nothing was booked.", kind: :error)
+      Erased(_) => saving.report_erased()
+    }
+
     return
   }
 
-  if is_booked {
-    toasts.show("You have {describe(offer)} off.", kind: :success)
-  }
+  toasts.show("You have {describe(offer)} off.", kind: :success)
 }
 
 fn book_plan(shown: Plan) {
   wall_clock.refresh()
   (today, now) = (wall_clock.today, wall_clock.now)
 
-  // There's no outcome either if another tab has erased the log.
-  outcome = state.change(log => shown.book(edit log, today, now)) catch _ { none }
-  if outcome is none {
+  // It's out of date too if another tab has erased the log.
+  state.change(log => shown.book(edit log, today, now)) catch _ {
     toasts.show("That plan is out of date, so nothing was booked.", kind: :error)
     return
   }

@@ -8,8 +8,9 @@ import ../rules/entry { Entry }
 import ../rules/late_shift
 import ../rules/minutes { Time }
 import ../rules/shift { Phase, Shift }
-import ../state
+import ../state { Erased }
 import ../wall_clock
+import ./saving
 import ./shift_fields { ShiftFields }
 import ./words
 
@@ -62,7 +63,7 @@ fn save() {
 
   @problem = none
   day = DayDraft { ..DayDraft.of(wall_clock.today, shown), times: @draft }
-  state.save(log => day.save(edit log)) catch _ {
+  if saving.save(day) is :refused(_) {
     toasts.show("Another tab has changed today. What you typed wasn’t saved.", kind: :error)
   }
 }
@@ -110,7 +111,10 @@ pub view PunchButtons(saved: Shift?) {
 fn punch(next: Phase) {
   wall_clock.refresh()
   (today, now) = (wall_clock.today, wall_clock.now)
-  report_dropped(state.change(log => log.punch(today, next, now)) else return)
+
+  // If the log has been erased, the first screen takes the place of today's.
+  dropped = state.change(log => log.punch(today, next, now)) catch Erased(_) { return }
+  report_dropped(dropped)
 }
 
 pub view StopYesterdayButton() {
@@ -122,14 +126,17 @@ pub view StopYesterdayButton() {
 fn stop_yesterday() {
   wall_clock.refresh()
   (today, now) = (wall_clock.today, wall_clock.now)
-  if state.change(log => late_shift.stop(edit log, today, now)) is some(some(dropped)) {
-    report_dropped(dropped)
-  } else {
+
+  // There's nothing to stop either if another tab has erased the log.
+  dropped = state.change(log => late_shift.stop(edit log, today, now)) catch _ {
     toasts.show(
       "Yesterday’s shift can no longer be stopped here. Nothing was changed.",
       kind: :error,
     )
+    return
   }
+
+  report_dropped(dropped)
 }
 
 fn report_dropped(dropped: [Time]) {

@@ -1,13 +1,28 @@
 // Saving a form, and telling her what came of it.
+import widgets/toasts
 import ../forms/draft { Draft }
-import ../state
+import ../forms/typed { Problem }
+import ../state { Erased }
 
 // If it's `erased`, she has been told. Each form has its own way to tell her the rest.
 pub type Outcome = saved | refused(Text) | erased
 
 pub fn save(draft: any Draft) -> Outcome {
-  is_saved = state.save(log => draft.save(edit log)) catch e { return :refused(e.message) }
-  if is_saved { :saved } else { :erased }
+  state.change(log => draft.save(edit log)) catch e {
+    return match e {
+      Problem(problem) => :refused(problem.message)
+      Erased(_) => {
+        report_erased()
+        :erased
+      }
+    }
+  }
+
+  :saved
+}
+
+pub fn report_erased() {
+  toasts.show("Another tab has erased your log, so nothing was saved.", kind: :error)
 }
 
 // A dialog closes as it saves. If it's refused, it stays open with her typing, and has a `problem`.
