@@ -1,18 +1,14 @@
-// Today's times, which she can type or stamp with a button.
-import icons { Icon }
+// The fields in which she types today's times.
 import router
 import widgets/toasts
 import ../forms/day_form { DayDraft }
 import ../forms/shift_form { ShiftDraft }
 import ../rules/entry { Entry }
-import ../rules/late_shift
-import ../rules/minutes { Time }
-import ../rules/shift { Phase, Shift }
-import ../state { Erased }
+import ../rules/shift { Shift }
+import ../state
 import ../wall_clock
 import ./saving
 import ./shift_fields { ShiftFields }
-import ./words
 
 // What she has typed is kept outside the view, so that it outlasts a look at another screen.
 var draft = ShiftDraft {}
@@ -80,69 +76,4 @@ pub view PunchCard() {
       }
     </p>
   </div>
-}
-
-table punch_label(current: Phase?, next: Phase) -> Str? {
-  none            | :working  => "Start now"
-  some(:working)  | :on_break => "Take a break"
-  some(:working)  | :over     => "Stop now"
-  some(:on_break) | :working  => "Back to work"
-  some(:on_break) | :over     => "Call it a day"
-  some(:over)     | :working  => "Start again"
-  _               | _         => none
-}
-
-pub view PunchButtons(saved: Shift?) {
-  live current = saved?.as_of(wall_clock.now)?.phase()
-
-  for next in Phase.all {
-    label = punch_label(@current, next) else continue
-    <button class.primary={next == :working and @current != :over} on.click={punch(next)}>
-      match next {
-        :working => <Icon name={icons.play}/>
-        :on_break => <Icon name={icons.coffee}/>
-        :over => <Icon name={icons.house}/>
-      }
-      {label}
-    </button>
-  }
-}
-
-fn punch(next: Phase) {
-  wall_clock.refresh()
-  (today, now) = (wall_clock.today, wall_clock.now)
-
-  // If the log has been erased, the first screen takes the place of today's.
-  dropped = state.change(log => log.punch(today, next, now)) catch Erased(_) { return }
-  report_dropped(dropped)
-}
-
-pub view StopYesterdayButton() {
-  <button on.click={stop_yesterday()}>
-    <Icon name={icons.house}/>"Stop yesterday's shift now"
-  </button>
-}
-
-fn stop_yesterday() {
-  wall_clock.refresh()
-  (today, now) = (wall_clock.today, wall_clock.now)
-
-  // There's nothing to stop either if another tab has erased the log.
-  dropped = state.change(log => late_shift.stop(edit log, today, now)) catch _ {
-    toasts.show(
-      "Yesterday’s shift can no longer be stopped here. Nothing was changed.",
-      kind: :error,
-    )
-    return
-  }
-
-  report_dropped(dropped)
-}
-
-fn report_dropped(dropped: [Time]) {
-  if dropped.is_empty() { return }
-  toasts.show(
-    "Dropped {words.list_of_times(dropped)}, which you had typed ahead. Undo puts everything back.",
-    duration: 15s,
-  )
 }

@@ -10,7 +10,9 @@ import ../rules/outlook { Outlook }
 import ../rules/shift { Shift }
 import ../wall_clock
 import ./parts { Signed }
-import ./punch_card { PunchButtons, PunchCard, StopYesterdayButton }
+import ./punch_buttons { PunchButtons }
+import ./punch_card { PunchCard }
+import ./stop_yesterday { StopYesterdayButton }
 import ./timeline { Timeline }
 import ./words
 
