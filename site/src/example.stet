@@ -32,7 +32,7 @@ pub fn logbook_as_of(today: Date, now: Time) -> Logbook {
   workdays = start.through(today).filter(date => date.weekday() <= 5)
   for i, date in workdays {
     (morning, afternoon) = if date == today { (Kind.work, Kind.work) } else { halves_on(i) }
-    log.book(date, morning, afternoon)
+    log.mark(date, morning, afternoon)
     most_extra = if date < this_month { 80 } else { 55 }
     work = log.entry_on(date).shares(log.owed_on(date)).work + dice.below(most_extra) - 20
     stamps = invent_stamps(max(0, work), edit dice)

@@ -71,9 +71,9 @@ test "a day's editor that was left open can't erase a stamp from another tab" {
 }
 
 test "a contract's editor that was left open can't bring back a change that has been moved" {
-  var book = full_time_from(march(1))
-  book.change_contract(april(1), part_time)
-  (first, second) = (open_with(book), open_tab("/"))
+  var stored = full_time_from(march(1))
+  stored.change_contract(april(1), part_time)
+  (first, second) = (open_with(stored), open_tab("/"))
   for tab in [first, second] {
     tab.click("Settings")
     tab.click(in_row("From 1 April 2027", "Edit"))
@@ -86,10 +86,10 @@ test "a contract's editor that was left open can't bring back a change that has 
 }
 
 test "an offer that's out of date can't turn paid leave into time off" {
-  var book = full_time_from(march(1), opening: 700)
-  tab = open_with(book)
-  book.book(march(19), :leave, :leave)
-  store_log(tab, book, is_heard: false)
+  var stored = full_time_from(march(1), opening: 700)
+  tab = open_with(stored)
+  stored.mark(march(19), :leave, :leave)
+  store_log(tab, stored, is_heard: false)
   tab.click("19 Mar (½)")
   expect shown(tab, ".absence") == "Paid leave"
   expect shown(tab, ".toast").starts_with("Another tab has changed that day.")
@@ -111,7 +111,7 @@ test "an offer that's out of date can't overdraw her, or cut her notice short" {
 
 fn save_unheard_holiday(tab: BrowserTab) {
   var newer = full_time_from(march(1))
-  newer.book(march(3), :holiday, :holiday)
+  newer.mark(march(3), :holiday, :holiday)
   store_log(tab, newer, is_heard: false)
 }
 
@@ -226,20 +226,20 @@ table Elsewhere    | part: Part {
   notice           | :preferences
 }
 
-fn Elsewhere.apply(self, edit book: Logbook) {
+fn Elsewhere.apply(self, edit stored: Logbook) {
   match self {
-    :lunch => book.set_shift(march(1), running([700, 800, 900]))
-    :sickness => book.book(march(1), :sick, :sick)
-    :leave_on_friday => book.book(march(19), :leave, :work)
-    :times_on_friday => book.write(march(19), worked([800, 1700]))
-    :first_limit => book.first_contract.carryover_limit = 660
-    :corrected_change => book.change_contract(april(1), full_time)
+    :lunch => stored.set_shift(march(1), running([700, 800, 900]))
+    :sickness => stored.mark(march(1), :sick, :sick)
+    :leave_on_friday => stored.mark(march(19), :leave, :work)
+    :times_on_friday => stored.write(march(19), worked([800, 1700]))
+    :first_limit => stored.first_contract.carryover_limit = 660
+    :corrected_change => stored.change_contract(april(1), full_time)
     :moved_change => {
-      book.remove_contract_change(april(1))
-      book.change_contract(april(15), part_time)
+      stored.remove_contract_change(april(1))
+      stored.change_contract(april(15), part_time)
     }
-    :opening => book.opening = 790
-    :notice => book.preferences.notice = 7
+    :opening => stored.opening = 790
+    :notice => stored.preferences.notice = 7
   }
 }
 
@@ -250,17 +250,17 @@ test "a form is saved unless that would replace what she hasn't seen, and then s
 
   // An offer has nothing typed in it, and its button goes once the tab hears of a clash.
   is_heard = not (form == :offer and is_clash) and each(false, true)
-  var book = full_time_from(march(1), opening: 780)
-  book.set_shift(march(1), running([700]))
-  book.change_contract(april(1), part_time)
-  tab = open_with(book)
+  var stored = full_time_from(march(1), opening: 780)
+  stored.set_shift(march(1), running([700]))
+  stored.change_contract(april(1), part_time)
+  tab = open_with(stored)
   form.fill_in(tab)
-  elsewhere.apply(edit book)
-  store_log(tab, book, is_heard: is_heard)
+  elsewhere.apply(edit stored)
+  store_log(tab, stored, is_heard: is_heard)
   if tab.is_visible(form.button) { tab.press_in(form.button, "enter") }
 
   after = stored_log(tab) else panic("a log is stored")
-  expect (after == book) == is_clash
+  expect (after == stored) == is_clash
   refusal = if form == :punch_card and is_heard {
     "weren’t saved"
   } else {
@@ -278,10 +278,10 @@ test "a form is saved unless that would replace what she hasn't seen, and then s
 
 test "what she types is never called saved, or dropped in silence, in a log that has been erased" {
   form = each(Form.all)
-  var book = full_time_from(march(1), opening: 780)
-  book.set_shift(march(1), running([700]))
-  book.change_contract(april(1), part_time)
-  tab = open_with(book)
+  var stored = full_time_from(march(1), opening: 780)
+  stored.set_shift(march(1), running([700]))
+  stored.change_contract(april(1), part_time)
+  tab = open_with(stored)
   form.fill_in(tab)
   erase_unheard(tab)
   tab.press_in(form.button, "enter")

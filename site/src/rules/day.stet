@@ -5,6 +5,10 @@ import ./logbook { Logbook }
 import ./minutes { DayLength, Time }
 import ./shift { Tally }
 
+// A day's figures are the same at every minute, as `the_forecast_ignores_the_minute` proves below.
+// So code that needs only those passes this for `now`.
+pub const any_minute = 0
+
 // A day that's `missing` its times, or that was left `unfinished`, counts for just what was typed.
 // Today is `ongoing` until its stop comes. That and the days `ahead` count only in the forecast.
 pub table Status | is_counted: Bool | needs_times: Bool {
@@ -114,7 +118,7 @@ pub fn Day.of(log: Logbook, date: Date, today: Date, now: Time) -> Day {
   owed = contract.owed_on(date)
   shares = entry.shares(owed)
   status = status_of(entry, shares.work, date, today, now)
-  is_known = status.is_counted or (entry.shift?.is_over else false)
+  is_known = status.is_counted or entry.has_stop()
   tally = if is_known and entry.shift is some(shift) {
     shift.tally(contract.breaks, shift.last_stamp())
   } else {
@@ -130,7 +134,7 @@ pub fn Day.of(log: Logbook, date: Date, today: Date, now: Time) -> Day {
 fn status_of(entry: Entry, work_due: Size, date: Date, today: Date, now: Time) -> Status {
   if date > today { return :ahead }
   if date == today and entry.shift?.planned_stop(now) is not none { return :ongoing }
-  if not entry.has_work() or (entry.shift?.is_over else false) { return :settled }
+  if not entry.has_work() or entry.has_stop() { return :settled }
   if date == today { return :ongoing }
   if entry.shift is not none { return :unfinished }
   if work_due > 0 { :missing } else { :settled }

@@ -1,5 +1,6 @@
 // The months ahead, and what they would lose at her pace.
 import time { Date, YearMonth }
+import ./day { any_minute }
 import ./ledger { Statement }
 import ./logbook { Logbook }
 import ./minutes { Time }
@@ -7,9 +8,6 @@ import ./pace
 
 // A loss is worth a warning this month, or in either of the next two.
 const months_of_warning = 3
-
-// A statement's figures are the same all day, as day.stet proves. Only her pace follows the clock.
-const any_minute = 0
 
 // `months` has the statements from this month on, which suppose contract hours.
 // Only this file can make a Forecast, so each is true to its log.

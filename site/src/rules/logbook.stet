@@ -120,11 +120,13 @@ fn Logbook.is_unfilled_workday(self, date: Date) -> Bool {
   @owed_on(date) > 0 and entry.shift is none and entry.has_work()
 }
 
+// An ordinary day has contract hours and no absence, and may have times. Her pace goes by these.
 pub fn Logbook.is_ordinary_day(self, date: Date) -> Bool {
   entry = @entry_on(date)
   @owed_on(date) > 0 and entry.morning == :work and entry.afternoon == :work
 }
 
+// A free workday is an ordinary day that has no times either, so time off there replaces nothing.
 pub fn Logbook.is_free_workday(self, date: Date) -> Bool {
   claim result == (@owed_on(date) > 0 and @entry_on(date) == Entry { note: @entry_on(date).note })
 
@@ -135,8 +137,8 @@ pub fn Logbook.next_time_off(self, today: Date) -> Date? {
   @entries.keys().filter(date => date > today and @entries[date].has(:time_off)).min()
 }
 
-// Marks how a day is spent, and keeps its note.
-pub fn Logbook.book(edit self, date: Date, morning: Kind, afternoon: Kind) {
+// Marks how each half of a day is spent. It keeps the note, and drops any times.
+pub fn Logbook.mark(edit self, date: Date, morning: Kind, afternoon: Kind) {
   claim @entry_on(date) == Entry { morning, afternoon, note: (old self).entry_on(date).note }
   claim @differs_only_on(date, old self)
 
@@ -146,7 +148,7 @@ pub fn Logbook.book(edit self, date: Date, morning: Kind, afternoon: Kind) {
 pub fn Logbook.with_time_off(take self, date: Date, is_half_day: Bool) -> Logbook {
   claim result.is_booking_of(old self, date, is_half_day)
 
-  @book(date, if is_half_day { :work } else { :time_off }, :time_off)
+  @mark(date, if is_half_day { :work } else { :time_off }, :time_off)
   self
 }
 

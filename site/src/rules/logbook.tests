@@ -30,7 +30,7 @@ test "a logbook reads back from JSON" (log: Logbook) {
 test "booked time off keeps the day's note, and is the next until its day comes" {
   var log = full_time_from(march(1))
   log.write(march(5), Entry { note: "Birthday" })
-  log.book(march(5), :work, :time_off)
+  log.mark(march(5), :work, :time_off)
   expect log.entry_on(march(5)).note == "Birthday"
   expect log.next_time_off(march(4)) == march(5) and log.next_time_off(march(5)) is none
 }

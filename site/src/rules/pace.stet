@@ -1,6 +1,6 @@
 // How much more than her contract hours she really works.
 import time { Date }
-import ./day { Day }
+import ./day { Day, any_minute }
 import ./logbook { Logbook }
 import ./minutes { Time }
 
@@ -70,7 +70,7 @@ fn measured_gains(log: Logbook, today: Date) -> List<Int> {
   claim result.size == dates.size
     and every i, date in dates { result[i] == gain_by_the_card(log, date) }
 
-  measured_days(log, today).map(date => Day.of(log, date, today, 0).change())
+  measured_days(log, today).map(date => Day.of(log, date, today, any_minute).change())
 }
 
 spec fn gain_by_the_card(log: Logbook, date: Date) -> Int {

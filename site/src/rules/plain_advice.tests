@@ -3,11 +3,11 @@
 import random
 import time { Date }
 import ./contract { Contract }
-import ./day_off { Offer }
 import ./entry { Entry, Kind }
 import ./fixtures { february, full_time, part_time }
 import ./forecast { Forecast }
 import ./logbook { Logbook, Preferences }
+import ./offer { Offer, offers }
 import ./plan { Plan }
 import ./shift { Shift }
 
@@ -156,7 +156,7 @@ fn invent(seed: Int, has_maximum: Bool) -> Situation {
 
   for _ in 0..dice.below(8) {
     date = later(today, [0, dice.below(100) - 20, dice.below(20)][dice.below(3)])
-    log.book(date, Kind.all.get(dice.below(9)) else :work, Kind.all.get(dice.below(9)) else :work)
+    log.mark(date, Kind.all.get(dice.below(9)) else :work, Kind.all.get(dice.below(9)) else :work)
     log.set_shift(date, [none, some(times(none)), times(750 + dice.below(500))][dice.below(3)])
   }
 
@@ -182,7 +182,7 @@ test "the warning, the offers and the plan agree with the slow way" (seed: Int) 
 
   plan = Plan.of(forecast, now) else panic("hours are at risk")
   expect (plan.loss.month.last_day(), plan.loss.amount) == losses[nth_month]
-  expect day_off.offers(forecast, plan.loss, now) == plain.offers(nth_month)
+  expect offers(forecast, plan.loss, now) == plain.offers(nth_month)
 
   var taken = List<Offer>()
   while plain.loss(nth_month) > 0 {

@@ -1,9 +1,9 @@
 // All the time off that she needs, to save the hours that she's warned of.
 import time { Date }
-import ./day_off { Offer, is_in_time, offers }
 import ./forecast { Forecast, Loss, a_log_has_one_forecast, booking_leaves_the_past }
 import ./logbook { Logbook }
 import ./minutes { Time }
+import ./offer { Offer, is_in_time, offers }
 import ./time_off { is_never_overdrawn }
 
 // The `days` are in date order. There are none if nothing can be offered.

@@ -1,7 +1,7 @@
 // What a day or an afternoon off would do to the forecast. The advice weighs many days each minute,
 // so these answers come without booking anything, and a lemma shows that booking would agree.
 import time { Date, YearMonth }
-import ./day { Day }
+import ./day { Day, any_minute }
 import ./forecast { Forecast, Loss }
 import ./ledger { Statement }
 import ./logbook { Logbook }

@@ -42,7 +42,8 @@ proof fn a_day_pays(
 ) {
   require after.is_booking_of(before, date, is_half_day) and is_open(date, before, today)
 
-  claim Day.of(before, other, today, 0).change() - Day.of(after, other, today, 0).change()
+  claim Day.of(before, other, today, any_minute).change()
+      - Day.of(after, other, today, any_minute).change()
     == if other == date { cost(date, is_half_day, before) } else { 0 }
 }
 
@@ -57,8 +58,8 @@ proof fn a_month_pays(before: Forecast, after: Forecast, date: Date, is_half_day
   first = max(was.month.first_day(), before.log.start)
   at = time.days_between(first, date)
   prove becomes.month == was.month
-  prove was.is_true_to(before.log, before.today, 0)
-    and becomes.is_true_to(after.log, before.today, 0)
+  prove was.is_true_to(before.log, before.today, any_minute)
+    and becomes.is_true_to(after.log, before.today, any_minute)
   prove becomes.limit == was.limit and becomes.days.size == was.days.size
   prove every i, day in was.days { time.days_between(first, day.date) == i }
   prove every i, day in was.days {
@@ -144,7 +145,7 @@ proof fn the_fall_is_carried(
   }
 
   a_month_pays(before, after, date, is_half_day, nth)
-  prove was.is_true_to(before.log, before.today, 0)
+  prove was.is_true_to(before.log, before.today, any_minute)
   a_month_falls(was, becomes, date, hours, fall)
 }
 
@@ -163,8 +164,8 @@ proof fn the_gain_falls(
   first = max(was.month.first_day(), before.log.start)
   at = time.days_between(first, date)
   prove becomes.month == was.month
-  prove was.is_true_to(before.log, before.today, 0)
-    and becomes.is_true_to(after.log, before.today, 0)
+  prove was.is_true_to(before.log, before.today, any_minute)
+    and becomes.is_true_to(after.log, before.today, any_minute)
   prove becomes.days.size == was.days.size
   prove every i, day in was.days {
     time.days_between(first, day.date) == i and becomes.days[i].date == day.date

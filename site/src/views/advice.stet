@@ -2,10 +2,10 @@
 import time { Date }
 import widgets/toasts
 import ../dates
-import ../rules/day_off { Offer, Refusal }
 import ../rules/forecast { Forecast }
 import ../rules/logbook { Logbook }
 import ../rules/minutes { length, signed }
+import ../rules/offer { Offer, Refusal }
 import ../rules/plan { Plan }
 import ../state { Erased }
 import ../wall_clock
@@ -51,14 +51,14 @@ view Warning(forecast: Forecast, plan: Plan) {
   </h2>
   if plan.days.is_empty() {
     <p class="lead">"Work shorter days if you can"</p>
-    if day_off.open_days(forecast, plan.loss).is_empty() {
+    if offer.open_days(forecast, plan.loss).is_empty() {
       notice = forecast.log.preferences.notice.with_noun("day", "days")
       <p>"No free workday is left after your notice of {notice}."</p>
     } else {
       <p>"Your balance can’t pay for a day or an afternoon off yet."</p>
     }
   } else {
-    <Proposal plan={plan} offers={day_off.offers(forecast, plan.loss, wall_clock.now)}/>
+    <Proposal plan={plan} offers={offer.offers(forecast, plan.loss, wall_clock.now)}/>
   }
 }
 
@@ -102,7 +102,7 @@ view Proposal(plan: Plan, offers: [Offer]) {
         class="small"
         data-tip="Uses {length(offer.cost)}, and saves {length(offer.saved)}"
         shown={offer}
-        on.book={book(value)}
+        on.book={book_offer(value)}
       >
         {dates.short(offer.date)}
         if offer.is_half_day { " (½)" }
@@ -148,10 +148,10 @@ table reason_for(refusal: Refusal) -> Str {
   :overdraws => "Your balance can no longer pay for that."
 }
 
-fn book(offer: Offer) {
+fn book_offer(shown: Offer) {
   wall_clock.refresh()
   today = wall_clock.today
-  state.change(log => day_off.book(edit log, offer.date, offer.is_half_day, today)) catch e {
+  state.change(log => offer.book(edit log, shown.date, shown.is_half_day, today)) catch e {
     match e {
       Refusal(why) => toasts.show("{reason_for(why)} Nothing was booked.", kind: :error)
       Erased(_) => saving.report_erased()
@@ -160,7 +160,7 @@ fn book(offer: Offer) {
     return
   }
 
-  toasts.show("You have {describe(offer)} off.", kind: :success)
+  toasts.show("You have {describe(shown)} off.", kind: :success)
 }
 
 fn book_plan(shown: Plan) {

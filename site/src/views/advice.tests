@@ -151,7 +151,7 @@ test "one button books the whole plan, and one Undo takes it back" {
 test "a plan that another tab has overtaken books nothing, and the new one is shown" {
   var log = twenty_hours_over()
   tab = open_with(log)
-  log.book(march(26), :holiday, :holiday)
+  log.mark(march(26), :holiday, :holiday)
   store_log(tab, log, is_heard: false)
   tab.click("Book them all")
   expect shown(tab, ".absence") == "Public holiday" and tab.is_disabled("Undo")
@@ -348,7 +348,7 @@ test "whatever changes during a press, a button books what it showed, or nothing
     :nothing => {}
     :minutes_pass => wait(2m)
     :larger_balance => log.opening = 900
-    :holiday_on_the_19th => log.book(march(19), :holiday, :holiday)
+    :holiday_on_the_19th => log.mark(march(19), :holiday, :holiday)
   }
 
   store_log(tab, log)

@@ -90,7 +90,7 @@ view DayTile(day: Day, entry: Entry, is_today: Bool, ...button) {
     <span class="sr-only">{dates.weekday(day.date)}</span>
     <b class="date">"{day.date.day}"</b>
     <span class="change">
-      if day.change() != 0 or (entry.shift?.is_over else false) { <Signed amount={day.change()}/> }
+      if day.change() != 0 or entry.has_stop() { <Signed amount={day.change()}/> }
     </span>
     if words.absence(entry) != "" { <span class="detail absence">{words.absence(entry)}</span> }
     if entry.shift is some(shift) { <span class="detail">{words.start_to_stop(shift)}</span> }

@@ -34,7 +34,7 @@ test "this month and later ones are forecasts" {
 
 test "the forecast credits no more than a maximum that's below the day's hours" {
   var log = capped_from(march(29), maximum: 360)
-  log.book(march(30), :leave, :leave)
+  log.mark(march(30), :leave, :leave)
   tab = open_with(log)
   expect tab.texts(css(".day")) == [
     "Monday 29 −2h 2h over maximum 8h due",

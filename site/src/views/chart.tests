@@ -7,7 +7,7 @@ expect grid_levels([-130, 400]) == [480, 360, 240, 120, 0, -120, -240]
 
 test "the line follows each day, drops at the limit, and goes on as a forecast" with test_tabs {
   var log = busy_week()
-  log.book(march(2), :time_off, :time_off)
+  log.mark(march(2), :time_off, :time_off)
   tab = open_with(log)
   tab.click("History")
   expect tab.attribute(css("polyline.known"), "points")

@@ -113,8 +113,8 @@ test "a later start doesn't move a stop that she hasn't touched" {
 
 test "a week of leave fills the working half of a half holiday, and of a half day off" {
   var log = full_time_from(march(8))
-  log.book(march(10), :work, :holiday)
-  log.book(march(12), :work, :time_off)
+  log.mark(march(10), :work, :holiday)
+  log.mark(march(12), :work, :time_off)
   tab = open_at(march(15), at(900), log)
   tab.click(css(tile(march(8))))
   tab.click("Paid leave")

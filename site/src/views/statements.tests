@@ -4,7 +4,7 @@ import ../rules/fixtures { april, march, part_time }
 
 test "each month's row adds up, and opens where the last one closed" with test_tabs {
   var log = busy_week()
-  log.book(march(12), :work, :time_off)
+  log.mark(march(12), :work, :time_off)
   log.change_contract(april(1), part_time)
   tab = open_with(log)
   tab.click("History")

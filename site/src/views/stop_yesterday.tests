@@ -61,7 +61,7 @@ test "a shift that's stopped in the next month counts in its own" {
 test "yesterday can be stopped on a weekend, or on a day that's wholly off" {
   var log = full_time_from(march(5))
   log.set_shift(march(5), running([1600]))
-  if each(false, true) { log.book(march(6), :holiday, :holiday) }
+  if each(false, true) { log.mark(march(6), :holiday, :holiday) }
   tab = open_at(march(6), at(30), log)
   tab.click(yesterdays_stop)
   expect stored_log(tab)?.entry_on(march(5)) == worked([1600, 2430])

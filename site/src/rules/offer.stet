@@ -1,4 +1,5 @@
-// Which day to take off, so that surplus is used before it's forfeited.
+// Which time off to offer her, so that surplus is used before it's forfeited, and booking an offer.
+// time_off.stet works out what each day or afternoon would cost and save.
 import time { Date }
 import ./entry { Entry }
 import ./forecast { Forecast, Loss, booking_leaves_the_past }
