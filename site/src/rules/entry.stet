@@ -12,6 +12,9 @@ pub table Kind | label: Str       | is_paid_leave: Bool {
   time_off     | "Flex time off"  | false
 }
 
+// How much of a day is booked off. A morning is never offered.
+pub type Portion = whole_day | afternoon
+
 pub data Entry is Json {
   morning: Kind = :work,
   afternoon: Kind = :work,
@@ -28,8 +31,8 @@ pub fn Entry.has_stop(self) -> Bool { @shift?.is_over else false }
 // A blank day has no times and no absence, though it may have a note.
 pub fn Entry.is_blank(self) -> Bool { @morning == :work and @afternoon == :work and @shift is none }
 
-pub spec fn Entry.is_booking_of(self, before: Entry, is_half_day: Bool) -> Bool {
-  morning: Kind = if is_half_day { :work } else { :time_off }
+pub spec fn Entry.is_booking_of(self, before: Entry, portion: Portion) -> Bool {
+  morning: Kind = if portion == :afternoon { :work } else { :time_off }
   self == Entry { morning, afternoon: :time_off, note: before.note }
 }
 

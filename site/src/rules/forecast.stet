@@ -1,6 +1,7 @@
 // The months ahead, and what they would lose at her pace.
 import time { Date, YearMonth }
 import ./day { any_minute }
+import ./entry { Portion }
 import ./ledger { Statement }
 import ./logbook { Logbook }
 import ./minutes { Time }
@@ -35,19 +36,19 @@ pub fn Forecast.of(log: Logbook, today: Date) -> Forecast {
 }
 
 // Books the time off in the forecast's own log. No earlier month has to be worked out again.
-pub fn Forecast.with_time_off(take self, date: Date, is_half_day: Bool) -> Forecast {
+pub fn Forecast.with_time_off(take self, date: Date, portion: Portion) -> Forecast {
   require date >= @today
 
-  claim result.is_booking_of(old self, date, is_half_day)
+  claim result.is_booking_of(old self, date, portion)
 
-  log = @log.with_time_off(date, is_half_day)
+  log = @log.with_time_off(date, portion)
   months =
     ledger.carry(log, @months.map(each => each.month), @months[0].opening, @today, any_minute)
   Forecast { log, today: @today, extra: @extra, months }
 }
 
-pub spec fn Forecast.is_booking_of(self, before: Forecast, date: Date, is_half_day: Bool) -> Bool {
-  @sets_out_as(before) and @log.is_booking_of(before.log, date, is_half_day)
+pub spec fn Forecast.is_booking_of(self, before: Forecast, date: Date, portion: Portion) -> Bool {
+  @sets_out_as(before) and @log.is_booking_of(before.log, date, portion)
 }
 
 // They agree on all that comes from the past.

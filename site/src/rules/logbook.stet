@@ -2,7 +2,7 @@
 import json { Json }
 import time { Date }
 import ./contract { Contract }
-import ./entry { Entry, Kind }
+import ./entry { Entry, Kind, Portion }
 import ./minutes { Amount, DayLength, Time, per_hour }
 import ./shift { Phase, Shift }
 
@@ -145,16 +145,15 @@ pub fn Logbook.mark(edit self, date: Date, morning: Kind, afternoon: Kind) {
   @write(date, Entry { morning, afternoon, note: @entry_on(date).note })
 }
 
-pub fn Logbook.with_time_off(take self, date: Date, is_half_day: Bool) -> Logbook {
-  claim result.is_booking_of(old self, date, is_half_day)
+pub fn Logbook.with_time_off(take self, date: Date, portion: Portion) -> Logbook {
+  claim result.is_booking_of(old self, date, portion)
 
-  @mark(date, if is_half_day { :work } else { :time_off }, :time_off)
+  @mark(date, if portion == :afternoon { :work } else { :time_off }, :time_off)
   self
 }
 
-pub spec fn Logbook.is_booking_of(self, before: Logbook, date: Date, is_half_day: Bool) -> Bool {
-  @differs_only_on(date, before)
-    and @entry_on(date).is_booking_of(before.entry_on(date), is_half_day)
+pub spec fn Logbook.is_booking_of(self, before: Logbook, date: Date, portion: Portion) -> Bool {
+  @differs_only_on(date, before) and @entry_on(date).is_booking_of(before.entry_on(date), portion)
 }
 
 // A day that's wholly off has no times, so it stays as it is.

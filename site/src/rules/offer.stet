@@ -1,7 +1,7 @@
 // Which time off to offer her, so that surplus is used before it's forfeited, and booking an offer.
 // time_off.stet works out what each day or afternoon would cost and save.
 import time { Date }
-import ./entry { Entry }
+import ./entry { Entry, Portion }
 import ./forecast { Forecast, Loss, booking_leaves_the_past }
 import ./logbook { Logbook }
 import ./minutes { Time }
@@ -10,18 +10,18 @@ import ./time_off { is_affordable, is_never_overdrawn, is_open, saving }
 const friday = 5
 
 // `cost` comes off the balance, and `saved` is the fall in the loss that she's warned of.
-pub data Offer { key date: Date, is_half_day: Bool, cost: Int, saved: Int }
+pub data Offer { key date: Date, portion: Portion, cost: Int, saved: Int }
 
 pub type Refusal = not_free | too_soon | overdraws
 
 // The offer is judged again, since another tab or midnight may have overtaken it.
-pub fn book(edit log: Logbook, date: Date, is_half_day: Bool, today: Date) fails Refusal {
+pub fn book(edit log: Logbook, date: Date, portion: Portion, today: Date) fails Refusal {
   spec before = Forecast.of(old log, today)
-  claim succeeds == (is_open(date, old log, today) and is_affordable(date, is_half_day, before))
+  claim succeeds == (is_open(date, old log, today) and is_affordable(date, portion, before))
   claim if fails { identical(log, old log) } else { log.differs_only_on(date, old log) }
   claim if succeeds {
     log.entry_on(date).afternoon == :time_off
-      and log.entry_on(date).morning == if is_half_day { :work } else { :time_off }
+      and log.entry_on(date).morning == if portion == :afternoon { :work } else { :time_off }
   }
 
   // Taking an offer never costs her times, an absence or a note.
@@ -34,11 +34,11 @@ pub fn book(edit log: Logbook, date: Date, is_half_day: Bool, today: Date) fails
   if not log.is_free_workday(date) { fail Refusal.not_free }
   if not is_open(date, log, today) { fail Refusal.too_soon }
   forecast = Forecast.of(log, today)
-  if not is_affordable(date, is_half_day, forecast) { fail Refusal.overdraws }
-  log = log.with_time_off(date, is_half_day)
+  if not is_affordable(date, portion, forecast) { fail Refusal.overdraws }
+  log = log.with_time_off(date, portion)
   proof if Forecast.of(log, today) returns after {
     booking_leaves_the_past(old log, log, today)
-    time_off.booking_overdraws_as_reckoned(forecast, after, date, is_half_day)
+    time_off.booking_overdraws_as_reckoned(forecast, after, date, portion)
   }
 }
 
@@ -75,7 +75,7 @@ pub fn offers(forecast: Forecast, loss: Loss, now: Time) -> List<Offer> {
   // So if a free day is left and nothing is offered, it's only that her balance can't pay.
   claim every date: Date {
     if result.is_empty() and loss.amount > 0 and is_in_time(date, forecast, loss) {
-      not is_affordable(date, false, forecast)
+      not is_affordable(date, :whole_day, forecast)
     }
   }
 
@@ -134,22 +134,24 @@ spec fn has_friday(among: [Offer]) -> Bool {
 }
 
 spec fn can_help(date: Date, forecast: Forecast, loss: Loss, now: Time) -> Bool {
-  helps(date, false, forecast, loss, now) or helps(date, true, forecast, loss, now)
+  helps(date, :whole_day, forecast, loss, now) or helps(date, :afternoon, forecast, loss, now)
 }
 
-spec fn helps(date: Date, is_half_day: Bool, forecast: Forecast, loss: Loss, now: Time) -> Bool {
-  saving(date, is_half_day, forecast, loss, now) > 0 and is_affordable(date, is_half_day, forecast)
+spec fn helps(date: Date, portion: Portion, forecast: Forecast, loss: Loss, now: Time) -> Bool {
+  saving(date, portion, forecast, loss, now) > 0 and is_affordable(date, portion, forecast)
 }
 
 // An offer is for the afternoon just if the whole day won't do, or would save no more.
 spec fn is_sound(offer: Offer, forecast: Forecast, loss: Loss, now: Time) -> Bool {
-  Offer { date, is_half_day, cost, saved } = offer
-  is_afternoon_enough = helps(date, true, forecast, loss, now)
-    and saving(date, true, forecast, loss, now) == saving(date, false, forecast, loss, now)
-  helps(date, is_half_day, forecast, loss, now)
-    and is_half_day == (is_afternoon_enough or not helps(date, false, forecast, loss, now))
-    and saved == saving(date, is_half_day, forecast, loss, now)
-    and cost == time_off.cost(date, is_half_day, forecast.log)
+  Offer { date, portion, cost, saved } = offer
+  is_afternoon_enough = helps(date, :afternoon, forecast, loss, now)
+    and saving(date, :afternoon, forecast, loss, now)
+      == saving(date, :whole_day, forecast, loss, now)
+  helps(date, portion, forecast, loss, now)
+    and (portion == :afternoon)
+      == (is_afternoon_enough or not helps(date, :whole_day, forecast, loss, now))
+    and saved == saving(date, portion, forecast, loss, now)
+    and cost == time_off.cost(date, portion, forecast.log)
 }
 
 fn offers_for(dates: [Date], forecast: Forecast, loss: Loss, now: Time) -> List<Offer> {
@@ -168,13 +170,13 @@ fn offer_for(date: Date, forecast: Forecast, loss: Loss, now: Time) -> Offer? {
   claim (result is not none) == can_help(date, forecast, loss, now)
   claim if result is some(offer) { offer.date == date and is_sound(offer, forecast, loss, now) }
 
-  afternoon = weigh(date, true, forecast, loss, now)
-  if afternoon?.saved == saving(date, false, forecast, loss, now) { return afternoon }
-  weigh(date, false, forecast, loss, now) else afternoon
+  afternoon = weigh(date, :afternoon, forecast, loss, now)
+  if afternoon?.saved == saving(date, :whole_day, forecast, loss, now) { return afternoon }
+  weigh(date, :whole_day, forecast, loss, now) else afternoon
 }
 
-fn weigh(date: Date, is_half_day: Bool, forecast: Forecast, loss: Loss, now: Time) -> Offer? {
-  saved = saving(date, is_half_day, forecast, loss, now)
-  if saved <= 0 or not is_affordable(date, is_half_day, forecast) { return none }
-  Offer { date, is_half_day, cost: time_off.cost(date, is_half_day, forecast.log), saved }
+fn weigh(date: Date, portion: Portion, forecast: Forecast, loss: Loss, now: Time) -> Offer? {
+  saved = saving(date, portion, forecast, loss, now)
+  if saved <= 0 or not is_affordable(date, portion, forecast) { return none }
+  Offer { date, portion, cost: time_off.cost(date, portion, forecast.log), saved }
 }

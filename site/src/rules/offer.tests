@@ -21,14 +21,14 @@ test "the free Fridays before the loss are offered, the latest first" {
   log.write(march(26), Entry.whole_day(:holiday))
   expect dates(log, march(5)) == [march(19), march(12)]
   expect offered(log, march(5))[0]
-    == Offer { date: march(19), is_half_day: true, cost: 240, saved: 100 }
+    == Offer { date: march(19), portion: :afternoon, cost: 240, saved: 100 }
 }
 
 test "an afternoon is offered when a whole day would overdraw a later day off" {
   var log = full_time_from(march(1), opening: 780)
   log.write(april(6), Entry.whole_day(:time_off))
   expect offered(log, march(1))[0]
-    == Offer { date: march(26), is_half_day: true, cost: 240, saved: 180 }
+    == Offer { date: march(26), portion: :afternoon, cost: 240, saved: 180 }
 }
 
 test "nothing is offered when even an afternoon would leave a deficit" {
@@ -51,7 +51,7 @@ test "a lower limit under a coming contract is seen in time" {
   var log = full_time_from(march(22), opening: 550)
   log.change_contract(april(1), part_time)
   expect offered(log, march(22))
-    == [Offer { date: march(26), is_half_day: false, cost: 480, saved: 250 }]
+    == [Offer { date: march(26), portion: :whole_day, cost: 480, saved: 250 }]
 }
 
 test "an offer is never in the past or after the loss" (days_on: u8, extra: u8) {
@@ -94,7 +94,7 @@ test "booking an offer does to the real statements what it said" (
 
   for offer in offered(log, today) {
     var changed = copy log
-    book(edit changed, offer.date, offer.is_half_day, today)
+    book(edit changed, offer.date, offer.portion, today)
     after = ledger.statements(changed, today, at(1500))
     expect before.sum(each => each.credited) - after.sum(each => each.credited) == offer.cost
 
@@ -119,15 +119,15 @@ test "nothing is offered before the log begins" {
 }
 
 test "an offer uses no hours that a low maximum would have cut anyway" {
-  (maximum, opening, is_half_day, cost, saved) = each(
-    (360, 900, true, 120, 60),
-    (360, 1200, false, 360, 360),
-    (240, 1140, false, 240, 60),  // An afternoon would save nothing.
+  (maximum, opening, portion, cost, saved) = each(
+    (360, 900, Portion.afternoon, 120, 60),
+    (360, 1200, Portion.whole_day, 360, 360),
+    (240, 1140, Portion.whole_day, 240, 60),  // An afternoon would save nothing.
   )
   var log = capped_from(march(30), opening: opening, maximum: maximum)
 
   // Until that maximum is lifted, the forecast sinks into a deficit that time off would deepen.
   if cost > saved { expect offered(log, march(30)).is_empty() }
   log.change_contract(april(1), full_time)
-  expect offered(log, march(30)) == [Offer { date: march(31), is_half_day, cost, saved }]
+  expect offered(log, march(30)) == [Offer { date: march(31), portion, cost, saved }]
 }

@@ -3,7 +3,7 @@
 import random
 import time { Date }
 import ./contract { Contract }
-import ./entry { Entry, Kind }
+import ./entry { Entry, Kind, Portion }
 import ./fixtures { february, full_time, part_time }
 import ./forecast { Forecast }
 import ./logbook { Logbook, Preferences }
@@ -89,9 +89,9 @@ fn Situation.walk(self, extra: Int?) -> Walk {
 
 fn Situation.loss(self, nth_month: Int) -> Int { @walk(@extra()).losses[nth_month].1 }
 
-fn Situation.taking(take self, date: Date, is_half_day: Bool) -> Situation {
+fn Situation.taking(take self, date: Date, portion: Portion) -> Situation {
   @log.write(date, Entry {
-    morning: if is_half_day { :work } else { :time_off },
+    morning: if portion == :afternoon { :work } else { :time_off },
     afternoon: :time_off,
   })
 
@@ -105,13 +105,13 @@ fn Situation.offers(self, nth_month: Int) -> List<Offer> {
   for date in max(later(@today, @log.preferences.notice), @log.start).through(last_day) {
     if @log.owed_on(date) == 0 or @log.entries.has(date) { continue }
     var best: Offer? = none
-    for is_half_day in [true, false] {
-      trial = @taking(date, is_half_day)
+    for portion in [Portion.afternoon, :whole_day] {
+      trial = @taking(date, portion)
       saved = loss - trial.loss(nth_month)
       if saved > (best?.saved else 0)
           and every i, balance in trial.walk(none).balances { balance >= min(0, before[i]) } {
         cost = @change_on(date, none) - trial.change_on(date, none)
-        best = Offer { date, is_half_day, cost, saved }
+        best = Offer { date, portion, cost, saved }
       }
     }
 
@@ -187,7 +187,7 @@ test "the warning, the offers and the plan agree with the slow way" (seed: Int) 
   var taken = List<Offer>()
   while plain.loss(nth_month) > 0 {
     best = plain.offers(nth_month).first() else break
-    plain = plain.taking(best.date, best.is_half_day)
+    plain = plain.taking(best.date, best.portion)
     taken.push(best)
   }
 

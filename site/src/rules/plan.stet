@@ -57,11 +57,9 @@ fn follow_offers(before: Forecast, loss: Loss, now: Time) -> (Plan, Forecast) {
     best = offers(forecast, left, now).first() else break
     spec previous = forecast
     prove every day in days { day.date != best.date }
-    forecast = forecast.with_time_off(best.date, best.is_half_day)
-    proof time_off.booking_saves_as_reckoned(
-      previous, forecast, best.date, best.is_half_day, left, now,
-    )
-    proof time_off.booking_overdraws_as_reckoned(previous, forecast, best.date, best.is_half_day)
+    forecast = forecast.with_time_off(best.date, best.portion)
+    proof time_off.booking_saves_as_reckoned(previous, forecast, best.date, best.portion, left, now)
+    proof time_off.booking_overdraws_as_reckoned(previous, forecast, best.date, best.portion)
     left.amount -= best.saved
     days.push(best)
   }
@@ -101,13 +99,13 @@ pub fn Plan.book(self, edit log: Logbook, today: Date, now: Time) fails OutOfDat
 
 spec fn is_fit(day: Offer, forecast: Forecast, loss: Loss) -> Bool {
   is_in_time(day.date, forecast, loss)
-    and day.cost == time_off.cost(day.date, day.is_half_day, forecast.log)
+    and day.cost == time_off.cost(day.date, day.portion, forecast.log)
 }
 
 // `after` has the time off on each of `days`, and is otherwise the same as `before`.
 spec fn is_booked(days: [Offer], before: Logbook, after: Logbook) -> Bool {
   are_taken = every day in days {
-    after.entry_on(day.date).is_booking_of(before.entry_on(day.date), day.is_half_day)
+    after.entry_on(day.date).is_booking_of(before.entry_on(day.date), day.portion)
   }
 
   are_others_kept = every date: Date {

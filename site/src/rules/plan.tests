@@ -8,9 +8,9 @@ fn plan_for(log: Logbook, today: Date) -> Plan {
 test "the plan takes one first offer after another, and lists them by date" {
   plan = plan_for(twenty_hours_over(), march(1))
   expect plan.days == [
-    Offer { date: march(12), is_half_day: true, cost: 240, saved: 270 },
-    Offer { date: march(19), is_half_day: false, cost: 480, saved: 510 },
-    Offer { date: march(26), is_half_day: false, cost: 480, saved: 510 },
+    Offer { date: march(12), portion: :afternoon, cost: 240, saved: 270 },
+    Offer { date: march(19), portion: :whole_day, cost: 480, saved: 510 },
+    Offer { date: march(26), portion: :whole_day, cost: 480, saved: 510 },
   ]
   expect [plan.used(), plan.saved(), plan.still_lost()] == [1200, 1290, 0]
 }

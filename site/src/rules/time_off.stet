@@ -2,6 +2,7 @@
 // so these answers come without booking anything, and a lemma shows that booking would agree.
 import time { Date, YearMonth }
 import ./day { Day, any_minute }
+import ./entry { Portion }
 import ./forecast { Forecast, Loss }
 import ./ledger { Statement }
 import ./logbook { Logbook }
@@ -17,8 +18,8 @@ pub fn is_open(date: Date, log: Logbook, today: Date) -> Bool {
 }
 
 // Time off costs its hours, apart from any that the daily maximum would have cut anyway.
-pub fn cost(date: Date, is_half_day: Bool, log: Logbook) -> DayLength {
-  spec hours = log.owed_on(date) / if is_half_day { 2 } else { 1 }
+pub fn cost(date: Date, portion: Portion, log: Logbook) -> DayLength {
+  spec hours = log.owed_on(date) / if portion == :afternoon { 2 } else { 1 }
   claim if log.contract_on(date).daily_maximum is some(maximum) and maximum < log.owed_on(date) {
     result == max(0, hours - (log.owed_on(date) - maximum))
   } else {
@@ -27,7 +28,7 @@ pub fn cost(date: Date, is_half_day: Bool, log: Logbook) -> DayLength {
 
   contract = log.contract_on(date)
   owed = contract.owed_on(date)
-  still_worked = if is_half_day { owed - owed / 2 } else { 0 }
+  still_worked = if portion == :afternoon { owed - owed / 2 } else { 0 }
   contract.credit_for(owed - still_worked, already: still_worked)
 }
 
@@ -35,23 +36,25 @@ pub fn cost(date: Date, is_half_day: Bool, log: Logbook) -> DayLength {
 pub proof fn booking_costs_the_hours(
   log: Logbook,
   date: Date,
-  is_half_day: Bool,
+  portion: Portion,
   today: Date,
   now: Time,
 ) {
   require date >= today and log.is_free_workday(date)
 
   claim Day.of(log, date, today, now).change()
-      - Day.of(log.with_time_off(date, is_half_day), date, today, now).change()
-    == cost(date, is_half_day, log)
+      - Day.of(log.with_time_off(date, portion), date, today, now).change()
+    == cost(date, portion, log)
 }
 
 // Returns how far the loss would fall. A day with time off in it gains no extra.
-pub fn saving(date: Date, is_half_day: Bool, forecast: Forecast, loss: Loss, now: Time) -> Int {
+pub fn saving(date: Date, portion: Portion, forecast: Forecast, loss: Loss, now: Time) -> Int {
   // Whatever the maximum is, a whole workday saves something.
-  claim if not is_half_day and loss.amount > 0 and forecast.log.owed_on(date) > 0 { result > 0 }
+  claim if portion == :whole_day and loss.amount > 0 and forecast.log.owed_on(date) > 0 {
+    result > 0
+  }
 
-  min(loss.amount, cost(date, is_half_day, forecast.log) + forecast.gain_on(date, now))
+  min(loss.amount, cost(date, portion, forecast.log) + forecast.gain_on(date, now))
 }
 
 // It's just what booking saves, and no earlier month begins to lose anything.
@@ -59,22 +62,18 @@ pub proof fn booking_saves_as_reckoned(
   before: Forecast,
   after: Forecast,
   date: Date,
-  is_half_day: Bool,
+  portion: Portion,
   loss: Loss,
   now: Time,
 ) {
-  require after.is_booking_of(before, date, is_half_day) and is_open(date, before.log, before.today)
+  require after.is_booking_of(before, date, portion) and is_open(date, before.log, before.today)
   require before.first_loses(loss.month, loss.amount, now) and date <= loss.month.last_day()
 
-  claim after.first_loses(
-    loss.month,
-    loss.amount - saving(date, is_half_day, before, loss, now),
-    now,
-  )
+  claim after.first_loses(loss.month, loss.amount - saving(date, portion, before, loss, now), now)
 
   nth = before.months[0].month.months_until(loss.month)
   prove before.months[nth].month == loss.month and after.months[0].month == before.months[0].month
-  the_pace_falls(before, after, date, is_half_day, now, nth)
+  the_pace_falls(before, after, date, portion, now, nth)
 }
 
 // No day of `after` is in deficit, unless it was at least as deep in one before.
@@ -90,14 +89,14 @@ spec fn is_month_safe(before: Statement, after: Statement) -> Bool {
 }
 
 // Her pace has no part in this, since she won't spend hours that she only expects to earn.
-pub fn is_affordable(date: Date, is_half_day: Bool, forecast: Forecast) -> Bool {
-  spec hours = cost(date, is_half_day, forecast.log)
+pub fn is_affordable(date: Date, portion: Portion, forecast: Forecast) -> Bool {
+  spec hours = cost(date, portion, forecast.log)
   claim result == every i in 0..13 {
     can_bear(forecast.months[i], date, fall_in(i, forecast, date, hours))
   }
 
   // Each later balance falls by the cost, less what would have been forfeited on the way.
-  var fall: Int = cost(date, is_half_day, forecast.log)
+  var fall: Int = cost(date, portion, forecast.log)
   for i, statement in forecast.months {
     invariant fall == fall_in(i, forecast, date, hours)
     invariant every j in 0..i {
@@ -116,19 +115,19 @@ pub proof fn booking_overdraws_as_reckoned(
   before: Forecast,
   after: Forecast,
   date: Date,
-  is_half_day: Bool,
+  portion: Portion,
 ) {
-  require after.is_booking_of(before, date, is_half_day) and is_open(date, before.log, before.today)
+  require after.is_booking_of(before, date, portion) and is_open(date, before.log, before.today)
 
-  claim if is_affordable(date, is_half_day, before) returns answer {
+  claim if is_affordable(date, portion, before) returns answer {
     answer == is_never_overdrawn(before, after)
   }
 
-  hours = cost(date, is_half_day, before.log)
+  hours = cost(date, portion, before.log)
   prove every i in 0..13 {
     can_bear(before.months[i], date, fall_in(i, before, date, hours))
       == is_month_safe(before.months[i], after.months[i])
   } by {
-    the_fall_is_carried(before, after, date, is_half_day, i)
+    the_fall_is_carried(before, after, date, portion, i)
   }
 }

@@ -36,25 +36,25 @@ proof fn a_day_pays(
   before: Logbook,
   after: Logbook,
   date: Date,
-  is_half_day: Bool,
+  portion: Portion,
   today: Date,
   other: Date,
 ) {
-  require after.is_booking_of(before, date, is_half_day) and is_open(date, before, today)
+  require after.is_booking_of(before, date, portion) and is_open(date, before, today)
 
   claim Day.of(before, other, today, any_minute).change()
       - Day.of(after, other, today, any_minute).change()
-    == if other == date { cost(date, is_half_day, before) } else { 0 }
+    == if other == date { cost(date, portion, before) } else { 0 }
 }
 
-proof fn a_month_pays(before: Forecast, after: Forecast, date: Date, is_half_day: Bool, nth: Int) {
-  require after.is_booking_of(before, date, is_half_day) and is_open(date, before.log, before.today)
+proof fn a_month_pays(before: Forecast, after: Forecast, date: Date, portion: Portion, nth: Int) {
+  require after.is_booking_of(before, date, portion) and is_open(date, before.log, before.today)
   require 0 <= nth < 13
 
-  claim has_paid(before.months[nth], after.months[nth], date, cost(date, is_half_day, before.log))
+  claim has_paid(before.months[nth], after.months[nth], date, cost(date, portion, before.log))
 
   (was, becomes) = (before.months[nth], after.months[nth])
-  hours = cost(date, is_half_day, before.log)
+  hours = cost(date, portion, before.log)
   first = max(was.month.first_day(), before.log.start)
   at = time.days_between(first, date)
   prove becomes.month == was.month
@@ -69,7 +69,7 @@ proof fn a_month_pays(before: Forecast, after: Forecast, date: Date, is_half_day
   prove every i, day in was.days {
     day.change() - becomes.days[i].change() == if day.date == date { hours } else { 0 }
   } by {
-    a_day_pays(before.log, after.log, date, is_half_day, before.today, day.date)
+    a_day_pays(before.log, after.log, date, portion, before.today, day.date)
   }
 
   prove every i in 0..was.days.size {
@@ -123,14 +123,14 @@ proof fn the_fall_is_carried(
   before: Forecast,
   after: Forecast,
   date: Date,
-  is_half_day: Bool,
+  portion: Portion,
   nth: Int,
 ) {
-  require after.is_booking_of(before, date, is_half_day) and is_open(date, before.log, before.today)
+  require after.is_booking_of(before, date, portion) and is_open(date, before.log, before.today)
   require 0 <= nth < 13
 
   spec (was, becomes) = (before.months[nth], after.months[nth])
-  spec hours = cost(date, is_half_day, before.log)
+  spec hours = cost(date, portion, before.log)
   spec fall = fall_in(nth, before, date, hours)
   claim can_bear(was, date, fall) == is_month_safe(was, becomes)
   claim if was.month.last_day() < date {
@@ -140,11 +140,11 @@ proof fn the_fall_is_carried(
   }
 
   if nth > 0 {
-    the_fall_is_carried(before, after, date, is_half_day, nth - 1)
+    the_fall_is_carried(before, after, date, portion, nth - 1)
     months_meet(before.months[nth - 1].month, was.month, date)
   }
 
-  a_month_pays(before, after, date, is_half_day, nth)
+  a_month_pays(before, after, date, portion, nth)
   prove was.is_true_to(before.log, before.today, any_minute)
   a_month_falls(was, becomes, date, hours, fall)
 }
@@ -153,10 +153,10 @@ proof fn the_gain_falls(
   before: Forecast,
   after: Forecast,
   date: Date,
-  is_half_day: Bool,
+  portion: Portion,
   now: Time,
 ) {
-  require after.is_booking_of(before, date, is_half_day) and is_open(date, before.log, before.today)
+  require after.is_booking_of(before, date, portion) and is_open(date, before.log, before.today)
 
   claim before.gain(now) - after.gain(now) == before.gain_on(date, now)
 
@@ -177,7 +177,7 @@ proof fn the_gain_falls(
     before.gain_on(day.date, now) - after.gain_on(day.date, now)
       == if day.date == date { before.gain_on(date, now) } else { 0 }
   } by {
-    only_its_own_day_gains_less(before, after, date, is_half_day, now, day.date)
+    only_its_own_day_gains_less(before, after, date, portion, now, day.date)
   }
 
   one_gain_lowers_the_sum(
@@ -217,11 +217,11 @@ proof fn only_its_own_day_gains_less(
   before: Forecast,
   after: Forecast,
   date: Date,
-  is_half_day: Bool,
+  portion: Portion,
   now: Time,
   other: Date,
 ) {
-  require after.is_booking_of(before, date, is_half_day)
+  require after.is_booking_of(before, date, portion)
 
   claim after.gain_on(other, now) == if other == date { 0 } else { before.gain_on(other, now) }
 
@@ -233,24 +233,24 @@ proof fn the_pace_falls(
   before: Forecast,
   after: Forecast,
   date: Date,
-  is_half_day: Bool,
+  portion: Portion,
   now: Time,
   nth: Int,
 ) {
-  require after.is_booking_of(before, date, is_half_day) and is_open(date, before.log, before.today)
+  require after.is_booking_of(before, date, portion) and is_open(date, before.log, before.today)
   require 0 <= nth < 13
     and every i in 0..nth { before.lost_at_pace(before.months[i].month, now) == 0 }
 
-  spec fall = cost(date, is_half_day, before.log) + before.gain_on(date, now)
+  spec fall = cost(date, portion, before.log) + before.gain_on(date, now)
   claim after.months[nth].limit == before.months[nth].limit
   claim before.reached_at_pace(nth, now) - after.reached_at_pace(nth, now)
     == if date <= before.months[nth].month.last_day() { fall } else { 0 }
   claim every i in 0..nth { after.lost_at_pace(after.months[i].month, now) == 0 }
 
-  a_month_pays(before, after, date, is_half_day, nth)
+  a_month_pays(before, after, date, portion, nth)
   if nth == 0 {
-    the_gain_falls(before, after, date, is_half_day, now)
+    the_gain_falls(before, after, date, portion, now)
   } else {
-    the_pace_falls(before, after, date, is_half_day, now, nth - 1)
+    the_pace_falls(before, after, date, portion, now, nth - 1)
   }
 }

@@ -75,7 +75,7 @@ view Proposal(plan: Plan, offers: [Offer]) {
     <ul>
       for day in plan.days {
         <li>
-          "{if day.is_half_day { "The afternoon" } else { "All" }} of {dates.with_weekday(day.date)}"
+          "{if day.portion == :afternoon { "The afternoon" } else { "All" }} of {dates.with_weekday(day.date)}"
         </li>
       }
     </ul>
@@ -105,7 +105,7 @@ view Proposal(plan: Plan, offers: [Offer]) {
         on.book={book_offer(value)}
       >
         {dates.short(offer.date)}
-        if offer.is_half_day { " (½)" }
+        if offer.portion == :afternoon { " (½)" }
       </BookButton>
     }
   </div>
@@ -139,7 +139,7 @@ view BookButton<T: Copy + Owned>(shown: T, children: view(), on.book: T, ...butt
 
 fn describe(offer: Offer) -> Text {
   day = dates.with_weekday(offer.date)
-  if offer.is_half_day { "the afternoon of {day}" } else { day }
+  if offer.portion == :afternoon { "the afternoon of {day}" } else { day }
 }
 
 table reason_for(refusal: Refusal) -> Str {
@@ -151,7 +151,7 @@ table reason_for(refusal: Refusal) -> Str {
 fn book_offer(shown: Offer) {
   wall_clock.refresh()
   today = wall_clock.today
-  state.change(log => offer.book(edit log, shown.date, shown.is_half_day, today)) catch e {
+  state.change(log => offer.book(edit log, shown.date, shown.portion, today)) catch e {
     match e {
       Refusal(why) => toasts.show("{reason_for(why)} Nothing was booked.", kind: :error)
       Erased(_) => saving.report_erased()
