@@ -52,6 +52,10 @@ pub fn choose_backup(tab: BrowserTab, contents: [u8]) {
   tab.type(css("input[type=file]"), "backup.json")
 }
 
+// Asking for the layout moves a test from the simulated browser to Chromium. There a press lands on
+// whatever is under it, and a date field holds what's being typed.
+pub fn use_real_browser(tab: BrowserTab) { _ = tab.bounding_box(css("html")) }
+
 pub fn shown(tab: BrowserTab, selector: Str) -> Text { tab.texts(css(selector)).join(" | ") }
 
 pub fn balance(tab: BrowserTab) -> Text { shown(tab, "#balance .figure") }

@@ -1,5 +1,5 @@
 import test_tabs { BrowserTab, css, in_row, open_tab, wait }
-import ./pages { erase_unheard, open_with, shown, store_log, stored_log, tile }
+import ./pages { erase_unheard, open_with, shown, store_log, stored_log, tile, use_real_browser }
 import ./rules/fixtures { april, full_time, full_time_from, march, part_time, running, worked }
 
 with test_tabs
@@ -166,9 +166,7 @@ test "an undo can't bring the example into her own log" {
 
 test "a double click does one thing" {
   tab = open_with(full_time_from(march(1), opening: 1800))
-
-  // Asking for the layout moves the test to a real browser, where a click lands on what's there.
-  _ = tab.bounding_box("26 Mar")
+  use_real_browser(tab)
   tab.double_click("Start now")
   tab.double_click("26 Mar")
   expect tab.value("Stopped") == "" and shown(tab, ".absence") == "Flex time off"

@@ -2,6 +2,7 @@ import test_tabs { BrowserTab, css, open_tab, wait }
 import time { Date }
 import ../pages {
   balance, choose_backup, erase_unheard, open_at, open_with, shown, store_log, stored_log, tile,
+  use_real_browser,
 }
 import ../rules/contract { Contract }
 import ../rules/fixtures {
@@ -266,14 +267,6 @@ fn at_work_on_a_phone(take log: Logbook) -> BrowserTab {
   tab
 }
 
-type Pointer = finger | mouse
-
-// Asking for the layout moves a test to a real browser, where a press lands on what's there.
-fn Pointer.press(self, tab: BrowserTab, button: Str) {
-  _ = tab.bounding_box(button)
-  if self == :finger { tab.tap(button) } else { tab.click(button) }
-}
-
 // Returns the day's stop, and the time off that's booked.
 fn outcome_in(tab: BrowserTab) -> (Time?, List<(Date, Bool)>) {
   log = stored_log(tab) else panic("a log is stored")
@@ -287,7 +280,7 @@ fn outcome_in(tab: BrowserTab) -> (Time?, List<(Date, Bool)>) {
 const out_of_date = "That plan is out of date, so nothing was booked."
 
 test "a stop that changes the plan is saved, and the press that saved it books nothing" {
-  pointer = each(Pointer.all)
+  pointer = each(pointers)
   tab = at_work_on_a_phone(full_time_from(march(1), opening: 780))
   expect shown(tab, "#advice .lead") == "Take the afternoon of Friday 26 March off"
   tab.type("Stopped", "1830")
@@ -305,7 +298,7 @@ test "a stop that changes the plan is saved, and the press that saved it books n
 test "a stop that leaves the plan as it was lets the first press book it" {
   tab = at_work_on_a_phone(full_time_from(march(1), opening: 780))
   tab.type("Stopped", "1630")
-  each(Pointer.all).press(tab, "Book it")
+  each(pointers).press(tab, "Book it")
   expect outcome_in(tab) == (some(at(1630)), [(march(26), true)])
 }
 
@@ -314,25 +307,28 @@ test "a stop that moves the plan to another month books neither day" {
   log.change_contract(april(1), Contract { ..full_time, carryover_limit: 300 })
   tab = at_work_on_a_phone(log)
   tab.type("Stopped", "1500")
-  each(Pointer.all).press(tab, "Book it")
+  each(pointers).press(tab, "Book it")
   expect outcome_in(tab) == (some(at(1500)), [])
   expect shown(tab, "#advice .lead") == "Take Friday 30 April off"
 }
 
-type Hold = finger | mouse | space_bar
+type Presser = finger | mouse | space_bar
 
-// What may change the advice while a button is down. At 17:30 a whole day becomes the offer.
-type Meanwhile = nothing | minutes_pass | larger_balance | holiday_on_the_19th
+// Only these can press a button while the focus is still in a field.
+const pointers = [Presser.finger, :mouse]
 
-test "whatever changes during a press, a button books what it showed, or nothing" {
-  set_time_limit(120s)
-  (button, day) = each(("Book it", march(26)), ("19 Mar (½)", march(19)))
-  (hold, meanwhile) = (each(Hold.all), each(Meanwhile.all))
-  var log = full_time_from(march(1), opening: 780)
-  log.set_shift(march(1), running([800, 1200, 1230]))
-  tab = open_at(march(1), at(1730), log)
-  _ = tab.bounding_box(button)
-  match hold {
+fn Presser.press(self, tab: BrowserTab, button: Str) {
+  use_real_browser(tab)
+  match self {
+    :finger => tab.tap(button)
+    :mouse => tab.click(button)
+    :space_bar => tab.press_in(button, "space")
+  }
+}
+
+fn Presser.hold(self, tab: BrowserTab, button: Str) {
+  use_real_browser(tab)
+  match self {
     :finger => tab.finger_down(button, 12.0, 12.0)
     :mouse => {
       tab.point_at(button, 12.0, 12.0)
@@ -343,7 +339,27 @@ test "whatever changes during a press, a button books what it showed, or nothing
       tab.key_down("space")
     }
   }
+}
 
+fn Presser.release(self, tab: BrowserTab) {
+  match self {
+    :finger => tab.finger_up()
+    :mouse => tab.pointer_up()
+    :space_bar => tab.key_up("space")
+  }
+}
+
+// What may change the advice while a button is down. At 17:30 a whole day becomes the offer.
+type Meanwhile = nothing | minutes_pass | larger_balance | holiday_on_the_19th
+
+test "whatever changes during a press, a button books what it showed, or nothing" {
+  set_time_limit(120s)
+  (button, day) = each(("Book it", march(26)), ("19 Mar (½)", march(19)))
+  (presser, meanwhile) = (each(Presser.all), each(Meanwhile.all))
+  var log = full_time_from(march(1), opening: 780)
+  log.set_shift(march(1), running([800, 1200, 1230]))
+  tab = open_at(march(1), at(1730), log)
+  presser.hold(tab, button)
   match meanwhile {
     :nothing => {}
     :minutes_pass => wait(2m)
@@ -352,12 +368,7 @@ test "whatever changes during a press, a button books what it showed, or nothing
   }
 
   store_log(tab, log)
-  match hold {
-    :finger => tab.finger_up()
-    :mouse => tab.pointer_up()
-    :space_bar => tab.key_up("space")
-  }
-
+  presser.release(tab)
   booked = outcome_in(tab).1
   is_plan_changed = meanwhile is :minutes_pass | :larger_balance
   if meanwhile == :nothing { expect booked == [(day, true)] }
@@ -368,6 +379,6 @@ test "whatever changes during a press, a button books what it showed, or nothing
 test "an offer that's pressed straight from a typed stop books the afternoon that it showed" {
   tab = at_work_on_a_phone(full_time_from(march(1), opening: 780))
   tab.type("Stopped", "1830")
-  each(Pointer.all).press(tab, "19 Mar (½)")
+  each(pointers).press(tab, "19 Mar (½)")
   expect outcome_in(tab) == (some(at(1830)), [(march(19), true)])
 }

@@ -2,7 +2,7 @@ import json
 import test_tabs { BrowserTab, css, open_tab }
 import ../pages {
   balance, busy_week, choose_backup, open_at, open_with, shown, store_log, store_text, stored_text,
-  wrapped,
+  use_real_browser, wrapped,
 }
 import ../rules/fixtures { at, full_time_from, long_week, march }
 
@@ -174,9 +174,7 @@ test "leaving the screen drops what she has typed, and saves none of it" {
 test "a date that's refused by Enter gives way to the saved one, though it has the focus" {
   tab = open_with(full_time_from(march(1)))
   tab.click("Settings")
-
-  // A real browser holds a date that's being typed.
-  _ = tab.bounding_box("Count from")
+  use_real_browser(tab)
   tab.type("Count from", "2027-02-22")
   store_log(tab, full_time_from(march(2)))
   tab.press("enter")

@@ -2,7 +2,7 @@ import test_tabs { BrowserTab, css, wait }
 import time { Date }
 import ../pages { balance, erase_unheard, open_at, shown, store_log, stored_log }
 import ../rules/fixtures { at, full_time_from, march, running, worked }
-import ./today_pages { buttons, saved_times, type_and_tab }
+import ./today_pages { buttons, expect_no_field_moves, saved_times, type_and_tab }
 
 with test_tabs
 
@@ -90,8 +90,6 @@ test "a typed start takes the button for yesterday away, but moves no field" {
   tab = night_after(march(1), [1600])
   tab.resize(each(1280, 960, 390, 360), 800)
   expect not tab.overflows_horizontally(css("html"))
-  before = tab.bounding_box("Add a break").y
-  type_and_tab(tab, "Started", "0:15")
+  expect_no_field_moves(tab, "Started", "0:15", "tab")
   expect not tab.is_visible(yesterdays_stop)
-  expect (tab.bounding_box("Add a break").y - before).abs() < 1.0
 }

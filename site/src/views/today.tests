@@ -6,6 +6,7 @@ import ../rules/entry { Entry }
 import ../rules/fixtures {
   april, at, capped_from, finished, full_time, full_time_from, march, part_time, running,
 }
+import ./today_pages { expect_no_field_moves }
 
 with test_tabs
 
@@ -167,10 +168,8 @@ test "saving a planned stop moves nothing under her next click" {
   log.set_shift(march(1), running([800]))
   tab = open_with(log)
   tab.resize(each(1280, 960, 360), 800)
-  before = tab.bounding_box("Add a break").y
-  tab.type("Stopped", "17:30")
-  tab.press("enter")
-  expect shown(tab, ".plan") != "" and (tab.bounding_box("Add a break").y - before).abs() < 1.0
+  expect_no_field_moves(tab, "Stopped", "17:30", "enter")
+  expect shown(tab, ".plan") != ""
 }
 
 test "a time to reach zero isn't given if the maximum puts it out of reach" {
@@ -214,9 +213,6 @@ test "saving a planned stop that's over the maximum moves nothing either" {
   log.set_shift(march(1), running([800]))
   tab = open_at(march(1), at(now), log)
   tab.resize(each(1280, 960, 360), 800)
-  before = tab.bounding_box("Add a break").y
-  tab.type("Stopped", "20:25")
-  tab.press("enter")
+  expect_no_field_moves(tab, "Stopped", "20:25", "enter")
   expect shown(tab, ".plan").ends_with("over the maximum.")
-  expect (tab.bounding_box("Add a break").y - before).abs() < 1.0
 }

@@ -32,3 +32,11 @@ pub fn every_field(tab: BrowserTab) -> List<Text> {
 }
 
 pub fn buttons(tab: BrowserTab) -> Text { shown(tab, "#today header button:enabled") }
+
+// Types a time and leaves its field by `key`. That saves it, and mustn't move what she clicks next.
+pub fn expect_no_field_moves(tab: BrowserTab, label: Str, text: Str, key: Str) {
+  before = tab.bounding_box("Add a break").y
+  tab.type(label, text)
+  tab.press(key)
+  expect (tab.bounding_box("Add a break").y - before).abs() < 1.0
+}
