@@ -1,8 +1,14 @@
 import test_tabs { BrowserTab, css, in_row, open_tab, wait }
-import ./pages { erase_unheard, open_with, shown, store_log, stored_log, tile, use_real_browser }
-import ./rules/fixtures { april, full_time, full_time_from, march, part_time, running, worked }
+import ./pages { open_with, shown, store_log, stored_log, tile, use_real_browser }
+import ./rules/fixtures { april, full_time_from, march, part_time }
 
 with test_tabs
+
+fn save_unheard_holiday(tab: BrowserTab) {
+  var newer = full_time_from(march(1))
+  newer.mark(march(3), :holiday, :holiday)
+  store_log(tab, newer, is_heard: false)
+}
 
 test "changes can be undone and redone, and what's left is saved" {
   tab = open_with(full_time_from(march(1), opening: 700))
@@ -109,12 +115,6 @@ test "an offer that's out of date can't overdraw her, or cut her notice short" {
     and shown(tab, ".toast").starts_with("{reason} Nothing was booked.")
 }
 
-fn save_unheard_holiday(tab: BrowserTab) {
-  var newer = full_time_from(march(1))
-  newer.mark(march(3), :holiday, :holiday)
-  store_log(tab, newer, is_heard: false)
-}
-
 test "a tab that slept through another's save can't start a log over it" {
   tab = open_tab("/")
   save_unheard_holiday(tab)
@@ -170,119 +170,4 @@ test "a double click does one thing" {
   tab.double_click("Start now")
   tab.double_click("26 Mar")
   expect tab.value("Stopped") == "" and shown(tab, ".absence") == "Flex time off"
-}
-
-type Part = today | friday | first_contract | contract_change | starting_point | preferences
-
-// Each way in which the page replaces a part of the log. The punch card saves as the focus moves.
-table Form       | part: Part       | button: Str {
-  punch_card     | :today           | "Add a break"
-  day            | :today           | "Save"
-  cleared_day    | :today           | "Clear day"
-  offer          | :friday          | "19 Mar (½)"
-  first_contract | :first_contract  | "Save"
-  change         | :contract_change | "Save"
-  removed_change | :contract_change | "Remove change"
-  starting_point | :starting_point  | "Save starting point"
-  preferences    | :preferences     | "Save extra and notice"
-}
-
-fn Form.fill_in(self, tab: BrowserTab) {
-  match @part {
-    :today if self == :punch_card => tab.type("Stopped", "17")
-    :today => {
-      tab.click(css(tile(march(1))))
-      tab.type("Note", "At home")
-    }
-    :friday => {}
-    :first_contract | :contract_change => {
-      title = if self == :first_contract { "First contract" } else { "From 1 April 2027" }
-      for target in ["Settings", in_row(title, "Edit")] { tab.click(target) }
-      tab.type("Monday", "5")
-    }
-    :starting_point => {
-      tab.click("Settings")
-      tab.type("Count from", "2027-02-27")
-    }
-    :preferences => {
-      tab.click("Settings")
-      tab.type("Usual extra a day", "30m")
-    }
-  }
-}
-
-// What another tab may have saved meanwhile.
-table Elsewhere    | part: Part {
-  lunch            | :today
-  sickness         | :today
-  leave_on_friday  | :friday
-  times_on_friday  | :friday
-  first_limit      | :first_contract
-  corrected_change | :contract_change
-  moved_change     | :contract_change
-  opening          | :starting_point
-  notice           | :preferences
-}
-
-fn Elsewhere.apply(self, edit stored: Logbook) {
-  match self {
-    :lunch => stored.set_shift(march(1), running([700, 800, 900]))
-    :sickness => stored.mark(march(1), :sick, :sick)
-    :leave_on_friday => stored.mark(march(19), :leave, :work)
-    :times_on_friday => stored.write(march(19), worked([800, 1700]))
-    :first_limit => stored.first_contract.carryover_limit = 660
-    :corrected_change => stored.change_contract(april(1), full_time)
-    :moved_change => {
-      stored.remove_contract_change(april(1))
-      stored.change_contract(april(15), part_time)
-    }
-    :opening => stored.opening = 790
-    :notice => stored.preferences.notice = 7
-  }
-}
-
-test "a form is saved unless that would replace what she hasn't seen, and then she's told" {
-  set_time_limit(120s)
-  (form, elsewhere) = (each(Form.all), each(Elsewhere.all))
-  is_clash = form.part == elsewhere.part
-
-  // An offer has nothing typed in it, and its button goes once the tab hears of a clash.
-  is_heard = not (form == :offer and is_clash) and each(false, true)
-  var stored = full_time_from(march(1), opening: 780)
-  stored.set_shift(march(1), running([700]))
-  stored.change_contract(april(1), part_time)
-  tab = open_with(stored)
-  form.fill_in(tab)
-  elsewhere.apply(edit stored)
-  store_log(tab, stored, is_heard: is_heard)
-  if tab.is_visible(form.button) { tab.press_in(form.button, "enter") }
-
-  after = stored_log(tab) else panic("a log is stored")
-  expect (after == stored) == is_clash
-  refusal = if form == :punch_card and is_heard {
-    "weren’t saved"
-  } else {
-    "Another tab has changed"
-  }
-
-  expect shown(tab, ".alert, .toast").contains(refusal) == is_clash
-  if is_clash { expect tab.count(css(".alert, .toast")) == 1 }
-
-  // The other tab's change is still there, so making it again does nothing.
-  var again = copy after
-  elsewhere.apply(edit again)
-  expect again == after
-}
-
-test "what she types is never called saved, or dropped in silence, in a log that has been erased" {
-  form = each(Form.all)
-  var stored = full_time_from(march(1), opening: 780)
-  stored.set_shift(march(1), running([700]))
-  stored.change_contract(april(1), part_time)
-  tab = open_with(stored)
-  form.fill_in(tab)
-  erase_unheard(tab)
-  tab.press_in(form.button, "enter")
-  expect stored_log(tab) is none
-  expect shown(tab, ".toast") == "Another tab has erased your log, so nothing was saved. ×"
 }

@@ -14,6 +14,74 @@ import ../rules/minutes { Time }
 
 with test_tabs
 
+const out_of_date = "That plan is out of date, so nothing was booked."
+
+fn advice_in(tab: BrowserTab) -> List<Text> { tab.texts(css("#advice h2, #advice p, #advice li")) }
+
+// Returns the day's stop, and the time off that's booked.
+fn outcome_in(tab: BrowserTab) -> (Time?, List<(Date, Bool)>) {
+  log = stored_log(tab) else panic("a log is stored")
+  days_off = log.entries.keys().filter(date => log.entries[date].has(:time_off)).sorted()
+  (
+    log.entry_on(march(1)).shift?.planned_stop(0),
+    days_off.map(date => (date, log.entries[date].has_work())),
+  )
+}
+
+fn set_preference(tab: BrowserTab, field: Str, text: Str) {
+  tab.click("Settings")
+  tab.type(field, text)
+  for button in ["Save extra and notice", "Overview"] { tab.click(button) }
+}
+
+// It's 16:00 on 1 March, and she has been at work since 08:00.
+fn at_work_on_a_phone(take log: Logbook) -> BrowserTab {
+  log.set_shift(march(1), running([800, 1200, 1230]))
+  tab = open_at(march(1), at(1600), log)
+  tab.resize(390, 844)
+  tab
+}
+
+type Presser = finger | mouse | space_bar
+
+// Only these can press a button while the focus is still in a field.
+const pointers = [Presser.finger, :mouse]
+
+fn Presser.press(self, tab: BrowserTab, button: Str) {
+  use_real_browser(tab)
+  match self {
+    :finger => tab.tap(button)
+    :mouse => tab.click(button)
+    :space_bar => tab.press_in(button, "space")
+  }
+}
+
+fn Presser.hold(self, tab: BrowserTab, button: Str) {
+  use_real_browser(tab)
+  match self {
+    :finger => tab.finger_down(button, 12.0, 12.0)
+    :mouse => {
+      tab.point_at(button, 12.0, 12.0)
+      tab.pointer_down()
+    }
+    :space_bar => {
+      tab.focus(button)
+      tab.key_down("space")
+    }
+  }
+}
+
+fn Presser.release(self, tab: BrowserTab) {
+  match self {
+    :finger => tab.finger_up()
+    :mouse => tab.pointer_up()
+    :space_bar => tab.key_up("space")
+  }
+}
+
+// What may change the advice while a button is down. At 17:30 a whole day becomes the offer.
+type Meanwhile = nothing | minutes_pass | larger_balance | holiday_on_the_19th
+
 test "booking the Friday that's offered saves the hours" {
   tab = open_with(full_time_from(march(1), opening: 700))
   expect shown(tab, "#balance .muted") == "1h 40m over March’s carryover limit of 10h."
@@ -106,8 +174,6 @@ test "the warning follows a long day by itself, unless she has planned her stop"
   expect shown(tab, "#advice h2") == "1h 45m will be lost after 31 March at your pace"
   expect balance(tab) == "+10h"
 }
-
-fn advice_in(tab: BrowserTab) -> List<Text> { tab.texts(css("#advice h2, #advice p, #advice li")) }
 
 test "her measured pace shows a loss coming that the statement doesn't" {
   tab = open_at(march(8), at(900), long_week())
@@ -253,32 +319,6 @@ test "the warning says that it's at her pace just if its own month forfeits some
   expect shown(open_with(log), "#advice h2") == warning
 }
 
-fn set_preference(tab: BrowserTab, field: Str, text: Str) {
-  tab.click("Settings")
-  tab.type(field, text)
-  for button in ["Save extra and notice", "Overview"] { tab.click(button) }
-}
-
-// It's 16:00 on 1 March, and she has been at work since 08:00.
-fn at_work_on_a_phone(take log: Logbook) -> BrowserTab {
-  log.set_shift(march(1), running([800, 1200, 1230]))
-  tab = open_at(march(1), at(1600), log)
-  tab.resize(390, 844)
-  tab
-}
-
-// Returns the day's stop, and the time off that's booked.
-fn outcome_in(tab: BrowserTab) -> (Time?, List<(Date, Bool)>) {
-  log = stored_log(tab) else panic("a log is stored")
-  days_off = log.entries.keys().filter(date => log.entries[date].has(:time_off)).sorted()
-  (
-    log.entry_on(march(1)).shift?.planned_stop(0),
-    days_off.map(date => (date, log.entries[date].has_work())),
-  )
-}
-
-const out_of_date = "That plan is out of date, so nothing was booked."
-
 test "a stop that changes the plan is saved, and the press that saved it books nothing" {
   pointer = each(pointers)
   tab = at_work_on_a_phone(full_time_from(march(1), opening: 780))
@@ -311,46 +351,6 @@ test "a stop that moves the plan to another month books neither day" {
   expect outcome_in(tab) == (some(at(1500)), [])
   expect shown(tab, "#advice .lead") == "Take Friday 30 April off"
 }
-
-type Presser = finger | mouse | space_bar
-
-// Only these can press a button while the focus is still in a field.
-const pointers = [Presser.finger, :mouse]
-
-fn Presser.press(self, tab: BrowserTab, button: Str) {
-  use_real_browser(tab)
-  match self {
-    :finger => tab.tap(button)
-    :mouse => tab.click(button)
-    :space_bar => tab.press_in(button, "space")
-  }
-}
-
-fn Presser.hold(self, tab: BrowserTab, button: Str) {
-  use_real_browser(tab)
-  match self {
-    :finger => tab.finger_down(button, 12.0, 12.0)
-    :mouse => {
-      tab.point_at(button, 12.0, 12.0)
-      tab.pointer_down()
-    }
-    :space_bar => {
-      tab.focus(button)
-      tab.key_down("space")
-    }
-  }
-}
-
-fn Presser.release(self, tab: BrowserTab) {
-  match self {
-    :finger => tab.finger_up()
-    :mouse => tab.pointer_up()
-    :space_bar => tab.key_up("space")
-  }
-}
-
-// What may change the advice while a button is down. At 17:30 a whole day becomes the offer.
-type Meanwhile = nothing | minutes_pass | larger_balance | holiday_on_the_19th
 
 test "whatever changes during a press, a button books what it showed, or nothing" {
   set_time_limit(120s)

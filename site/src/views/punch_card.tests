@@ -6,6 +6,27 @@ import ./today_pages { at_work, buttons, every_field, open_day, saved_times, tim
 
 with test_tabs
 
+type Detour = history | settings | note_for_today | booking | undone_booking | other_window
+
+fn Detour.make(self, tab: BrowserTab) {
+  match self {
+    :history => for button in ["History", "Overview"] { tab.click(button) }
+    :settings => for button in ["Settings", "Save starting point", "Overview"] { tab.click(button) }
+    :note_for_today => {
+      tab.click(css(tile(march(1))))
+      tab.type("Note", "At home")
+      tab.click("Save")
+    }
+    :booking => tab.click("Book it")
+    :undone_booking => for button in ["Book it", "Undo"] { tab.click(button) }
+    :other_window => {
+      tab.hide()
+      wait(10m)
+      tab.show()
+    }
+  }
+}
+
 test "typed times are tidied and saved, but not while they're half filled" {
   tab = open_with(full_time_from(march(1)))
   tab.type("Started", "730")
@@ -62,27 +83,6 @@ test "the browser asks before a reload takes a time that's still in its field" {
   tab.type("Stopped", "17")
   tab.reload()
   expect tab.browser_messages() == ["Leave site?"]
-}
-
-type Detour = history | settings | note_for_today | booking | undone_booking | other_window
-
-fn Detour.make(self, tab: BrowserTab) {
-  match self {
-    :history => for button in ["History", "Overview"] { tab.click(button) }
-    :settings => for button in ["Settings", "Save starting point", "Overview"] { tab.click(button) }
-    :note_for_today => {
-      tab.click(css(tile(march(1))))
-      tab.type("Note", "At home")
-      tab.click("Save")
-    }
-    :booking => tab.click("Book it")
-    :undone_booking => for button in ["Book it", "Undo"] { tab.click(button) }
-    :other_window => {
-      tab.hide()
-      wait(10m)
-      tab.show()
-    }
-  }
 }
 
 test "whatever is typed outlasts any detour, and leaving asks just when it would be lost" {

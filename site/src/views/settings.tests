@@ -8,6 +8,22 @@ import ../rules/fixtures { at, full_time_from, long_week, march }
 
 with test_tabs
 
+fn preferences(tab: BrowserTab) -> (Text, Text) {
+  (tab.value("Usual extra a day"), tab.value("Notice"))
+}
+
+fn starting_point(tab: BrowserTab) -> (Text, Text) {
+  (tab.value("Count from"), tab.value("Balance before that day"))
+}
+
+fn newest_toast(tab: BrowserTab) -> Text { tab.texts(css(".toast")).first() else "" }
+
+fn two_tabs_of_settings() -> (BrowserTab, BrowserTab) {
+  (first, second) = (open_with(full_time_from(march(1))), open_tab("/"))
+  for tab in [first, second] { tab.click("Settings") }
+  (first, second)
+}
+
 test "moving the start leaves earlier days out, but keeps them" {
   tab = open_with(busy_week())
   for (start, opening, expected) in [("2027-02-25", "-1", "−5m"), ("2027-02-22", "", "+1h 35m")] {
@@ -31,10 +47,6 @@ test "a length that could mean two things changes no setting" {
   tab.click("Save")
   expect shown(tab, "dialog .alert").contains("Type 7:30 for hours and minutes, or 7.30h")
   expect stored_text(tab) == wrapped(json.encode(busy_week()))
-}
-
-fn preferences(tab: BrowserTab) -> (Text, Text) {
-  (tab.value("Usual extra a day"), tab.value("Notice"))
 }
 
 test "her extra and her notice are saved and undoable, and change no statement" {
@@ -88,18 +100,6 @@ test "a new log, an old log and an old backup have a day's notice, and no extra 
   expect preferences(tab) == ("", "1")
   tab.click("Edit")
   expect tab.value("Daily maximum") == ""
-}
-
-fn starting_point(tab: BrowserTab) -> (Text, Text) {
-  (tab.value("Count from"), tab.value("Balance before that day"))
-}
-
-fn newest_toast(tab: BrowserTab) -> Text { tab.texts(css(".toast")).first() else "" }
-
-fn two_tabs_of_settings() -> (BrowserTab, BrowserTab) {
-  (first, second) = (open_with(full_time_from(march(1))), open_tab("/"))
-  for tab in [first, second] { tab.click("Settings") }
-  (first, second)
 }
 
 test "a typed balance outlasts another tab's save, is refused, and can be typed again" {

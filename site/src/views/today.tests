@@ -12,6 +12,11 @@ with test_tabs
 
 fn verdict(tab: BrowserTab) -> Text { shown(tab, ".verdict p") }
 
+fn timesheet_rows(tab: BrowserTab) -> Int? {
+  for button in ["Settings", "Timesheet (CSV)", "Overview"] { tab.click(button) }
+  tab.downloads().last().map(file => file.text().lines().size - 1)
+}
+
 test "the time to go home follows the day" {
   tab = open_with(full_time_from(march(1)))
   expect shown(tab, ".headline") == "Start now, go home at 17:30"
@@ -133,11 +138,6 @@ test "today goes by the break rules that are now in force" {
   var log = full_time_from(march(1))
   log.change_contract(march(1), Contract { ..full_time, breaks: BreakPolicy {} })
   expect shown(open_with(log), ".headline") == "Start now, go home at 17:00"
-}
-
-fn timesheet_rows(tab: BrowserTab) -> Int? {
-  for button in ["Settings", "Timesheet (CSV)", "Overview"] { tab.click(button) }
-  tab.downloads().last().map(file => file.text().lines().size - 1)
 }
 
 test "a stop that's typed ahead is a plan until its minute comes" {
