@@ -120,6 +120,9 @@ pub RemovalDraft is Draft {
 
 // Returns the date that she chose, if a change may be added or moved there.
 pub fn free_date(chosen: Date?, log: Logbook) -> Date fails Problem {
+  claim succeeds == (chosen is some(day) and is_free(day, log))
+  claim if succeeds { chosen == result and is_free(result, log) }
+
   date = chosen else fail Problem { message: "Choose the day on which the change takes effect." }
   if date < log.start {
     fail Problem {
