@@ -1,10 +1,38 @@
 import test_tabs { css, open_blank_tab, open_tab, wait }
 import time { Date }
-import ./pages { balance, open_with, shown, store_log, tile }
+import ./pages { balance, open_empty_at, open_with, shown, store_log, tile }
 import ./rules/contract { Contract }
-import ./rules/fixtures { february, full_time, full_time_from, march, running, worked }
+import ./rules/fixtures { at, february, full_time, full_time_from, march, running, worked }
 
 with test_tabs
+
+test "README.md's first day goes as it says, on a weekday or a weekend, and across months" {
+  (today, now, headline) = each(
+    (march(1), 900, "You can go home at 16:30"),
+    (march(3), 1, "You can go home at 16:30"),
+    (march(6), 1629, "You can go home at 16:30"),
+    (march(7), 1630, "You can go home now"),
+    (march(31), 2358, "You can go home now"),
+  )
+  tab = open_empty_at(today, at(now))
+  for day in ["Saturday", "Sunday"] { tab.type(day, "8") }
+  tab.type("Count from", "{today.plus_days(-1) else panic("that's a date")}")
+  tab.click("Start my log")
+  expect shown(tab, ".gaps p") == "1 past day is missing times, so your balance may be too low."
+  tab.click(css(".gaps button"))
+  for (label, text) in [
+    ("Started", "8"), ("Lunch from", "12"), ("Lunch to", "12:20"), ("Stopped", "5"),
+  ] {
+    tab.type(label, text)
+  }
+
+  expect shown(tab, ".preview") == "+30m 8h 40m worked, less 10m of missing break, against 8h owed."
+  tab.click("Save")
+  expect balance(tab) == "+30m"
+  tab.type("Started", "8")
+  tab.press("enter")
+  expect shown(tab, ".headline") == headline
+}
 
 test "every screen fits a small phone" {
   tab = open_tab("/")

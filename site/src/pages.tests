@@ -13,11 +13,16 @@ pub fn open_with(log: Logbook) -> BrowserTab {
   tab
 }
 
-// It has to come before any other wait.
-pub fn open_at(today: Date, now: Time, log: Logbook) -> BrowserTab {
+// These have to come before any other wait.
+pub fn open_empty_at(today: Date, now: Time) -> BrowserTab {
   tab = open_blank_tab()
   wait(1m * (time.days_between(march(1), today) * per_day + now - at(900)))
   tab.visit("/")
+  tab
+}
+
+pub fn open_at(today: Date, now: Time, log: Logbook) -> BrowserTab {
+  tab = open_empty_at(today, now)
   store_log(tab, log)
   tab
 }
