@@ -30,7 +30,7 @@ pub live can_redo = @history.can_redo()
 // Another tab has erased the log, and this one hadn't yet heard.
 pub data Erased {}
 
-// Every change to the log is made here, so that it can be undone. It returns the change's result.
+// Every change that can be undone is made here. It returns the change's result.
 pub fn change<R: Owned, E>(make_change: pure fn(edit Logbook) -> R fails E) -> ignorable R
     fails E | Erased {
   catch_up()
